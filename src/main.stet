@@ -1,0 +1,40 @@
+// lockstep --receive HOST:PORT
+//
+// Exchanges batches of files with old instruments, by YMODEM over TCP.
+
+import cli
+import net
+import tasks
+import server/listener { Connection }
+import ./receiving
+
+data Options is cli.Cli {
+  receive: net.Address,  // where instruments connect to send files
+}
+
+const listener_options: listener.Options = listener.Options {
+  shutdown_timeout: 4s,
+  limits: tasks.Limits { cpu: :per_slice(10s) },
+}
+
+fn serve(
+  purpose: Literal,
+  address: net.Address,
+  handle: concurrent fn(edit Connection) fails listener.EndReason,
+) {
+  has_listened = listener.serve(
+    address.host,
+    address.port,
+    listener_options,
+    port => Console.line("{purpose} on {address.line_with_port(port)}"),
+    handle,
+    (_, _) => {},
+  )
+  if not has_listened { tasks.quit(1) }
+}
+
+// The exit code is 2 for a bad option, and 1 for any other failure.
+fn main() {
+  options = cli.read<Options>("lockstep")
+  serve("receiving", options.receive, connection => receiving.receive_batch(edit connection))
+}
