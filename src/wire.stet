@@ -1,11 +1,69 @@
-// The bytes that cross the line.
+// The bytes that cross the line. A block is a start byte that gives its size, its number, that
+// number's complement, its data and a checksum of the data.
 must not panic
 
+import crc
+
+const short_start: u8 = 0x01      // SOH
+const long_start: u8 = 0x02       // STX
 pub const nak: u8 = 0x15          // asks for a block again, or for a transfer with 8-bit sums
 pub const crc_request: u8 = 0x43  // the letter C, which asks for a transfer with CRCs
+
+pub const short_size = 128
+pub const long_size = 1024
+const prefix_size = 3
 
 // The checksum that ends each block. A receiver chooses one by sending its invitation.
 pub table Check | invitation: u8 | size: Size {
   crc           | crc_request    | 2
   sum           | nak            | 1
+}
+
+pub type Payload = List<u8> where it.size == short_size or it.size == long_size
+pub data Block { number: u8, data: Payload }
+
+const crc16 = crc.HighCrc.of(0x1021, 16)
+
+fn checksum(data: [u8], check: Check) -> List<u8> {
+  claim result.size == check.size
+
+  match check {
+    :crc => copy u16.wrap(crc16.update_raw(0, data)).be_bytes()[..]
+    :sum => {
+      var sum = u8(0)
+      for byte in data { sum +%= byte }
+      [sum]
+    }
+  }
+}
+
+pub fn encode(block: Block, check: Check) -> List<u8> {
+  start = if block.data.size == short_size { short_start } else { long_start }
+  var frame: List<u8> = [start, block.number, 255 - block.number]
+  frame.extend(block.data)
+  frame.extend(checksum(block.data, check))
+  frame
+}
+
+// Returns the block that `frame` is, with nothing before or after it.
+pub fn decode(frame: [u8], check: Check) -> Block? {
+  // Nothing is taken for a block unless every byte of it is right.
+  claim if result is some(block) { frame == encode(block, check) }
+
+  [start, number, complement, ..] = frame else return none
+  size = match start {
+    wire.short_start => short_size
+    wire.long_start => long_size
+    else => return none
+  }
+
+  if frame.size != prefix_size + size + check.size or complement != 255 - number { return none }
+  data = frame[prefix_size..prefix_size + size]
+  if frame[prefix_size + size..] != checksum(data, check) { return none }
+  Block { number, data: copy data }
+}
+
+// A block reads back the same, whatever bytes its data has.
+pub proof fn reads_back(block: Block, check: Check) {
+  claim decode(encode(block, check), check) == block
 }
