@@ -18,7 +18,7 @@ const max_burst_time = 60s
 const kept_size = 2048
 
 // The bytes between two silences. `size` counts all of them, and `tail` is the last ones.
-pub data Burst { tail: List<u8> = [], size: Int = 0 }
+pub data Burst { tail: List<u8> = [], size: Size = 0 } where tail.size <= size
 
 // Returns the next burst, which is empty if none begins within `timeout`. Given the bytes so far,
 // `gap_after` says how long a silence has to follow them to end it.

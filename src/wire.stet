@@ -4,9 +4,12 @@ must not panic
 
 import crc
 
-const short_start: u8 = 0x01      // SOH
-const long_start: u8 = 0x02       // STX
+const short_start: u8 = 0x01  // SOH
+const long_start: u8 = 0x02   // STX
+pub const eot: u8 = 0x04      // ends a file
+pub const backspace: u8 = 0x08
 pub const nak: u8 = 0x15          // asks for a block again, or for a transfer with 8-bit sums
+pub const can: u8 = 0x18          // cancels, if there are two or more
 pub const crc_request: u8 = 0x43  // the letter C, which asks for a transfer with CRCs
 
 pub const short_size = 128
@@ -17,6 +20,10 @@ const prefix_size = 3
 pub table Check | invitation: u8 | size: Size {
   crc           | crc_request    | 2
   sum           | nak            | 1
+}
+
+pub fn frame_size(data_size: u16, check: Check) -> Size {
+  prefix_size + Int(data_size) + check.size
 }
 
 pub type Payload = List<u8> where it.size == short_size or it.size == long_size
@@ -57,7 +64,7 @@ pub fn decode(frame: [u8], check: Check) -> Block? {
     else => return none
   }
 
-  if frame.size != prefix_size + size + check.size or complement != 255 - number { return none }
+  if frame.size != frame_size(u16(size), check) or complement != 255 - number { return none }
   data = frame[prefix_size..prefix_size + size]
   if frame[prefix_size + size..] != checksum(data, check) { return none }
   Block { number, data: copy data }

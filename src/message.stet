@@ -1,0 +1,65 @@
+// Works out what a sender meant by a burst.
+//
+// A sender waits after each block, so a real block is the last thing in its burst, and a real
+// control byte is the only thing in its. Nothing is looked for in the middle of a burst. That may
+// be the data of a damaged block, which can hold control bytes and even whole blocks.
+must not panic
+
+import ./line { Burst }
+import ./wire { Block, Check }
+
+// Programs cancel with up to ten CANs, and as many backspaces to erase them from a terminal.
+const max_cancel_size = 32
+
+pub type Message =
+  | block(block: Block, garbage_before: Size)
+  | end_of_file
+  | cancel
+  | garbage(size: Size)
+  | silence
+
+pub fn is_cancel(bytes: [u8]) -> Bool {
+  bytes.size <= max_cancel_size
+    and bytes.starts_with([wire.can, wire.can])
+    and bytes.all(byte => byte == wire.can or byte == wire.backspace)
+}
+
+fn block_at_end(bytes: [u8], data_size: u16, check: Check) -> Block? {
+  size = wire.frame_size(data_size, check)
+  if size > bytes.size { return none }
+  wire.decode(bytes[bytes.size - size..], check)
+}
+
+pub fn interpret(burst: Burst, check: Check) -> Message {
+  // A block is heard only if the burst ends with all of it, undamaged.
+  claim if result is :block(block, _) { burst.tail.ends_with(wire.encode(block, check)) }
+
+  // Control bytes count only by themselves, so not if even one other byte came with them.
+  claim (result is :end_of_file) == (burst.tail == [0x04])
+  claim if result is :cancel {
+    2 <= burst.tail.size <= 32 and every byte in burst.tail { byte == 0x18 or byte == 0x08 }
+  }
+
+  if burst.tail.is_empty() { return :silence }
+  if burst.tail == [wire.eot] { return :end_of_file }
+  if is_cancel(burst.tail) { return :cancel }
+
+  block = block_at_end(burst.tail, wire.long_size, check)
+    else block_at_end(burst.tail, wire.short_size, check)
+    else return :garbage(burst.size)
+  :block(block, burst.size - wire.frame_size(u16(block.data.size), check))
+}
+
+// A block that arrives whole is heard as that block, whatever control bytes its data has.
+pub proof fn data_is_never_a_command(burst: Burst, block: Block, check: Check) {
+  require burst.tail == wire.encode(block, check)
+
+  claim interpret(burst, check) is :block(heard, _) and heard == block
+}
+
+// A block is still found when any amount of garbage comes before it.
+pub proof fn garbage_hides_no_block(burst: Burst, block: Block, check: Check) {
+  require burst.tail.ends_with(wire.encode(block, check))
+
+  claim interpret(burst, check) is :block(_, _)
+}
