@@ -1,0 +1,47 @@
+// Block 0, which comes before each file. It holds the name, a zero byte and the length in decimal.
+// Other fields may follow after a space, and are ignored.
+must not panic
+
+pub data Header { name: List<u8>, length: Size }
+
+pub type Announcement = file(Header) | end_of_batch | no_length(name: List<u8>)
+
+const field_ends = ascii_set(" \0")
+
+pub fn parse(data: [u8]) -> Announcement {
+  (name, rest) = data.cut(0)
+  if name.is_empty() { return :end_of_batch }
+  length = parse_length(rest else []) else return :no_length(name)
+  :file(Header { name, length })
+}
+
+// Digits that run to the end of the block may have been cut short, so they don't count.
+fn parse_length(fields: [u8]) -> Size? {
+  end = try fields.find_in(field_ends)
+  Size.of(try fields[..end].parse_digits(10))
+}
+
+// This leaves room for a suffix in the 255 bytes that a disk allows.
+const max_name_size = 200
+
+fn is_safe(byte: u8) -> Bool { ' ' <= byte <= '~' and byte is not '/' | '\\' | ':' }
+
+// Returns the name to deliver a file under. That's the last part of a Unix or DOS path, with `_`
+// for a leading dot and for each byte that isn't printable ASCII.
+pub fn safe_name(name: [u8]) -> List<u8> {
+  // It names something in the folder, and isn't hidden, "." or "..".
+  claim 1 <= result.size <= 200 and result[0] != '.'
+  claim every byte in result { 0x20 <= byte <= 0x7e and byte != '/' and byte != '\\' }
+
+  start = if name.find_last_where(byte => byte is '/' | '\\' | ':') is some(at) {
+    at + 1
+  } else {
+    0
+  }
+
+  var safe =
+    name[start..].first_items(max_name_size).map(byte => if is_safe(byte) { byte } else { '_' })
+  if safe.is_empty() { return ['_'] }
+  if safe[0] == '.' { safe[0] = '_' }
+  safe
+}
