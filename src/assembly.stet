@@ -1,0 +1,114 @@
+// Puts a file together from its blocks, and hands its bytes out to be written.
+//
+// The latest block is held back until the next one comes. If its reply is lost, a sender that
+// drops to short blocks may repeat only its first 128 bytes, and go on from there.
+must not panic
+
+import ./wire { Block, Payload }
+
+pub const max_file_size = 1 << 30
+
+pub type FileSize = Int where 0 <= it <= max_file_size
+
+// How a block relates to those before it. A `next` block releases the bytes of the one before.
+pub type Placement = next(released: List<u8>) | repeat | out_of_sequence | too_large
+
+pub type Assembly {
+  pub readonly length: FileSize,
+  pub readonly blocks: Size = 0,  // the number of data blocks taken, which doesn't wrap around
+  header: Payload,
+  held: List<u8> = [],
+  held_at: Size = 0,
+  before_held: ProofOnly<List<u8>> = proof_only([]),
+}
+  claim @before_held.size == @held_at
+  claim @held.size <= wire.long_size and @blocks <= @held_at + min(@held.size, 1)
+  claim @held_at <= max_file_size
+
+// The data of all the blocks that have been taken, with its padding.
+pub spec fn Assembly.received(self) -> [u8] { @before_held + @held }
+
+// All the bytes that have been released.
+pub spec fn Assembly.released(self) -> [u8] { @before_held[..min(@held_at, @length)] }
+
+pub spec fn Assembly.was_last(self, block: Block) -> Bool {
+  @blocks > 0 and block.number == @blocks % 256 and block.data == @held
+}
+
+pub fn Assembly.new(header: Payload, length: FileSize) -> Assembly {
+  claim result.received().size == 0 and result.released().size == 0
+  claim result.length == length and result.blocks == 0
+
+  Assembly { length, header }
+}
+
+fn Assembly.trimmed_held(self) -> [u8] { @held.first_items(max(@length - @held_at, 0)) }
+
+// The number alone doesn't show a repeat, since a sender that skipped 255 blocks has it too.
+fn Assembly.is_repeat(self, block: Block) -> Bool {
+  block.number == @blocks % 256
+    and if @blocks == 0 { block.data == @header } else { @held.starts_with(block.data) }
+}
+
+pub fn Assembly.is_next(self, block: Block) -> Bool { block.number == (@blocks + 1) % 256 }
+
+// However often the numbers have wrapped around, no block within 255 places of the one that's due
+// is taken for it. `index` is the block's true place in the file.
+pub proof fn wrapping_confuses_nothing(assembly: Assembly, block: Block, index: Size) {
+  require block.number == index % 256
+  require -255 <= index - (assembly.blocks + 1) <= 255
+
+  claim assembly.is_next(block) == (index == assembly.blocks + 1)
+}
+
+pub fn Assembly.add(edit self, block: Block) -> Placement {
+  claim @length == old @length
+
+  // Only the next block adds anything, and it adds exactly its data.
+  claim (result is :next(_) | :too_large) == (block.number == (old @blocks + 1) % 256)
+  claim if result is :too_large { (old self).received().size > 1 << 30 }
+  claim if result is :next(bytes) {
+    @blocks == old @blocks + 1
+      and @received() == (old self).received() + block.data
+      and @released() == (old self).released() + bytes
+  } else {
+    @blocks == old @blocks
+      and (old self).received().starts_with(@received())
+      and @released() == (old self).released()
+  }
+
+  // After a repeat, the file ends where the sender believes that it does.
+  claim if result is :repeat {
+    block.number == @blocks % 256 and (@blocks == 0 or @received().ends_with(block.data))
+  }
+
+  // A block that was just taken changes nothing if it comes again, however often.
+  claim if result is :next(_) { @was_last(block) }
+  claim if (old self).was_last(block) {
+    result is :repeat and @received() == (old self).received() and @was_last(block)
+  }
+
+  if @is_repeat(block) {
+    @held.truncate(block.data.size)
+    return :repeat
+  }
+
+  if not @is_next(block) { return :out_of_sequence }
+  if @held_at + @held.size > max_file_size { return :too_large }
+
+  released = copy @trimmed_held()
+  @before_held = proof_only(@before_held + @held)
+  @held_at += @held.size
+  @held = block.data
+  @blocks += 1
+  :next(released)
+}
+
+// Returns the last of the file's bytes, or none if it hasn't all arrived.
+pub fn Assembly.finish(self) -> List<u8>? {
+  claim (result is none) == (@received().size < @length)
+  claim if result is some(rest) { @released() + rest == @received()[..@length] }
+
+  if @held_at + @held.size < @length { return none }
+  copy @trimmed_held()
+}
