@@ -7,6 +7,7 @@ import crc
 const short_start: u8 = 0x01  // SOH
 const long_start: u8 = 0x02   // STX
 pub const eot: u8 = 0x04      // ends a file
+pub const ack: u8 = 0x06
 pub const backspace: u8 = 0x08
 pub const nak: u8 = 0x15          // asks for a block again, or for a transfer with 8-bit sums
 pub const can: u8 = 0x18          // cancels, if there are two or more

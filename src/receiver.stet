@@ -1,0 +1,128 @@
+// Decides how to answer each message of one incoming file, from after its header to its end.
+must only panic explicitly
+
+import ./assembly { Assembly }
+import ./history { Failure, Fault }
+import ./line
+import ./message { Message }
+import ./wire { Block, Check }
+
+pub type Action =
+  | store(List<u8>)    // add these bytes to the file, and acknowledge
+  | publish(List<u8>)  // add these last bytes, deliver the file, and acknowledge
+  | reply(List<u8>)
+  | give_up(Failure)
+
+pub data Step { action: Action, fault: Fault? = none }
+
+pub type Receiver {
+  pub readonly file: Assembly,
+  pub readonly check: Check,
+  pub readonly faults_in_a_row: Size = 0,
+  pub readonly has_heard_cancel: Bool = false,  // in the last message
+  has_heard_end: Bool = false,                  // since the last block
+} where faults_in_a_row < line.max_tries
+
+pub fn Receiver.new(take file: Assembly, check: Check) -> Receiver { Receiver { file, check } }
+
+pub fn Receiver.hear(edit self, message: Message) -> Step {
+  spec before = old @file
+  spec due = (before.blocks + 1) % 256
+
+  // What's stored and then published is the data of the blocks, cut to the declared length.
+  claim @file.length == before.length
+  claim match result.action {
+    :store(bytes) => message is :block(block, _)
+      and block.number == due
+      and @file.received() == before.received() + block.data
+      and @file.released() == before.released() + bytes
+    :publish(bytes) => message is :end_of_file
+      and before.received().size >= before.length
+      and before.released() + bytes == before.received()[..before.length]
+    :reply(_) | :give_up(_) =>
+      @file.released() == before.released() and before.received().starts_with(@file.received())
+  }
+
+  // The block that's due is always taken, and a repeat of the last one changes nothing.
+  claim if message is :block(block, _) and block.number == due {
+    before.received().size > 1 << 30 or (result.action is :store(_) and @file.was_last(block))
+  }
+
+  claim if message is :block(block, _) and before.was_last(block) {
+    @file.received() == before.received() and @file.was_last(block)
+  }
+
+  // A skipped block ends the file.
+  claim if message is :block(block, 0)
+      and block.number != due
+      and block.number != before.blocks % 256 {
+    result.action is :give_up(:skipped_block)
+  }
+
+  // No bytes cancel a transfer by themselves. The sender has to fall silent after them.
+  claim (result.action is :give_up(:canceled)) == (old @has_heard_cancel and message is :silence)
+  claim @has_heard_cancel == (message is :cancel)
+
+  // Whatever is in a damaged block, it costs one of the ten tries and nothing more.
+  claim if message is :garbage(_) | :cancel | :end_of_file and old @faults_in_a_row < 9 {
+    result.action is not :give_up(_) and @file.received() == before.received()
+  }
+
+  // A block that has lost nearly all its bytes can look like a cancel. So a cancel is answered as
+  // any other error is, and believed if the sender doesn't try again.
+  was_told_to_cancel = replace(edit @has_heard_cancel, message is :cancel)
+
+  match message {
+    :block(block, garbage_before) => @hear_block(block, is_alone: garbage_before == 0)
+    :end_of_file => @hear_end()
+    :cancel => @ask_again(:cancel_heard)
+    :garbage(_) => @ask_again(:damaged_block)
+    :silence if was_told_to_cancel => Step { action: :give_up(:canceled) }
+    :silence => @ask_again(:timeout)
+  }
+}
+
+fn Receiver.hear_block(edit self, block: Block, is_alone: Bool) -> Step {
+  match @file.add(block) {
+    :next(bytes) => {
+      @faults_in_a_row = 0
+      @has_heard_end = false
+      Step { action: :store(bytes), fault: if is_alone { none } else { :garbage_before_block } }
+    }
+    :repeat => {
+      @has_heard_end = false
+
+      // A sender that repeats the header has missed the invitation after it too.
+      reply: List<u8> = if @file.blocks == 0 { [wire.ack, @check.invitation] } else { [wire.ack] }
+      @retry(:repeated_block, reply)
+    }
+
+    // After garbage, it may be just a part of another block's data. A real one will come again.
+    :out_of_sequence if not is_alone => @ask_again(:damaged_block)
+    :out_of_sequence => Step { action: :give_up(:skipped_block) }
+    :too_large => Step { action: :give_up(:too_large) }
+  }
+}
+
+// The end of a file has no checksum, so the sender is asked to say it twice.
+fn Receiver.hear_end(edit self) -> Step {
+  rest = @file.finish() else return @ask_again(:early_end)
+  if @has_heard_end { return Step { action: :publish(rest) } }
+  @has_heard_end = true
+  Step { action: :reply([wire.nak]) }
+}
+
+// Before the first block, the sender may still be waiting for its invitation.
+fn Receiver.ask_again(edit self, fault: Fault) -> Step {
+  @retry(fault, [if @file.blocks == 0 { @check.invitation } else { wire.nak }])
+}
+
+fn Receiver.retry(edit self, fault: Fault, take reply: List<u8>) -> Step {
+  if @faults_in_a_row + 1 == line.max_tries {
+    failure: Failure = if fault is :early_end { :ended_early } else { :too_many_errors }
+    return Step { action: :give_up(failure), fault }
+  }
+
+  @faults_in_a_row += 1
+  Step { action: :reply(reply), fault }
+}
