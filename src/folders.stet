@@ -1,0 +1,53 @@
+// The data folder. Each transfer of a file gets an id that sorts by time.
+//
+//   inbox/ID/NAME, inbox/ID/NAME.history.json   a delivered file
+//   failed/ID.history.json                      a transfer that failed
+//   partial/ID/                                 a file that's still arriving
+import io
+import uuid
+import ./header
+
+pub type Folders { root: Path, _lock: io.Lock }
+
+// Fails if another server has the folder, since this removes the files that are still arriving.
+pub fn open(root: Path) -> Folders {
+  io.make_folders(root)
+  lock = io.lock("{root}/", 0s)
+  io.remove_tree("{root}/partial")
+  for name in ["inbox", "failed", "partial"] { io.make_folders("{root}/{name}") }
+  Folders { root, _lock: lock }
+}
+
+pub fn new_id() -> Text { "{uuid.v7(Clock.now(), Random.bytes(16))}" }
+
+pub fn Folders.record_failure(self, id: Str, report: Str) {
+  io.save("{@root}/failed/{id}.history.json", report)
+}
+
+// A file that's still arriving. It has a folder of its own, so that one rename publishes it and its
+// history together.
+pub type Draft { file: io.File, name: Text, folder: Path, destination: Path }
+
+pub fn Folders.begin_draft(self, id: Str, declared_name: [u8]) -> Draft {
+  name = header.safe_name(declared_name).utf8_lossy()
+  folder: Path = "{@root}/partial/{id}"
+  io.make_folders(folder, durable: false)
+  file = io.create_new("{folder}/{name}", replacing: none)
+  Draft { file, name, folder, destination: "{@root}/inbox/{id}" }
+}
+
+pub fn Draft.add(self, bytes: [u8]) { @file.add(bytes) }
+
+// When this returns, the file and its history will survive a power failure.
+pub fn Draft.publish(self, report: Str) {
+  @file.sync()
+  io.save("{@folder}/{@name}.history.json", report)  // This syncs the file's name too.
+  io.rename_new(@folder, @destination)
+}
+
+// Removes all of a file that failed.
+pub fn Folders.discard(self, id: Str) {
+  // A rename that reported a failure may have happened all the same.
+  if io.exists("{@root}/inbox/{id}") { io.rename("{@root}/inbox/{id}", "{@root}/partial/{id}") }
+  io.remove_tree("{@root}/partial/{id}", durable: false)
+}

@@ -1,0 +1,35 @@
+import system { FakeDisk }
+
+with Fs, Disk, FileInfo, FileControl = FakeDisk.new()
+
+test "a file and its history appear together, under a safe name" {
+  folders = open("data")
+  draft = folders.begin_draft("1", "../../run.dat")
+  draft.add("ab")
+  draft.add("c")
+  expect io.list_names("data/inbox").is_empty()
+
+  draft.publish("fine")
+  Disk.restart(0)
+  expect io.read_text("data/inbox/1/run.dat") == "abc"
+  expect io.read_text("data/inbox/1/run.dat.history.json") == "fine"
+}
+
+test "a discarded file leaves only its history" {
+  folders = open("data")
+  folders.begin_draft("1", "run.dat").add("ab")
+  folders.discard("1")
+  folders.record_failure("1", "skipped")
+  expect Fs.files.keys() == ["data/failed/1.history.json"]
+}
+
+test "a second server is refused, and a later one clears what was unfinished" {
+  first = open("data")
+  first.begin_draft("1", "run.dat").add("ab")
+  expect open("data") fails io.Error { reason: :busy, .. }
+  expect io.list_names("data/partial") == ["1"]
+
+  _ = take first
+  _ = open("data")
+  expect io.list_names("data/partial").is_empty()
+}
