@@ -7,12 +7,22 @@ pub type Fault =
   | garbage_before_block  // the block was found all the same
   | damaged_block
   | repeated_block
+  | repeated_end  // of the file before this one
   | timeout
   | early_end     // the sender ended the file before its declared length
   | cancel_heard  // the sender may have canceled
 
 // Why a transfer ended without its file.
-pub type Failure = skipped_block | ended_early | too_many_errors | too_large | canceled
+pub type Failure =
+  | skipped_block
+  | ended_early
+  | too_many_errors
+  | no_length  // the header didn't declare one
+  | too_large
+  | canceled
+  | disconnected
+  | shutdown
+  | disk_error
 
 // A longer history only counts its errors.
 const max_listed_errors = 1000

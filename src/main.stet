@@ -1,19 +1,23 @@
-// lockstep --receive HOST:PORT
+// lockstep --receive HOST:PORT [--data FOLDER]
 //
 // Exchanges batches of files with old instruments, by YMODEM over TCP.
 
 import cli
 import net
+import system
 import tasks
 import server/listener { Connection }
+import ./folders
 import ./receiving
 
 data Options is cli.Cli {
   receive: net.Address,  // where instruments connect to send files
+  data: cli.File?,       // the folder for files and their histories (data by default)
 }
 
 const listener_options: listener.Options = listener.Options {
   shutdown_timeout: 4s,
+  files_per_connection: 3,  // a file, its history and their folder
   limits: tasks.Limits { cpu: :per_slice(10s) },
 }
 
@@ -35,6 +39,8 @@ fn serve(
 
 // The exit code is 2 for a bad option, and 1 for any other failure.
 fn main() {
+  system.private_file_modes()  // so that this machine's other users can't read what it saves
   options = cli.read<Options>("lockstep")
-  serve("receiving", options.receive, connection => receiving.receive_batch(edit connection))
+  data = folders.open(options.data?.path() else "data")
+  serve("receiving", options.receive, connection => receiving.receive_batch(edit connection, data))
 }

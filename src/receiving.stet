@@ -1,11 +1,23 @@
 // Receives a batch of files from an instrument.
 import server/listener { Connection }
+import ./assembly { Assembly, FileSize }
+import ./folders { Folders }
+import ./header
+import ./history { Failure, History }
 import ./line
-import ./wire { Check }
+import ./message
+import ./receiver { Receiver }
+import ./transfer { Transfer }
+import ./wire { Block, Check }
 
 // A new connection is invited to send for a minute.
 const offer_interval = 3s
 const max_offers = 20
+
+const block_timeout = 10s
+
+// An end of file has to be heard twice, so it needs less silence after it than other bursts do.
+const end_gap = 100ms
 
 // Every fourth offer is for an instrument that knows only 8-bit sums. The offers go back to CRCs
 // after it, because an adapter may connect long before its instrument starts to listen.
@@ -13,10 +25,114 @@ fn offer(attempt: Size) -> Check {
   if attempt % 4 == 3 { :sum } else { :crc }
 }
 
-pub fn receive_batch(edit connection: Connection) {
-  for attempt in 0..max_offers {
-    line.say(edit connection, [offer(attempt).invitation])
-    connection.mark_idle()
-    _ = line.listen(edit connection, offer_interval, _ => line.quiet_gap)
+pub fn receive_batch(edit connection: Connection, data: Folders) {
+  var agreed: Check? = none
+  loop {
+    var next = Transfer(connection)
+    (first, check) = await_header(edit connection, agreed, edit next.history) else return
+    agreed = check
+    if first.number == 0 and header.parse(first.data) is :end_of_batch {
+      return line.say(edit connection, [wire.ack])
+    }
+
+    was_delivered = next.attempt(edit connection, data, (file, peer) => {
+      receive_file(edit peer, data, edit file, first, check)
+    })
+
+    if not was_delivered { return }
+    Log.line("transfer {next.id} of {next.history.name} was delivered")
+    line.say(edit connection, [wire.ack])
   }
+}
+
+// Invites the next file, and returns its first block and the checksum that it has. `agreed` is the
+// checksum of the batch's earlier files, if there were any.
+fn await_header(
+  edit connection: Connection,
+  agreed: Check?,
+  edit history: History,
+) -> (Block, Check)? {
+  (tries, timeout) = if agreed is none {
+    (max_offers, offer_interval)
+  } else {
+    (line.max_tries, block_timeout)
+  }
+
+  check = agreed else :crc
+  for attempt in 0..tries {
+    line.say(edit connection, [(agreed else offer(attempt)).invitation])
+    connection.mark_idle()
+    burst = line.listen(edit connection, timeout, bytes => gap_after(bytes, check, due: 0))
+    match message.interpret(burst, check) {
+      :block(block, 0) => return (block, check)
+      :block(block, _) if block.number == 0 => {
+        history.note(:garbage_before_block, 0)
+        return (block, check)
+      }
+      :end_of_file if agreed is not none => {
+        history.note(:repeated_end, 0)
+        line.say(edit connection, [wire.ack])
+      }
+      :block(_, _) | :end_of_file | :garbage(_) => history.note(:damaged_block, 0)
+      :cancel => history.note(:cancel_heard, 0)
+      :silence => if agreed is not none { history.note(:timeout, 0) }
+    }
+  }
+
+  none
+}
+
+// Returns once the file is published. The caller acknowledges its end.
+fn receive_file(
+  edit connection: Connection,
+  data: Folders,
+  edit file: Transfer,
+  first: Block,
+  check: Check,
+) {
+  file.history.check = check
+  if first.number != 0 { fail Failure.skipped_block }
+  declared = match header.parse(first.data) {
+    :file(found) => found
+    :no_length(name) => {
+      file.history.name = name.utf8_lossy()
+      fail Failure.no_length
+    }
+    :end_of_batch => panic("the caller ends the batch")
+  }
+
+  file.history.name = declared.name.utf8_lossy()
+  file.history.length = declared.length
+  length = FileSize.of(declared.length) else fail Failure.too_large
+  draft = data.begin_draft(file.id, declared.name)
+  var state = Receiver(Assembly(first.data, length), check)
+  line.say(edit connection, [wire.ack, check.invitation])
+
+  loop {
+    due = state.file.blocks + 1
+    burst = line.listen(edit connection, block_timeout, bytes => gap_after(bytes, check, due))
+    step = state.hear(message.interpret(burst, check))
+    if step.fault is some(fault) {
+      file.history.note(fault, if fault is :repeated_block { due - 1 } else { due })
+    }
+
+    match step.action {
+      :store(bytes) => {
+        draft.add(bytes)
+        line.say(edit connection, [wire.ack])
+      }
+      :publish(bytes) => {
+        draft.add(bytes)
+        return draft.publish(file.history.report(none))
+      }
+      :reply(bytes) => line.say(edit connection, bytes)
+      :give_up(failure) => fail failure
+    }
+  }
+}
+
+// Only the block that's due is answered at once. Anything else may have more to come.
+fn gap_after(bytes: [u8], check: Check, due: Int) -> Duration {
+  if wire.decode(bytes, check) is some(block) and block.number == due % 256 { return 0s }
+  if bytes == [wire.eot] { end_gap } else { line.quiet_gap }
 }

@@ -13,6 +13,8 @@ pub const nak: u8 = 0x15          // asks for a block again, or for a transfer w
 pub const can: u8 = 0x18          // cancels, if there are two or more
 pub const crc_request: u8 = 0x43  // the letter C, which asks for a transfer with CRCs
 
+pub const cancel: [u8; 8] = [can; 8]  // enough to outlast a lost byte or two
+
 pub const short_size = 128
 pub const long_size = 1024
 const prefix_size = 3

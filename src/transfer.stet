@@ -1,0 +1,48 @@
+// What a file's transfer keeps in either direction, and how it ends when it fails.
+import io
+import server/listener { Connection, EndReason }
+import ./folders { Folders }
+import ./history { Failure, History }
+import ./line
+import ./wire
+
+pub data Transfer { id: Text, history: History }
+
+pub fn Transfer.new(connection: Connection) -> Transfer {
+  peer = connection.address()?.text() else "unknown"
+  Transfer { id: folders.new_id(), history: History { peer, started: Clock.now() } }
+}
+
+// Runs `work`, and returns true if it succeeds. Otherwise this records the failure, and cancels the
+// batch.
+pub fn Transfer.attempt(
+  edit self,
+  edit connection: Connection,
+  data: Folders,
+  work: fn(edit Transfer, edit Connection) fails Failure | EndReason | io.Error,
+) -> Bool {
+  work(edit self, edit connection) catch e {
+    failure: Failure = match e {
+      Failure(reason) => reason
+      EndReason(_) => if listener.is_draining() { :shutdown } else { :disconnected }
+      io.Error(reason) => {
+        Log.line("transfer {@id}: {reason}")
+        :disk_error
+      }
+    }
+
+    as_cleanup(() => @record_failure(data, failure))
+    line.say(edit connection, wire.cancel)
+    return false
+  }
+
+  true
+}
+
+fn Transfer.record_failure(self, data: Folders, failure: Failure) {
+  Log.line("transfer {@id} of {@history.name} failed: {failure.name}")
+  data.discard(@id) catch e { Log.line("transfer {@id} wasn't removed: {e}") }
+  data.record_failure(@id, @history.report(failure)) catch e {
+    Log.line("transfer {@id} has no history: {e}")
+  }
+}
