@@ -31,18 +31,23 @@ pub fn listen(
   if not has_input_within(edit connection, timeout) { return burst }
 
   cutoff = Clock.monotonic() + max_burst_time
+  var longest_pause = 0s
   loop {
     chunk = connection.read_some(kept_size)
     burst.size += chunk.size
     burst.tail.extend(chunk)
     if burst.tail.size > kept_size { burst.tail.remove_range(0, burst.tail.size - kept_size) }
 
-    gap = gap_after(burst.tail)
-    if gap == 0s or Clock.monotonic() >= cutoff { return burst }
+    // A burst that trickles in may only look complete, as the start of a damaged long block can
+    // look like a short one. So the silence after it has to be longer than those within it.
+    gap = max(gap_after(burst.tail), min(longest_pause * 2, quiet_gap))
+    now = Clock.monotonic()
+    if gap == 0s or now >= cutoff { return burst }
 
     // What was said before a hang-up still counts. The next call reports the hang-up.
     has_more = has_input_within(edit connection, gap) catch :closed { false }
     if not has_more { return burst }
+    longest_pause = max(longest_pause, Clock.monotonic() - now)
   }
 }
 

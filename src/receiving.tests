@@ -1,0 +1,131 @@
+// Scenes in which an instrument sends files over a bad line.
+import server/scenarios { close, wait, write_bytes, write_bytes_until }
+import ./instrument {
+  ack, begin_file, block, cancel, delivered, end_file, eot, errors_in, histories, last_header, nak,
+  paths_in, say,
+}
+import ./main
+
+with scenarios
+
+fn with_server(scene: fn()) {
+  scenarios.run(main.main, settings: ["--receive", "127.0.0.1:8090"], scene)
+}
+
+fn failures() -> List<Failure?> { histories("failed").map(history => history.failure) }
+
+test "a file survives each kind of glitch, and its history lists them" {
+  with_server(() => {
+    parts = ["a", "b", "c"].map(letter => letter.repeat(128))
+    begin_file("a", "run", 384)
+    expect say("a", instrument.header("run", 384)) == "{ack}C"
+    expect say("a", concat(["\x01\x18\x18\x04", block(1, parts[0])])) == ack
+    expect say("a", block(1, parts[0])) == ack
+    expect say("a", block(2, parts[1])[..70]) == nak
+    expect say("a", "", timeout: 11s) == nak
+    expect say("a", block(2, parts[1])) == ack
+    expect say("a", eot) == nak
+    expect say("a", block(3, parts[2])) == ack
+    end_file("a")
+
+    expect delivered("run") == [parts.join("").into_bytes()]
+    expect errors_in("inbox") == [
+      "0 repeated_block",
+      "1 garbage_before_block",
+      "1 repeated_block",
+      "2 damaged_block",
+      "2 timeout",
+      "3 early_end",
+    ]
+  })
+}
+
+test "a block is found after more garbage than the server keeps" {
+  with_server(() => {
+    begin_file("a", "run", 2)
+    expect say("a", concat(["\x02\x01".repeat(10_000), block(1, "hi")])) == ack
+    end_file("a")
+    expect delivered("run") == [['h', 'i']]
+  })
+}
+
+test "a block of control bytes cancels nothing, whatever part of it is lost" {
+  with_server(() => {
+    data = each("\x18", "\x04").repeat(128)
+    frame = block(2, data)
+    begin_file("a", "run", 256)
+    expect say("a", block(1, data)) == ack
+    for remains in [frame[1..], frame[3..], frame[3..131], frame[3..5], frame[3..4], frame[3..5]] {
+      expect say("a", remains) == nak
+    }
+
+    expect say("a", frame) == ack
+    end_file("a")
+    expect delivered("run") == [data.repeat(2).into_bytes()]
+  })
+}
+
+test "a long block of zeros whose first byte is garbled isn't taken for a short one" {
+  with_server(() => {
+    begin_file("a", "run", 1024)
+    var frame = block(1, "\0".repeat(1024))
+    frame[0] = 1
+    for piece in frame[..399].chunks(133 / 7) { expect say("a", piece, timeout: 20ms) == "" }
+    expect say("a", frame[399..]) == "C"
+  })
+}
+
+test "a block that trickles in is taken" {
+  with_server(() => {
+    begin_file("a", "run", 2)
+    frame = block(1, "hi")
+    for piece in frame[..130].chunks(10) { expect say("a", piece, timeout: 500ms) == "" }
+    expect say("a", frame[130..]) == ack
+  })
+}
+
+test "a sender that cancels, falls silent or hangs up publishes nothing" {
+  with_server(() => {
+    for name in ["cancels", "silent", "hangs up"] {
+      begin_file(name, name, 300)
+      expect say(name, block(1, "one")) == ack
+      match name {
+        "cancels" => expect write_bytes_until(name, cancel, 12s, _ => false).bytes() == nak + cancel
+        "silent" => {
+          expect write_bytes_until(name, "", 101s, _ => false).bytes() == nak.repeat(9) + cancel
+        }
+        else => close(name)
+      }
+    }
+
+    wait(1s)
+    expect failures() == [:canceled, :too_many_errors, :disconnected]
+    expect paths_in("inbox").is_empty() and paths_in("partial").is_empty()
+  })
+}
+
+test "a file with no header, no length or too large a length is refused" {
+  with_server(() => {
+    for index, first in [
+      block(1, "data"),
+      block(0, "run", padding: 0),
+      instrument.header("run", (1 << 30) + 1),
+    ] {
+      expect say("{index}", "") == "C"
+      expect say("{index}", first) == cancel
+    }
+
+    expect failures() == [:skipped_block, :no_length, :too_large]
+    begin_file("largest", "run", 1 << 30)
+  })
+}
+
+test "a lost reply to a file's end doesn't deliver it twice" {
+  with_server(() => {
+    begin_file("a", "run", 0)
+    end_file("a")
+    expect say("a", eot) == "{ack}C"
+    expect say("a", last_header()) == ack
+    expect delivered("run").size == 1
+  })
+}
