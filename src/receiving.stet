@@ -25,6 +25,11 @@ fn offer(attempt: Size) -> Check {
   if attempt % 4 == 3 { :sum } else { :crc }
 }
 
+// The offer that an instrument heard may not be the latest, so its first block shows its choice.
+fn chosen_check(burst: line.Burst, has_offered_sum: Bool) -> Check {
+  if not has_offered_sum or message.interpret(burst, :crc) is :block(_, _) { :crc } else { :sum }
+}
+
 pub fn receive_batch(edit connection: Connection, data: Folders) {
   var agreed: Check? = none
   loop {
@@ -58,11 +63,15 @@ fn await_header(
     (line.max_tries, block_timeout)
   }
 
-  check = agreed else :crc
+  var has_offered_sum = false
   for attempt in 0..tries {
-    line.say(edit connection, [(agreed else offer(attempt)).invitation])
+    offered = agreed else offer(attempt)
+    if offered is :sum { has_offered_sum = true }
+    line.say(edit connection, [offered.invitation])
     connection.mark_idle()
-    burst = line.listen(edit connection, timeout, bytes => gap_after(bytes, check, due: 0))
+    burst =
+      line.listen(edit connection, timeout, bytes => gap_after(bytes, agreed else :crc, due: 0))
+    check = agreed else chosen_check(burst, has_offered_sum)
     match message.interpret(burst, check) {
       :block(block, 0) => return (block, check)
       :block(block, _) if block.number == 0 => {

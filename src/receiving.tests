@@ -129,3 +129,41 @@ test "a lost reply to a file's end doesn't deliver it twice" {
     expect delivered("run").size == 1
   })
 }
+
+fn ignore_offers(connection: Str, offers: Str) {
+  reply = write_bytes_until(connection, "", 1m, so_far => so_far.bytes().size == offers.size)
+  expect reply.bytes() == offers
+}
+
+test "an instrument that ignores the offer of CRCs sends its batch with sums" {
+  with_server(() => {
+    ignore_offers("a", "CCC{nak}")
+    for name in ["first", "second"] {
+      expect say("a", instrument.header(name, 2, has_crc: false)) == ack + nak
+      expect say("a", block(1, "hi")) == nak
+      expect say("a", block(1, "hi", has_crc: false)) == ack
+      expect say("a", eot) == nak
+      expect say("a", eot) == ack + nak
+      expect delivered(name) == [['h', 'i']]
+    }
+
+    expect say("a", last_header(has_crc: false)) == ack
+    expect histories("inbox").map(history => history.check) == [:sum, :sum]
+  })
+}
+
+test "an instrument may answer an earlier offer than the latest" {
+  with_server(() => {
+    ignore_offers("crc", "CCC{nak}")
+    expect say("crc", instrument.header("run", 2)) == "{ack}C"
+    ignore_offers("sum", "CCC{nak}C")
+    expect say("sum", instrument.header("run", 2, has_crc: false)) == ack + nak
+  })
+}
+
+test "a sum isn't accepted before it's offered" {
+  with_server(() => {
+    expect say("a", "") == "C"
+    expect say("a", instrument.header("run", 2, has_crc: false)) == "C"
+  })
+}
