@@ -16,6 +16,9 @@ const max_offers = 20
 
 const block_timeout = 10s
 
+// This outlasts a sender's usual timeout of 10 seconds.
+const linger_time = 15s
+
 // An end of file has to be heard twice, so it needs less silence after it than other bursts do.
 const end_gap = 100ms
 
@@ -36,9 +39,7 @@ pub fn receive_batch(edit connection: Connection, data: Folders) {
     var next = Transfer(connection)
     (first, check) = await_header(edit connection, agreed, edit next.history) else return
     agreed = check
-    if first.number == 0 and header.parse(first.data) is :end_of_batch {
-      return line.say(edit connection, [wire.ack])
-    }
+    if is_end_of_batch(first) { return end_batch(edit connection, check) }
 
     was_delivered = next.attempt(edit connection, data, (file, peer) => {
       receive_file(edit peer, data, edit file, first, check)
@@ -47,6 +48,25 @@ pub fn receive_batch(edit connection: Connection, data: Folders) {
     if not was_delivered { return }
     Log.line("transfer {next.id} of {next.history.name} was delivered")
     line.say(edit connection, [wire.ack])
+  }
+}
+
+fn is_end_of_batch(block: Block) -> Bool {
+  block.number == 0 and header.parse(block.data) is :end_of_batch
+}
+
+// Acknowledges the empty header that ends a batch, and again if the sender missed that.
+fn end_batch(edit connection: Connection, check: Check) {
+  line.say(edit connection, [wire.ack])
+  for _ in 0..line.max_tries {
+    connection.mark_idle()
+    burst = line.listen(edit connection, linger_time, _ => line.quiet_gap)
+    match message.interpret(burst, check) {
+      :block(block, _) if is_end_of_batch(block) => line.say(edit connection, [wire.ack])
+      :garbage(_) => line.say(edit connection, [wire.nak])
+      :block(_, _) | :end_of_file => return line.say(edit connection, wire.cancel)
+      :cancel | :silence => return
+    }
   }
 }
 
@@ -63,7 +83,7 @@ fn await_header(
     (line.max_tries, block_timeout)
   }
 
-  var has_offered_sum = false
+  var has_offered_sum = false, has_heard_cancel = false
   for attempt in 0..tries {
     offered = agreed else offer(attempt)
     if offered is :sum { has_offered_sum = true }
@@ -72,7 +92,11 @@ fn await_header(
     burst =
       line.listen(edit connection, timeout, bytes => gap_after(bytes, agreed else :crc, due: 0))
     check = agreed else chosen_check(burst, has_offered_sum)
-    match message.interpret(burst, check) {
+    heard = message.interpret(burst, check)
+    if has_heard_cancel and heard is :silence { break }
+    has_heard_cancel = heard is :cancel
+
+    match heard {
       :block(block, 0) => return (block, check)
       :block(block, _) if block.number == 0 => {
         history.note(:garbage_before_block, 0)
@@ -86,6 +110,10 @@ fn await_header(
       :cancel => history.note(:cancel_heard, 0)
       :silence => if agreed is not none { history.note(:timeout, 0) }
     }
+  }
+
+  if not history.errors.is_empty() {
+    Log.line("{history.peer} sent no header, after {history.errors.size} errors")
   }
 
   none

@@ -167,3 +167,34 @@ test "a sum isn't accepted before it's offered" {
     expect say("a", instrument.header("run", 2, has_crc: false)) == "C"
   })
 }
+
+test "the end of a batch is acknowledged as often as it's repeated" {
+  with_server(() => {
+    expect say("a", "") == "C"
+    expect say("a", last_header()) == ack
+    wait(10s)
+    expect say("a", last_header()[5..]) == nak
+    expect say("a", last_header()) == ack
+
+    silence = write_bytes("a", "", 16s)
+    expect silence.bytes() == "" and silence.is_closed()
+  })
+}
+
+test "a block after the end of a batch is never acknowledged" {
+  with_server(() => {
+    expect say("a", "") == "C"
+    expect say("a", last_header()) == ack
+    expect say("a", block(1, "data")) == cancel
+  })
+}
+
+test "a cancel between files ends the batch, and fails no file" {
+  with_server(() => {
+    begin_file("a", "run", 0)
+    end_file("a")
+    reply = write_bytes_until("a", cancel, 12s, _ => false)
+    expect reply.bytes() == "C" and reply.is_closed()
+    expect delivered("run").size == 1 and failures().is_empty()
+  })
+}
