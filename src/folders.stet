@@ -45,9 +45,7 @@ pub fn Draft.publish(self, report: Str) {
   io.rename_new(@folder, @destination)
 }
 
-// Removes all of a file that failed.
-pub fn Folders.discard(self, id: Str) {
-  // A rename that reported a failure may have happened all the same.
-  if io.exists("{@root}/inbox/{id}") { io.rename("{@root}/inbox/{id}", "{@root}/partial/{id}") }
-  io.remove_tree("{@root}/partial/{id}", durable: false)
-}
+// A `publish` that fails may have moved the file all the same.
+pub fn Folders.is_published(self, id: Str) -> Bool { io.exists("{@root}/inbox/{id}") }
+
+pub fn Folders.discard(self, id: Str) { io.remove_tree("{@root}/partial/{id}", durable: false) }

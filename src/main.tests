@@ -1,9 +1,12 @@
 // These tests run the real main on a simulated network, disk and clock.
-import server/scenarios { checkpoint, send_sigterm, write_bytes, write_bytes_until }
+import tasks
+import server/scenarios {
+  checkpoint, power_loss, set_disk_fault, start, send_sigterm, write_bytes, write_bytes_until,
+}
 
 import ./instrument {
-  ack, begin_file, block, cancel, delivered, end_file, header, histories, last_header, paths_in,
-  say,
+  ack, begin_file, block, cancel, delivered, end_file, eot, nak, header, histories, last_header,
+  paths_in, say,
 }
 
 with scenarios
@@ -60,5 +63,74 @@ test "a skipped block fails its file, and leaves the earlier one" {
     expect histories("inbox").map(history => history.name) == ["good"]
     expect histories("failed").map(history => history.failure) == [:skipped_block]
     expect delivered("bad").is_empty() and paths_in("partial").is_empty()
+  })
+}
+
+test "a shutdown cancels a file that's arriving, and records why" {
+  with_server(() => {
+    begin_file("a", "run", 300)
+    expect say("a", block(1, "one")) == ack
+    since = checkpoint()
+    (farewell, _) = tasks.all(() => say("a", "", timeout: 5s), () => send_sigterm())
+    expect farewell == cancel
+    expect since.exit_codes() == [0]
+    expect histories("failed").map(history => history.failure) == [:shutdown]
+    expect paths_in("inbox").is_empty() and paths_in("partial").is_empty()
+  })
+}
+
+test "a full disk cancels the file, and the next one arrives once there's room" {
+  with_server(() => {
+    begin_file("a", "run", 2)
+    expect say("a", block(1, "hi")) == ack
+    expect say("a", eot) == nak
+    set_disk_fault(:full)
+    expect say("a", eot) == cancel
+    expect paths_in("inbox").is_empty() and paths_in("partial").is_empty()
+
+    set_disk_fault(:ok)
+    expect send_file("b", "run", "hi")
+    expect delivered("run") == [['h', 'i']]
+  })
+}
+
+// Sends a file over a clean line, and returns whether its end was acknowledged.
+fn send_file(connection: Str, name: Str, contents: Str) -> Bool {
+  if say(connection, "") != "C" or say(connection, header(name, contents.size)) != "{ack}C" {
+    return false
+  }
+
+  for index, data in contents.bytes.chunks(128).list() {
+    if say(connection, block(index + 1, data)) != ack { return false }
+  }
+
+  say(connection, eot) == nak and say(connection, eot).starts_with(ack)
+}
+
+test "instruments that send the same name at once each have their file delivered" {
+  with_server(() => {
+    contents = ["a", "b", "c"].map(letter => letter.repeat(130))
+    simulate(only: [], () => {
+      expect tasks.map_index(3, i => send_file("{i}", "run", contents[i])) == [true, true, true]
+    })
+
+    expect delivered("run").map(file => file.utf8_lossy()).sorted() == contents
+  })
+}
+
+// This runs many times, with a crash, a power failure, a full disk or a failed sync at each step.
+test "whatever fails, a file is published whole or not at all, and an acknowledged one is kept" {
+  with_server(() => {
+    contents = "x".repeat(130)
+    was_acknowledged = simulate(() => send_file("a", "run", contents))
+    power_loss()
+    start([])
+
+    if was_acknowledged or not paths_in("inbox").is_empty() {
+      expect delivered("run") == [copy contents.bytes]
+      expect histories("inbox").size == 1 and histories("failed").is_empty()
+    }
+
+    expect paths_in("partial").is_empty()
   })
 }

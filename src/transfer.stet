@@ -31,7 +31,10 @@ pub fn Transfer.attempt(
       }
     }
 
-    as_cleanup(() => @record_failure(data, failure))
+    as_cleanup(() => @record_failure(data, failure)) catch unsaved {
+      Log.line("transfer {@id} has no history: {unsaved}")
+    }
+
     line.say(edit connection, wire.cancel)
     return false
   }
@@ -40,9 +43,12 @@ pub fn Transfer.attempt(
 }
 
 fn Transfer.record_failure(self, data: Folders, failure: Failure) {
+  // A reader may already have a file that's in the inbox, so it stays, and hasn't failed.
+  if data.is_published(@id) {
+    return Log.line("transfer {@id} of {@history.name} was published, but may not be on the disk")
+  }
+
   Log.line("transfer {@id} of {@history.name} failed: {failure.name}")
   data.discard(@id) catch e { Log.line("transfer {@id} wasn't removed: {e}") }
-  data.record_failure(@id, @history.report(failure)) catch e {
-    Log.line("transfer {@id} has no history: {e}")
-  }
+  data.record_failure(@id, @history.report(failure))
 }
