@@ -118,19 +118,32 @@ test "instruments that send the same name at once each have their file delivered
   })
 }
 
+fn expect_all_or_nothing(contents: Str, was_acknowledged: Bool) {
+  power_loss()
+  start([])
+  if was_acknowledged or not paths_in("inbox").is_empty() {
+    expect delivered("run") == [copy contents.bytes]
+    expect histories("inbox").size == 1 and histories("failed").is_empty()
+  }
+
+  expect paths_in("partial").is_empty()
+}
+
 // This runs many times, with a crash, a power failure, a full disk or a failed sync at each step.
 test "whatever fails, a file is published whole or not at all, and an acknowledged one is kept" {
   with_server(() => {
     contents = "x".repeat(130)
-    was_acknowledged = simulate(() => send_file("a", "run", contents))
-    power_loss()
-    start([])
+    expect_all_or_nothing(contents, simulate(() => send_file("a", "run", contents)))
+  })
+}
 
-    if was_acknowledged or not paths_in("inbox").is_empty() {
-      expect delivered("run") == [copy contents.bytes]
-      expect histories("inbox").size == 1 and histories("failed").is_empty()
-    }
-
-    expect paths_in("partial").is_empty()
+test "a file whose last sync fails after it's published isn't recorded as failed" {
+  with_server(() => {
+    was_acknowledged = simulate(
+      replay: "error(Disk.sync_yielding, 6, failed(other))",
+      () => send_file("a", "run", "hi"),
+    )
+    expect not was_acknowledged and delivered("run").size == 1
+    expect_all_or_nothing("hi", was_acknowledged)
   })
 }
