@@ -2,6 +2,8 @@
 // Other fields may follow after a space, and are ignored.
 must not panic
 
+import ./wire
+
 pub data Header { name: List<u8>, length: Size }
 
 pub type Announcement = file(Header) | end_of_batch | no_length(name: List<u8>)
@@ -45,3 +47,6 @@ pub fn safe_name(name: [u8]) -> List<u8> {
   if safe[0] == '.' { safe[0] = '_' }
   safe
 }
+
+// Returns the data of a file's block 0, or none if the name doesn't fit in one.
+pub fn write(name: Str, length: Size) -> wire.Payload? { wire.pad("{name}\0{length}\0", filler: 0) }

@@ -28,3 +28,10 @@ test "a name is made safe" {
 
   expect safe_name("n".repeat(900)) == "n".repeat(200)
 }
+
+test "a header reads back, in a long block if it needs one" (length: Size) {
+  for (name, size) in [("run.dat", 128), ("n".repeat(255)[..], 1024)] {
+    data = write(name, length) else panic("it fits")
+    expect data.size == size and parse(data) == file(name, length)
+  }
+}

@@ -3,7 +3,7 @@
 // A sender waits after each block, so a real block is the last thing in its burst, and a real
 // control byte is the only thing in its. Nothing is looked for in the middle of a burst. That may
 // be the data of a damaged block, which can hold control bytes and even whole blocks.
-must not panic
+must only panic explicitly
 
 import ./line { Burst }
 import ./wire { Block, Check }

@@ -32,6 +32,17 @@ pub fn frame_size(data_size: u16, check: Check) -> Size {
 pub type Payload = List<u8> where it.size == short_size or it.size == long_size
 pub data Block { number: u8, data: Payload }
 
+// Fills the smaller size of block that holds `data`. Returns none if neither does.
+pub fn pad(data: [u8], filler: u8) -> Payload? {
+  claim (result is none) == (data.size > 1024)
+  claim if result is some(padded) { padded.starts_with(data) }
+
+  if data.size > long_size { return none }
+  var padded = copy data
+  padded.grow_to(if data.size <= short_size { short_size } else { long_size }, filler)
+  padded
+}
+
 const crc16 = crc.HighCrc.of(0x1021, 16)
 
 fn checksum(data: [u8], check: Check) -> List<u8> {
