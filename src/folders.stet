@@ -1,6 +1,8 @@
 // The data folder. Each transfer of a file gets an id that sorts by time.
 //
 //   inbox/ID/NAME, inbox/ID/NAME.history.json   a delivered file
+//   outbox/NAME                                 a file to send
+//   sent/ID.history.json                        a file that an instrument accepted
 //   failed/ID.history.json                      a transfer that failed
 //   partial/ID/                                 a file that's still arriving
 import io
@@ -14,7 +16,7 @@ pub fn open(root: Path) -> Folders {
   io.make_folders(root)
   lock = io.lock("{root}/", 0s)
   io.remove_tree("{root}/partial")
-  for name in ["inbox", "failed", "partial"] { io.make_folders("{root}/{name}") }
+  for name in ["inbox", "outbox", "sent", "failed", "partial"] { io.make_folders("{root}/{name}") }
   Folders { root, _lock: lock }
 }
 
@@ -22,6 +24,22 @@ pub fn new_id() -> Text { "{uuid.v7(Clock.now(), Random.bytes(16))}" }
 
 pub fn Folders.record_failure(self, id: Str, report: Str) {
   io.save("{@root}/failed/{id}.history.json", report)
+}
+
+pub fn Folders.record_sent(self, id: Str, report: Str) {
+  io.save("{@root}/sent/{id}.history.json", report)
+}
+
+// Leaves out hidden files, so that a file can be written under such a name and then renamed.
+pub fn Folders.outbox_names(self) -> List<Text> {
+  io.list("{@root}/outbox")
+    .filter(entry => entry.stat.kind is :file and not entry.name.starts_with("."))
+    .map(entry => entry.name)
+}
+
+// Returns none if the file has been removed.
+pub fn Folders.open_outgoing(self, name: Str) -> io.File? {
+  io.open("{@root}/outbox/{name}") catch io.Error { reason: :missing, .. } { return none }
 }
 
 // A file that's still arriving. It has a folder of its own, so that one rename publishes it and its

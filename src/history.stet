@@ -9,6 +9,8 @@ pub type Fault =
   | repeated_block
   | repeated_end  // of the file before this one
   | timeout
+  | rejected_block  // the receiver asked for it again
+  | garbled_reply
   | early_end     // the sender ended the file before its declared length
   | cancel_heard  // the sender may have canceled
 
@@ -23,6 +25,7 @@ pub type Failure =
   | disconnected
   | shutdown
   | disk_error
+  | file_changed  // while it was being sent
 
 // A longer history only counts its errors.
 const max_listed_errors = 1000
@@ -30,7 +33,10 @@ const max_listed_errors = 1000
 // `block` counts from the header, which is 0, and doesn't wrap around.
 pub data Incident { at: Moment, block: Size, kind: Fault }
 
+pub type Direction = incoming | outgoing
+
 pub data History is Json {
+  direction: Direction,
   name: Text = "",  // as it was on the line, which may not be a safe name for a file
   length: Size? = none,
   peer: Text,
@@ -53,7 +59,7 @@ pub fn History.report(self, failure: Failure?) -> Text {
 }
 
 test "a long history lists its first errors, and counts them all" {
-  var history = History { peer: "", started: Clock.now() }
+  var history = History { direction: :incoming, peer: "", started: Clock.now() }
   for block in 0..1500 { history.note(:timeout, block) }
 
   saved = json.decode<History>(history.report(:canceled))

@@ -1,4 +1,4 @@
-// lockstep --receive HOST:PORT [--data FOLDER]
+// lockstep --receive HOST:PORT [--send HOST:PORT] [--data FOLDER]
 //
 // Exchanges batches of files with old instruments, by YMODEM over TCP.
 
@@ -9,9 +9,11 @@ import tasks
 import server/listener { Connection }
 import ./folders
 import ./receiving
+import ./sending
 
 data Options is cli.Cli {
   receive: net.Address,  // where instruments connect to send files
+  send: net.Address?,    // where instruments connect to get the outbox
   data: cli.File?,       // the folder for files and their histories (data by default)
 }
 
@@ -42,5 +44,10 @@ fn main() {
   system.private_file_modes()  // so that this machine's other users can't read what it saves
   options = cli.read<Options>("lockstep")
   data = folders.open(options.data?.path() else "data")
-  serve("receiving", options.receive, connection => receiving.receive_batch(edit connection, data))
+  _ = tasks.all(
+    () => serve("receiving", options.receive, peer => receiving.receive_batch(edit peer, data)),
+    () => if options.send is some(address) {
+      serve("sending", address, peer => sending.send_batch(edit peer, data))
+    },
+  )
 }

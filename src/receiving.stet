@@ -36,7 +36,7 @@ fn chosen_check(burst: line.Burst, has_offered_sum: Bool) -> Check {
 pub fn receive_batch(edit connection: Connection, data: Folders) {
   var agreed: Check? = none
   loop {
-    var next = Transfer(connection)
+    var next = Transfer(connection, :incoming)
     (first, check) = await_header(edit connection, agreed, edit next.history) else return
     agreed = check
     if is_end_of_batch(first) { return end_batch(edit connection, check) }

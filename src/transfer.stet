@@ -2,15 +2,15 @@
 import io
 import server/listener { Connection, EndReason }
 import ./folders { Folders }
-import ./history { Failure, History }
+import ./history { Direction, Failure, History }
 import ./line
 import ./wire
 
 pub data Transfer { id: Text, history: History }
 
-pub fn Transfer.new(connection: Connection) -> Transfer {
+pub fn Transfer.new(connection: Connection, direction: Direction) -> Transfer {
   peer = connection.address()?.text() else "unknown"
-  Transfer { id: folders.new_id(), history: History { peer, started: Clock.now() } }
+  Transfer { id: folders.new_id(), history: History { direction, peer, started: Clock.now() } }
 }
 
 // Runs `work`, and returns true if it succeeds. Otherwise this records the failure, and cancels the

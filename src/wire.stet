@@ -11,6 +11,7 @@ pub const ack: u8 = 0x06
 pub const backspace: u8 = 0x08
 pub const nak: u8 = 0x15          // asks for a block again, or for a transfer with 8-bit sums
 pub const can: u8 = 0x18          // cancels, if there are two or more
+pub const padding: u8 = 0x1a      // fills a file's last block
 pub const crc_request: u8 = 0x43  // the letter C, which asks for a transfer with CRCs
 
 pub const cancel: [u8; 8] = [can; 8]  // enough to outlast a lost byte or two

@@ -1,0 +1,98 @@
+// Gets one message at a time across to a receiver, whose replies may be lost or garbled.
+import server/listener { Connection }
+import ./history { Failure, Fault, History }
+import ./line
+import ./reply { Reply }
+import ./wire { Block, Check }
+
+// This is longer than a receiver's usual 10 seconds, so that its NAK doesn't cross with a repeat.
+const reply_timeout = 15s
+
+const start_timeout = 60s
+
+pub type Packet = block(Block) | end_of_file
+
+pub type Sender {
+  pub readonly check: Check,
+  is_invited: Bool = true,  // whether the receiver has asked for more since its last ACK
+}
+
+fn hear(edit connection: Connection, timeout: Duration) -> Reply {
+  burst = line.listen(edit connection, timeout, bytes => {
+    if reply.interpret(bytes) is :accepted(_) | :request(_) { 0s } else { line.quiet_gap }
+  })
+
+  reply.interpret(burst.tail)
+}
+
+// Waits for a receiver to ask for a batch. Returns none if none does.
+pub fn await_receiver(edit connection: Connection) -> Sender? {
+  deadline = Clock.monotonic() + start_timeout
+  while Clock.monotonic() < deadline {
+    connection.mark_idle()
+    match hear(edit connection, deadline - Clock.monotonic()) {
+      :request(check) => return Sender { check }
+      :cancel => return none
+      :accepted(_) | :garbled | :silence => {}
+    }
+  }
+
+  none
+}
+
+// A receiver asks for what comes after a header or a file's end. If that request is garbled or
+// lost, it's safe to go on without it.
+pub fn Sender.await_invitation(
+  edit self,
+  edit connection: Connection,
+  edit history: History,
+  index: Size,
+) {
+  if @is_invited { return }
+  match hear(edit connection, reply_timeout) {
+    :request(_) => {}
+    :cancel => fail Failure.canceled
+    :accepted(_) | :garbled => history.note(:garbled_reply, index)
+    :silence => history.note(:timeout, index)
+  }
+}
+
+fn frame(packet: Packet, check: Check) -> List<u8> {
+  match packet {
+    :block(block) => wire.encode(block, check)
+    :end_of_file => [wire.eot]
+  }
+}
+
+// Sends the packet until it's accepted, and returns whether it met any error. `index` is its place
+// in the file, for the history.
+pub fn Sender.deliver(
+  edit self,
+  edit connection: Connection,
+  edit history: History,
+  index: Size,
+  packet: Packet,
+) -> Bool {
+  var errors = 0
+  for attempt in 0..line.max_tries {
+    line.say(edit connection, frame(packet, @check))
+    fault: Fault = match hear(edit connection, reply_timeout) {
+      :accepted(is_invited) => {
+        @is_invited = is_invited
+        return errors > 0
+      }
+      :cancel => fail Failure.canceled
+
+      // It's usual to ask for a file's end twice.
+      :request(:sum) if packet is :end_of_file and attempt == 0 => continue
+      :request(_) => :rejected_block
+      :garbled => :garbled_reply
+      :silence => :timeout
+    }
+
+    history.note(fault, index)
+    errors += 1
+  }
+
+  fail Failure.too_many_errors
+}

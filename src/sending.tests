@@ -1,0 +1,72 @@
+// Scenes in which an instrument asks for the outbox.
+import server/scenarios { connect_to, remove_file, write_bytes, write_file }
+import ./instrument { ack, block, cancel, eot, errors_in, histories, last_header, nak, say }
+import ./main
+
+with scenarios
+
+// The connections "a" and "b" go to the sending port.
+fn with_outbox(files: [(Str, Str)], scene: fn()) {
+  scenarios.run(
+    main.main,
+    settings: ["--receive", "127.0.0.1:8090", "--send", "127.0.0.1:9000"],
+    () => {
+      for (name, contents) in files { write_file("data/outbox/{name}", contents) }
+      for name in ["a", "b"] { connect_to(name, 9000) }
+      scene()
+    },
+  )
+}
+
+fn failures() -> List<Failure?> { histories("failed").map(history => history.failure) }
+
+test "each instrument gets the outbox in order, with the checksum that it asks for" {
+  with_outbox([("two", ""), ("one", "hi"), (".draft", "x"), ("old/three", "x")], () => {
+    for (name, invitation, has_crc) in [("a", "C", true), ("b", nak, false)] {
+      expect say(name, invitation) == instrument.header("one", 2, has_crc)
+      expect say(name, ack) == ""
+      expect say(name, invitation) == block(1, "hi", has_crc)
+      expect say(name, ack) == eot
+      expect say(name, nak) == eot
+      expect say(name, ack + invitation) == instrument.header("two", 0, has_crc)
+      expect say(name, ack + invitation) == eot
+      expect say(name, ack + invitation) == last_header(has_crc)
+      expect write_bytes(name, ack, 1s).is_closed()
+    }
+
+    expect histories("sent").map(history => history.name) == ["one", "two", "one", "two"]
+    expect histories("sent").all(history => history.errors.is_empty())
+  })
+}
+
+test "a receiver that cancels, or refuses a block ten times, fails the file" {
+  with_outbox([("run", "hi")], () => {
+    for name in ["a", "b"] { expect say(name, "C") == instrument.header("run", 2) }
+    expect say("a", "\x18\x18") == cancel
+    expect say("b", "{ack}C") == block(1, "hi")
+    for _ in 0..9 { expect say("b", nak) == block(1, "hi") }
+
+    expect say("b", nak) == cancel
+    expect failures() == [:canceled, :too_many_errors]
+    expect histories("sent").is_empty()
+  })
+}
+
+test "a file that's removed before its turn is left out" {
+  with_outbox([("one", ""), ("two", "")], () => {
+    expect say("a", "C") == instrument.header("one", 0)
+    remove_file("data/outbox/two")
+    expect say("a", "{ack}C") == eot
+    expect say("a", "{ack}C") == last_header()
+  })
+}
+
+test "a file that changes while it's being sent is canceled" {
+  with_outbox([("run", "hi")], () => {
+    expect say("a", "C") == instrument.header("run", 2)
+    expect say("a", "{ack}C") == block(1, "hi")
+    write_file("data/outbox/run", "hello")
+    expect say("a", ack) == cancel
+    expect failures() == [:file_changed]
+  })
+}
