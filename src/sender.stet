@@ -73,12 +73,17 @@ pub fn Sender.deliver(
   index: Size,
   packet: Packet,
 ) -> Bool {
+  started = Clock.monotonic()
   var errors = 0
   for attempt in 0..line.max_tries {
     line.say(edit connection, frame(packet, @check))
     fault: Fault = match hear(edit connection, reply_timeout) {
       :accepted(is_invited) => {
         @is_invited = is_invited
+        if errors > 0 {
+          @discard_late_replies(edit connection, errors, Clock.monotonic() - started)
+        }
+
         return errors > 0
       }
       :cancel => fail Failure.canceled
@@ -95,4 +100,29 @@ pub fn Sender.deliver(
   }
 
   fail Failure.too_many_errors
+}
+
+// Replies have no numbers. If a packet was repeated because of noise or a delay, each copy may be
+// acknowledged, and a late ACK would pass for the next packet's. So this waits for those, for as
+// long as the first took, plus the silence that a receiver may wait for before it answers.
+fn Sender.discard_late_replies(
+  edit self,
+  edit connection: Connection,
+  repeats: Int,
+  first_took: Duration,
+) {
+  patience = min(first_took + line.quiet_gap + 500ms, reply_timeout)
+  var unanswered = repeats, deadline = Clock.monotonic() + patience
+  while Clock.monotonic() < deadline {
+    match hear(edit connection, deadline - Clock.monotonic()) {
+      :cancel => fail Failure.canceled
+      :accepted(_) | :garbled if unanswered > 0 => {
+        unanswered -= 1
+        deadline = Clock.monotonic() + patience
+      }
+      :accepted(_) | :garbled | :request(_) | :silence => {}
+    }
+  }
+
+  @is_invited = true  // Any invitation was among those replies.
 }

@@ -1,5 +1,5 @@
 // Scenes in which an instrument asks for the outbox.
-import server/scenarios { connect_to, remove_file, write_bytes, write_file }
+import server/scenarios { connect_to, remove_file, wait, write_bytes, write_file }
 import ./instrument { ack, block, cancel, eot, errors_in, histories, last_header, nak, say }
 import ./main
 
@@ -68,5 +68,59 @@ test "a file that changes while it's being sent is canceled" {
     write_file("data/outbox/run", "hello")
     expect say("a", ack) == cancel
     expect failures() == [:file_changed]
+  })
+}
+
+// After a repeat, the server waits a while for late replies before it goes on.
+const late = 20s
+
+test "a garbled, refused or lost reply gets the same block again" {
+  with_outbox([("run", "hi")], () => {
+    expect say("a", "C") == instrument.header("run", 2)
+    expect say("a", "{ack}C") == block(1, "hi")
+    for answer in ["\x07", "x{ack}", "\x18", nak, ""] {
+      expect say("a", answer, late) == block(1, "hi")
+    }
+
+    expect say("a", ack, late) == eot
+    expect say("a", "{ack}C") == last_header()
+    expect errors_in("sent") == [
+      "1 garbled_reply",
+      "1 garbled_reply",
+      "1 garbled_reply",
+      "1 rejected_block",
+      "1 timeout",
+    ]
+  })
+}
+
+test "when noise has a block sent twice, the second ACK isn't taken for the next block's" {
+  with_outbox([("run", "a".repeat(128) + "b")], () => {
+    first = block(1, "a".repeat(128))
+    expect say("a", "C") == instrument.header("run", 129)
+    expect say("a", "{ack}C") == first
+
+    // Each copy takes three seconds to cross the serial line, and this NAK is noise.
+    expect say("a", nak) == first
+    wait(3s)
+    expect say("a", ack, 3s) == ""
+    expect say("a", ack, late) == block(2, "b")
+    expect say("a", nak) == block(2, "b")
+  })
+}
+
+test "blocks drop to short ones after an error, but never while one is being repeated" {
+  with_outbox([("run", "x".repeat(8192))], () => {
+    short = "x".repeat(128)
+    long = "x".repeat(1024)
+    expect say("a", "C") == instrument.header("run", 8192)
+    expect say("a", "{ack}C") == block(1, short)
+    for index in 2..=32 { expect say("a", ack) == block(index, short) }
+
+    expect say("a", ack) == block(33, long)
+    expect say("a", ack) == block(34, long)
+    for _ in 0..5 { expect say("a", nak) == block(34, long) }
+
+    expect say("a", ack, late) == block(35, short)
   })
 }
