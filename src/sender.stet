@@ -14,7 +14,8 @@ pub type Packet = block(Block) | end_of_file
 
 pub type Sender {
   pub readonly check: Check,
-  is_invited: Bool = true,  // whether the receiver has asked for more since its last ACK
+  is_check_agreed: Bool = false,  // whether the receiver has accepted a block with it
+  is_invited: Bool = true,        // whether the receiver has asked for more since its last ACK
 }
 
 fn hear(edit connection: Connection, timeout: Duration) -> Reply {
@@ -57,6 +58,17 @@ pub fn Sender.await_invitation(
   }
 }
 
+// The request that started the batch may have been noise, or the receiver may have fallen back to
+// sums since. A C is clear, but a NAK may only mean that the header was damaged. So if those go on,
+// the two checksums take turns.
+table check_to_try(last: Check, asked: Check, attempt: Size) -> Check {
+  _    | :crc | _     => :crc
+  :crc | :sum | 0..=1 => :crc
+  :crc | :sum | _     => :sum
+  :sum | :sum | 0..=1 => :sum
+  :sum | :sum | _     => :crc
+}
+
 fn frame(packet: Packet, check: Check) -> List<u8> {
   match packet {
     :block(block) => wire.encode(block, check)
@@ -79,6 +91,7 @@ pub fn Sender.deliver(
     line.say(edit connection, frame(packet, @check))
     fault: Fault = match hear(edit connection, reply_timeout) {
       :accepted(is_invited) => {
+        @is_check_agreed = true
         @is_invited = is_invited
         if errors > 0 {
           @discard_late_replies(edit connection, errors, Clock.monotonic() - started)
@@ -90,7 +103,10 @@ pub fn Sender.deliver(
 
       // It's usual to ask for a file's end twice.
       :request(:sum) if packet is :end_of_file and attempt == 0 => continue
-      :request(_) => :rejected_block
+      :request(asked) => {
+        if not @is_check_agreed { @check = check_to_try(@check, asked, attempt) }
+        :rejected_block
+      }
       :garbled => :garbled_reply
       :silence => :timeout
     }

@@ -38,11 +38,11 @@ fn Batch.send_file(edit self, edit connection: Connection, edit history: History
   opened = file.stat()
   length = Size(opened.size)
   history.length = length
-  history.check = @sender.check
 
   first = header.write(history.name, length) else panic("a disk's names fit in a long block")
   @sender.await_invitation(edit connection, edit history, 0)
   _ = @sender.deliver(edit connection, edit history, 0, :block(Block { number: 0, data: first }))
+  history.check = @sender.check
   @sender.await_invitation(edit connection, edit history, 1)
 
   var offset: Size = 0, index: Size = 1

@@ -1,4 +1,5 @@
 // Scenes in which an instrument asks for the outbox.
+import tasks
 import server/scenarios { connect_to, remove_file, wait, write_bytes, write_file }
 import ./instrument { ack, block, cancel, eot, errors_in, histories, last_header, nak, say }
 import ./main
@@ -122,5 +123,35 @@ test "blocks drop to short ones after an error, but never while one is being rep
     for _ in 0..5 { expect say("a", nak) == block(34, long) }
 
     expect say("a", ack, late) == block(35, short)
+  })
+}
+
+test "a batch that noise started with sums changes to CRCs, and keeps them once they're accepted" {
+  with_outbox([("run", "hi")], () => {
+    expect say("a", nak) == instrument.header("run", 2, has_crc: false)
+    expect say("a", "C") == instrument.header("run", 2)
+    expect say("a", "{ack}C", late) == block(1, "hi")
+    for _ in 0..5 { expect say("a", nak) == block(1, "hi") }
+  })
+}
+
+test "a receiver that keeps refusing a header with a CRC is tried with a sum" {
+  with_outbox([("run", "hi")], () => {
+    for request in ["C", nak, nak] { expect say("a", request) == instrument.header("run", 2) }
+
+    expect say("a", nak) == instrument.header("run", 2, has_crc: false)
+    expect say("a", ack + nak, late) == block(1, "hi", has_crc: false)
+  })
+}
+
+test "two instruments get the outbox at once" {
+  with_outbox([("run", "hi")], () => {
+    heard = simulate(only: [], () => tasks.map(["a", "b"], name => {
+      ["C", "{ack}C", ack, "{ack}C"].map(answer => say(name, answer))
+    }))
+
+    batch = [instrument.header("run", 2), block(1, "hi"), copy eot.bytes, last_header()]
+    expect heard.all(packets => packets == batch)
+    expect histories("sent").size == 2
   })
 }
