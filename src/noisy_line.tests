@@ -71,7 +71,7 @@ fn send_until_accepted(packet: [u8], glitches: [Glitch]) {
   expect say("a", packet).starts_with(ack)
 }
 
-test "the server receives a file exactly" (parts: Parts, padding: u8, at_end: Glitches) {
+fn expect_upload(parts: [Part], padding: u8, at_end: [Glitch]) {
   scenarios.run(main.main, settings: flags, () => {
     pieces = parts.map(part => filled(part.filler, if part.is_long { 1024 } else { 128 }))
     var file = pieces.flat_map(piece => copy piece)
@@ -87,6 +87,21 @@ test "the server receives a file exactly" (parts: Parts, padding: u8, at_end: Gl
     expect delivered("run") == [file]
     expect histories("failed").is_empty()
   })
+}
+
+test "the server receives a file exactly" (parts: Parts, padding: u8, at_end: Glitches) {
+  expect_upload(parts, padding, at_end)
+}
+
+test "errors in a block's repeats don't use up the next block's tries" {
+  first = Part {
+    filler: :zeros,
+    is_long: false,
+    glitches: [:lose_reply, :stall(1), :stall(1), :stall(1)],
+  }
+
+  second = Part { filler: :counting, is_long: false, glitches: [:stall(1), :lose(0, 0)] }
+  expect_upload([first, second], 0, [])
 }
 
 type Mishap = block_damaged | ack_lost | ack_garbled(u8) | early_nak | early_noise(u8)

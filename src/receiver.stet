@@ -18,10 +18,11 @@ pub data Step { action: Action, fault: Fault? = none }
 pub type Receiver {
   pub readonly file: Assembly,
   pub readonly check: Check,
-  pub readonly faults_in_a_row: Size = 0,
+  pub readonly faults_in_a_row: Size = 0,       // with no good block between them
+  repeats: Size = 0,                            // of the last block
   pub readonly has_heard_cancel: Bool = false,  // in the last message
   has_heard_end: Bool = false,                  // since the last block
-} where faults_in_a_row < line.max_tries
+} where faults_in_a_row < line.max_tries and repeats < line.max_tries
 
 pub fn Receiver.new(take file: Assembly, check: Check) -> Receiver { Receiver { file, check } }
 
@@ -86,22 +87,30 @@ fn Receiver.hear_block(edit self, block: Block, is_alone: Bool) -> Step {
   match @file.add(block) {
     :next(bytes) => {
       @faults_in_a_row = 0
+      @repeats = 0
       @has_heard_end = false
       Step { action: :store(bytes), fault: if is_alone { none } else { :garbage_before_block } }
     }
-    :repeat => {
-      @has_heard_end = false
-
-      // A sender that repeats the header has missed the invitation after it too.
-      reply: List<u8> = if @file.blocks == 0 { [wire.ack, @check.invitation] } else { [wire.ack] }
-      @retry(:repeated_block, reply)
-    }
+    :repeat => @hear_repeat()
 
     // After garbage, it may be just a part of another block's data. A real one will come again.
     :out_of_sequence if not is_alone => @ask_again(:damaged_block)
     :out_of_sequence => Step { action: :give_up(:skipped_block) }
     :too_large => Step { action: :give_up(:too_large) }
   }
+}
+
+// The sender goes on to the next block after this, which gets all of its own tries.
+fn Receiver.hear_repeat(edit self) -> Step {
+  fault = Fault.repeated_block
+  if @repeats + 1 == line.max_tries { return Step { action: :give_up(:too_many_errors), fault } }
+  @repeats += 1
+  @faults_in_a_row = 0
+  @has_heard_end = false
+
+  // A sender that repeats the header has missed the invitation after it too.
+  reply: List<u8> = if @file.blocks == 0 { [wire.ack, @check.invitation] } else { [wire.ack] }
+  Step { action: :reply(reply), fault }
 }
 
 // The end of a file has no checksum, so the sender is asked to say it twice.
@@ -112,17 +121,14 @@ fn Receiver.hear_end(edit self) -> Step {
   Step { action: :reply([wire.nak]) }
 }
 
-// Before the first block, the sender may still be waiting for its invitation.
 fn Receiver.ask_again(edit self, fault: Fault) -> Step {
-  @retry(fault, [if @file.blocks == 0 { @check.invitation } else { wire.nak }])
-}
-
-fn Receiver.retry(edit self, fault: Fault, take reply: List<u8>) -> Step {
   if @faults_in_a_row + 1 == line.max_tries {
     failure: Failure = if fault is :early_end { :ended_early } else { :too_many_errors }
     return Step { action: :give_up(failure), fault }
   }
 
   @faults_in_a_row += 1
-  Step { action: :reply(reply), fault }
+
+  // Before the first block, the sender may still be waiting for its invitation.
+  Step { action: :reply([if @file.blocks == 0 { @check.invitation } else { wire.nak }]), fault }
 }
