@@ -1,7 +1,7 @@
 // Receives a batch of files from an instrument.
 import server/listener { Connection }
 import ./assembly { Assembly, FileSize }
-import ./folders { Folders }
+import ./folders { Draft, Folders }
 import ./header
 import ./history { Failure, History }
 import ./line
@@ -127,6 +127,19 @@ fn receive_file(
   first: Block,
   check: Check,
 ) {
+  // Only what the receiver released is written, and only a file that it found whole is published.
+  claim before Draft.add(_, bytes) {
+    last Receiver.hear returned step
+      and step.action is :store(given) | :publish(given)
+      and given == bytes
+  }
+
+  claim before Draft.publish(_, _) {
+    last Receiver.hear returned step and step.action is :publish(_)
+  }
+
+  claim if succeeds { Draft.publish returned _ }
+
   file.history.check = check
   if first.number != 0 { fail Failure.skipped_block }
   declared = match header.parse(first.data) {

@@ -85,6 +85,10 @@ pub fn Sender.deliver(
   index: Size,
   packet: Packet,
 ) -> Bool {
+  // Every copy has the same number and data, and only an ACK lets the sender go on.
+  claim before line.say(_, bytes) { bytes == frame(packet, :crc) or bytes == frame(packet, :sum) }
+  claim if succeeds { hear returned :accepted(_) }
+
   started = Clock.monotonic()
   var errors = 0
   for attempt in 0..line.max_tries {
