@@ -1,5 +1,5 @@
 // Receives a batch of files from an instrument.
-import server/listener { Connection }
+import server/listener { Connection, EndReason }
 import ./assembly { Assembly, FileSize }
 import ./folders { Draft, Folders }
 import ./header
@@ -158,26 +158,31 @@ fn receive_file(
   var state = Receiver(Assembly(first.data, length), check)
   line.say(edit connection, [wire.ack, check.invitation])
 
-  loop {
-    due = state.file.blocks + 1
-    burst = line.listen(edit connection, block_timeout, bytes => gap_after(bytes, check, due))
-    step = state.hear(message.interpret(burst, check))
-    if step.fault is some(fault) {
-      file.history.note(fault, if fault is :repeated_block { due - 1 } else { due })
-    }
+  {
+    loop {
+      due = state.file.blocks + 1
+      burst = line.listen(edit connection, block_timeout, bytes => gap_after(bytes, check, due))
+      step = state.hear(message.interpret(burst, check))
+      if step.fault is some(fault) {
+        file.history.note(fault, if fault is :repeated_block { due - 1 } else { due })
+      }
 
-    match step.action {
-      :store(bytes) => {
-        draft.add(bytes)
-        line.say(edit connection, [wire.ack])
+      match step.action {
+        :store(bytes) => {
+          draft.add(bytes)
+          line.say(edit connection, [wire.ack])
+        }
+        :publish(bytes) => {
+          draft.add(bytes)
+          return draft.publish(file.history.report(none))
+        }
+        :reply(bytes) => line.say(edit connection, bytes)
+        :give_up(failure) => fail failure
       }
-      :publish(bytes) => {
-        draft.add(bytes)
-        return draft.publish(file.history.report(none))
-      }
-      :reply(bytes) => line.say(edit connection, bytes)
-      :give_up(failure) => fail failure
     }
+  } catch EndReason(reason) {
+    if state.has_heard_cancel { fail Failure.canceled }  // It hung up in place of falling silent.
+    fail reason
   }
 }
 

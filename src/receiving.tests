@@ -198,3 +198,37 @@ test "a cancel between files ends the batch, and fails no file" {
     expect delivered("run").size == 1 and failures().is_empty()
   })
 }
+
+test "a sender that cancels and hangs up at once has canceled" {
+  with_server(() => {
+    begin_file("a", "run", 2)
+    _ = say("a", cancel, timeout: 10ms)
+    close("a")
+    wait(1s)
+    expect failures() == [:canceled]
+  })
+}
+
+test "a header is found after garbage, and the file's history says so" {
+  with_server(() => {
+    expect say("a", "") == "C"
+    expect say("a", "READY\r\n") == "C"
+    expect say("a", concat(["sb run\r\n", instrument.header("run", 0)])) == "{ack}C"
+    end_file("a")
+    expect errors_in("inbox") == ["0 damaged_block", "0 garbage_before_block"]
+  })
+}
+
+test "a line that never falls silent is given up on" {
+  with_server(() => {
+    begin_file("a", "run", 2)
+    var answers = List<u8>()
+    for _ in 0..800 {
+      answers.extend(say("a", "x", timeout: 900ms))
+      if answers.ends_with(cancel) { break }
+    }
+
+    expect answers == "C".repeat(9) + cancel
+    expect failures() == [:too_many_errors]
+  })
+}
