@@ -155,3 +155,19 @@ test "two instruments get the outbox at once" {
     expect histories("sent").size == 2
   })
 }
+
+test "a batch goes on after an invitation that's garbled or lost" {
+  with_outbox([("run", "hi")], () => {
+    expect say("a", "C") == instrument.header("run", 2)
+    expect say("a", ack) == ""
+    expect say("a", each("c", ""), late) == block(1, "hi")
+  })
+}
+
+test "a receiver that never asks is sent nothing, and is dropped after a minute" {
+  with_outbox([("run", "hi")], () => {
+    reply = write_bytes("a", "login: ", 61s)
+    expect reply.bytes() == "" and reply.is_closed()
+    expect failures().is_empty()
+  })
+}
