@@ -19,7 +19,8 @@ data Options is cli.Cli {
 
 const listener_options: listener.Options = listener.Options {
   shutdown_timeout: 4s,
-  files_per_connection: 3,  // a file, its history and their folder
+  files_per_connection: 3,           // a file, its history and their folder
+  memory_per_connection: 256 << 10,  // for writing out the longest history
   limits: tasks.Limits { cpu: :per_slice(10s) },
 }
 
