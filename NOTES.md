@@ -15,3 +15,28 @@ SPEC.md is a brief, so these were decided here. The owner may want other answers
 5. Once an instrument is told that its file arrived, the file and its error history are on the disk, and nothing overwrites them.
 6. A garbled reply never makes the server skip a block that it's sending, or send other data under the same number.
 7. A file's name can't put it outside the inbox.
+
+## Other rules
+### Receiving
+- A new connection is invited every 3 seconds for a minute, and then closed. Every fourth invitation offers 8-bit sums in place of CRCs. The first header's checksum holds for the batch.
+- A block counts only if nothing follows it. Anything but the block that's due is answered after a second of silence, and an end of file after a tenth of one. A line that never falls silent is answered after a minute.
+- A block is asked for again after 10 seconds. The tenth error in a row, or the tenth repeat of one block, fails the file.
+- A long block may be repeated as a short one with its first 128 bytes. Any other data under the last block's number counts as a skip.
+- A cancel is answered like any error, and takes effect if the sender hangs up or stays silent until the next timeout.
+- A file's first EOT gets a NAK, and its second an ACK. An EOT before the declared length is an error. Blocks past that length are acknowledged and trimmed off.
+- A file may have up to 1 GiB. The inbox has no quota, and a full disk cancels the transfer.
+- A name loses its folders and drive, and is cut to 200 bytes. A leading dot, and each byte that isn't printable ASCII, becomes `_`. The history has the name as it was sent.
+- A file that's sent twice is delivered twice, under two ids.
+- The connection closes 15 seconds after a batch's end, in case its last reply was lost.
+
+### Sending
+- A receiver has a minute to ask for the batch. It gets the outbox's regular files in the order of their names, apart from hidden ones.
+- Blocks are short until 32 in a row have met no error, and drop back to short when a block of data has to be repeated. A block keeps its size while it's repeated. Long blocks need CRCs.
+- A block is sent up to ten times, with 15 seconds for each reply, which is enough for a long block at 1200 baud. After a repeat, the server waits for late replies before it goes on.
+- A file that's changed in place while it's being sent is canceled. To replace one, write it under a hidden name and rename it.
+
+### Both
+- A history lists its first 1,000 errors, and counts all of them.
+- A shutdown cancels unfinished files, and records them as failed. After a crash they have no history, and the next start removes them.
+- If the disk fails just as a file is published, the file stays in the inbox, but the instrument is canceled so that it sends again.
+- One server at a time can use a data folder. What it saves is readable only by its own user.
