@@ -22,7 +22,7 @@ SPEC.md is a brief, so these were decided here. The owner may want other answers
 - A block counts only if nothing follows it. Anything but the block that's due is answered after a second of silence, and an end of file after a tenth of one. A line that never falls silent is answered after a minute.
 - A block is asked for again after 10 seconds. The tenth error in a row, or the tenth repeat of one block, fails the file.
 - A long block may be repeated as a short one with its first 128 bytes. Any other data under the last block's number counts as a skip.
-- A cancel is answered like any error, and takes effect if the sender hangs up or stays silent until the next timeout.
+- A cancel is answered like any error, since it may be all that's left of a block. It takes effect if the sender hangs up, or stays silent through the rest of its ten tries, which takes up to 90 seconds.
 - A file's first EOT gets a NAK, and its second an ACK. An EOT before the declared length is an error. Blocks past that length are acknowledged and trimmed off.
 - A file may have up to 1 GiB. The inbox has no quota, and a full disk cancels the transfer.
 - A name loses its folders and drive, and is cut to 200 bytes. A leading dot, and each byte that isn't printable ASCII, becomes `_`. The history has the name as it was sent.

@@ -23,7 +23,7 @@ These are about the code that decides, given what was heard between two silences
 - Only the block that's due adds to a file. Repeating it changes nothing, however often the numbers have wrapped around.
 - A file is published only once its declared length has arrived. The bytes that are handed out to be written are its blocks' data, cut to that length, and no others are written.
 - A block that arrives by itself, and has neither the next number nor the last one, fails the file as skipped.
-- The receiver takes bytes for a cancel only if they're all CANs and backspaces, and the sender then stays silent (or hangs up, which is only tested). Until the tenth error in a row, a damaged block never ends a file.
+- The receiver takes bytes for a cancel only if they're all CANs and backspaces, and the sender then stays silent to its last try (or hangs up, which is only tested). Until the tenth error in a row, no garbage, control bytes or silence end a file as failed.
 - A name that's been made safe has no slash, and doesn't begin with a dot.
 - The server repeats a block with the same number and data, and doesn't go on until it has heard an ACK. The rule for sizes allows a long block only after 32 clean ones in a row.
 

@@ -20,7 +20,7 @@ pub type Receiver {
   pub readonly check: Check,
   pub readonly faults_in_a_row: Size = 0,       // with no good block between them
   repeats: Size = 0,                            // of the last block
-  pub readonly has_heard_cancel: Bool = false,  // in the last message
+  pub readonly has_heard_cancel: Bool = false,  // with only silence since
   has_heard_end: Bool = false,                  // since the last block
 } where faults_in_a_row < line.max_tries and repeats < line.max_tries
 
@@ -60,25 +60,29 @@ pub fn Receiver.hear(edit self, message: Message) -> Step {
     result.action is :give_up(:skipped_block)
   }
 
-  // No bytes cancel a transfer by themselves. The sender has to fall silent after them.
-  claim (result.action is :give_up(:canceled)) == (old @has_heard_cancel and message is :silence)
-  claim @has_heard_cancel == (message is :cancel)
+  // No bytes cancel a transfer by themselves. The sender has to stay silent to its last try.
+  claim (result.action is :give_up(:canceled))
+    == (old @has_heard_cancel and message is :silence and old @faults_in_a_row == 9)
+  claim @has_heard_cancel == (message is :cancel or (message is :silence and old @has_heard_cancel))
 
-  // Whatever is in a damaged block, it costs one of the ten tries and nothing more.
-  claim if message is :garbage(_) | :cancel | :end_of_file and old @faults_in_a_row < 9 {
+  // Whatever is left of a damaged block, it costs one of the ten tries and nothing more. So does
+  // each silence after it, and a block that's stored gives them all back.
+  claim if message is not :block(_, _) and old @faults_in_a_row < 9 {
     result.action is not :give_up(_) and @file.received() == before.received()
   }
 
-  // A block that has lost nearly all its bytes can look like a cancel. So a cancel is answered as
-  // any other error is, and believed if the sender doesn't try again.
-  was_told_to_cancel = replace(edit @has_heard_cancel, message is :cancel)
+  claim @faults_in_a_row <= if result.action is :store(_) { 0 } else { old @faults_in_a_row + 1 }
+
+  // A block that has lost nearly all its bytes can look like a cancel, and the silence after it may
+  // only mean that the NAK was lost. So a cancel is an error like any other, which names the
+  // failure if the sender never tries again.
+  if message is not :silence { @has_heard_cancel = message is :cancel }
 
   match message {
     :block(block, garbage_before) => @hear_block(block, is_alone: garbage_before == 0)
     :end_of_file => @hear_end()
     :cancel => @ask_again(:cancel_heard)
     :garbage(_) => @ask_again(:damaged_block)
-    :silence if was_told_to_cancel => Step { action: :give_up(:canceled) }
     :silence => @ask_again(:timeout)
   }
 }
@@ -123,7 +127,12 @@ fn Receiver.hear_end(edit self) -> Step {
 
 fn Receiver.ask_again(edit self, fault: Fault) -> Step {
   if @faults_in_a_row + 1 == line.max_tries {
-    failure: Failure = if fault is :early_end { :ended_early } else { :too_many_errors }
+    failure: Failure = match fault {
+      :early_end => :ended_early
+      :timeout if @has_heard_cancel => :canceled
+      else => :too_many_errors
+    }
+
     return Step { action: :give_up(failure), fault }
   }
 

@@ -32,8 +32,11 @@ test "a skip after garbage is asked for again before it's believed" {
   expect answer([block(1), block(3, garbage_before: 5), block(3)]) == :give_up(:skipped_block)
 }
 
-test "a cancel counts only if the sender then stays silent" {
-  expect answer([block(1), :cancel, :silence]) == :give_up(:canceled)
+test "a cancel counts only if the sender then stays silent to its last try" {
+  eight = List.filled(8, Message.silence)
+  expect answer([block(1), :cancel] + eight) == nak
+  expect answer([block(1), :cancel] + eight + [:silence]) == :give_up(:canceled)
+  expect answer([block(1), :cancel, :garbage(9)] + eight) == :give_up(:too_many_errors)
   expect answer([block(1), :cancel, block(2), :silence]) == nak
 }
 

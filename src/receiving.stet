@@ -83,7 +83,7 @@ fn await_header(
     (line.max_tries, block_timeout)
   }
 
-  var has_offered_sum = false, has_heard_cancel = false
+  var has_offered_sum = false
   for attempt in 0..tries {
     offered = agreed else offer(attempt)
     if offered is :sum { has_offered_sum = true }
@@ -92,11 +92,7 @@ fn await_header(
     burst =
       line.listen(edit connection, timeout, bytes => gap_after(bytes, agreed else :crc, due: 0))
     check = agreed else chosen_check(burst, has_offered_sum)
-    heard = message.interpret(burst, check)
-    if has_heard_cancel and heard is :silence { break }
-    has_heard_cancel = heard is :cancel
-
-    match heard {
+    match message.interpret(burst, check) {
       :block(block, 0) => return (block, check)
       :block(block, _) if block.number == 0 => {
         history.note(:garbage_before_block, 0)

@@ -65,6 +65,34 @@ test "a block of control bytes cancels nothing, whatever part of it is lost" {
   })
 }
 
+test "CANs that are all that's left of a block cancel nothing, however many NAKs are lost" {
+  with_server(() => {
+    data = "\x18".repeat(128)
+    begin_file("a", "run", 256)
+    expect say("a", block(1, data)) == ack
+    expect say("a", block(2, data)[3..13]) == nak
+    for _ in 0..each(1, 8) { expect say("a", "", timeout: 11s) == nak }
+
+    expect say("a", block(2, data)) == ack
+    end_file("a")
+    expect delivered("run") == [data.repeat(2).into_bytes()]
+  })
+}
+
+test "CANs that are all that's left of a header don't end the batch" {
+  with_server(() => {
+    begin_file("a", "first", 0)
+    end_file("a")
+    second = instrument.header("\x18".repeat(10), 0)
+    expect say("a", second[3..13]) == "C"
+    for _ in 0..each(1, 8) { expect say("a", "", timeout: 11s) == "C" }
+
+    expect say("a", second) == "{ack}C"
+    end_file("a")
+    expect histories("inbox").size == 2
+  })
+}
+
 test "a long block of zeros whose first byte is garbled isn't taken for a short one" {
   with_server(() => {
     begin_file("a", "run", 1024)
@@ -90,7 +118,9 @@ test "a sender that cancels, falls silent or hangs up publishes nothing" {
       begin_file(name, name, 300)
       expect say(name, block(1, "one")) == ack
       match name {
-        "cancels" => expect write_bytes_until(name, cancel, 12s, _ => false).bytes() == nak + cancel
+        "cancels" => {
+          expect write_bytes_until(name, cancel, 92s, _ => false).bytes() == nak.repeat(9) + cancel
+        }
         "silent" => {
           expect write_bytes_until(name, "", 101s, _ => false).bytes() == nak.repeat(9) + cancel
         }
@@ -193,8 +223,8 @@ test "a cancel between files ends the batch, and fails no file" {
   with_server(() => {
     begin_file("a", "run", 0)
     end_file("a")
-    reply = write_bytes_until("a", cancel, 12s, _ => false)
-    expect reply.bytes() == "C" and reply.is_closed()
+    reply = write_bytes_until("a", cancel, 92s, _ => false)
+    expect reply.bytes() == "C".repeat(9) and reply.is_closed()
     expect delivered("run").size == 1 and failures().is_empty()
   })
 }
