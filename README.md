@@ -19,8 +19,9 @@ NOTES.md has the rules, the timeouts and the limits.
 
 ## What's proved
 These are about the code that decides, given what was heard between two silences.
-- A block is accepted only if its size, its number's complement and its checksum are right. A whole block is heard as that block whatever its data, and garbage before it doesn't turn it into garbage or a command.
+- A block is accepted only if its size, its number's complement and its checksum are right. A whole block is heard as that block whatever its data, and garbage before it doesn't hide it, unless it's a short block and a long one begins in that garbage. Then it's never accepted.
 - Only the block that's due adds to a file. Repeating it changes nothing, however often the numbers have wrapped around.
+- A short block that follows garbage changes the file only once it has been heard twice, or if it's due and no more than 1,024 bytes are left.
 - A file is published only once its declared length has arrived. The bytes that are handed out to be written are its blocks' data, cut to that length, and no others are written.
 - A block that arrives by itself, and has neither the next number nor the last one, fails the file as skipped.
 - The receiver takes bytes for a cancel only if they're all CANs and backspaces, and the sender then stays silent to its last try (or hangs up, which is only tested). Until the tenth error in a row, no garbage, control bytes or silence end a file as failed.
@@ -34,7 +35,7 @@ These are about the code that decides, given what was heard between two silences
 - That the server cuts a file into the right blocks, and doesn't take a late ACK for the next block's.
 - Whole transfers in each direction with generated glitches, 40 noisy instruments at once, and a file of 1 GiB (slow/largest.sh). It hasn't been tried with real equipment, or with another YMODEM program.
 
-The protocol itself has two gaps. Damage can happen to keep the checksum right, which for the 8-bit sum is about 1 time in 256. And noise that is exactly an ACK can't be told from one, so an instrument may miss a block and fail the file.
+The protocol itself has three gaps. Damage can happen to keep the checksum right, which for the 8-bit sum is about 1 time in 256. And noise that is exactly an ACK can't be told from one, so an instrument may miss a block and fail the file. And if a file's data holds a whole short block with the number that's due, and the long block around it is lost, then it can pass for a real one: if it arrives by itself, or twice without the long block's start.
 
 ## The code
 | In src/ | Job |

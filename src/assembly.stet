@@ -52,6 +52,13 @@ fn Assembly.is_repeat(self, block: Block) -> Bool {
 
 pub fn Assembly.is_next(self, block: Block) -> Bool { block.number == (@blocks + 1) % 256 }
 
+// Returns how much of the declared length has yet to arrive.
+pub fn Assembly.missing(self) -> Size {
+  claim result == max(@length - @received().size, 0)
+
+  max(@length - @held_at - @held.size, 0)
+}
+
 // However often the numbers have wrapped around, no block within 255 places of the one that's due
 // is taken for it. `index` is the block's true place in the file.
 pub proof fn wrapping_confuses_nothing(assembly: Assembly, block: Block, index: Size) {
@@ -109,6 +116,6 @@ pub fn Assembly.finish(self) -> List<u8>? {
   claim (result is none) == (@received().size < @length)
   claim if result is some(rest) { @released() + rest == @received()[..@length] }
 
-  if @held_at + @held.size < @length { return none }
+  if @missing() > 0 { return none }
   copy @trimmed_held()
 }

@@ -34,6 +34,14 @@ pub fn interpret(burst: Burst, check: Check) -> Message {
   // A block is heard only if the burst ends with all of it, undamaged.
   claim if result is :block(block, _) { burst.tail.ends_with(wire.encode(block, check)) }
 
+  // A short block isn't heard after the start of a long one, whose data it may be.
+  claim if result is :block(block, _) and block.data.size == 128 {
+    not wire.has_long_start(burst.tail[..burst.tail.size - wire.frame_size(128, check)])
+  }
+
+  // Only a block that's the whole burst is said to have come alone.
+  claim if result is :block(block, 0) { burst.tail == wire.encode(block, check) }
+
   // Control bytes count only by themselves, so not if even one other byte came with them.
   claim (result is :end_of_file) == (burst.tail == [0x04])
   claim if result is :cancel {
@@ -47,7 +55,13 @@ pub fn interpret(burst: Burst, check: Check) -> Message {
   block = block_at_end(burst.tail, wire.long_size, check)
     else block_at_end(burst.tail, wire.short_size, check)
     else return :garbage(burst.size)
-  :block(block, burst.size - wire.frame_size(u16(block.data.size), check))
+  size = wire.frame_size(u16(block.data.size), check)
+  before = burst.tail[..burst.tail.size - size]
+  if block.data.size == wire.short_size and wire.begins_long_block(before) {
+    return :garbage(burst.size)
+  }
+
+  :block(block, burst.size - size)
 }
 
 // A block that arrives whole is heard as that block, whatever control bytes its data has.
@@ -57,9 +71,12 @@ pub proof fn data_is_never_a_command(burst: Burst, block: Block, check: Check) {
   claim interpret(burst, check) is :block(heard, _) and heard == block
 }
 
-// A block is still found when any amount of garbage comes before it.
+// A block is still found when any amount of garbage comes before it, unless it's a short one and a
+// long one begins in that garbage.
 pub proof fn garbage_hides_no_block(burst: Burst, block: Block, check: Check) {
   require burst.tail.ends_with(wire.encode(block, check))
+  require block.data.size == 1024
+    or not wire.has_long_start(burst.tail[..burst.tail.size - wire.frame_size(128, check)])
 
   claim interpret(burst, check) is :block(_, _)
 }

@@ -21,7 +21,10 @@ test hear {
 
 test "a block is found after garbage" (garbage: List<u8>, is_long: Bool) {
   block = block_of("abc", if is_long { 1024 } else { 128 })
-  expect hear(concat([garbage, wire.encode(block, :crc)])) == :block(block, garbage.size)
+  burst = concat([garbage, wire.encode(block, :crc)])
+  may_be_inside = not is_long and any n in 0..256 { garbage.contains([2, u8(n), ~u8(n)]) }
+  expect hear(burst)
+    == if may_be_inside { :garbage(burst.size) } else { :block(block, garbage.size) }
 }
 
 test "a block is found after the start of an earlier copy" {
@@ -44,4 +47,10 @@ test "a block inside a damaged block's data isn't taken for a real one" {
   outer = wire.encode(block_of(inner, 1024), :crc)
   lost = each(1, 2, 3)
   expect hear(outer[lost..]) == :garbage(1029 - lost)
+}
+
+test "a block inside a long one isn't heard, wherever it is and wherever that one is cut" {
+  inner = wire.encode(block_of("inner", 128), :crc)
+  outer = wire.encode(block_of(concat(["x".repeat(each(0, 1, 500, 891)), inner]), 1024), :crc)
+  for size in 1..outer.size { expect hear(outer[..size]) == :garbage(size) }
 }

@@ -22,6 +22,7 @@ pub type Receiver {
   repeats: Size = 0,                            // of the last block
   pub readonly has_heard_cancel: Bool = false,  // with only silence since
   has_heard_end: Bool = false,                  // since the last block
+  pub readonly doubted: Block? = none,          // a block that counts if it comes again
 } where faults_in_a_row < line.max_tries and repeats < line.max_tries
 
 pub fn Receiver.new(take file: Assembly, check: Check) -> Receiver { Receiver { file, check } }
@@ -44,8 +45,25 @@ pub fn Receiver.hear(edit self, message: Message) -> Step {
       @file.released() == before.released() and before.received().starts_with(@file.received())
   }
 
-  // The block that's due is always taken, and a repeat of the last one changes nothing.
-  claim if message is :block(block, _) and block.number == due {
+  // A short block after garbage may be part of a long one's data. The first time that it's heard,
+  // it changes the file only if a long block would be the last, so that a mistake leaves it short.
+  spec is_in_doubt = message is :block(heard, garbage)
+    and garbage > 0
+    and heard.data.size == 128
+    and old @doubted != heard
+    and (heard.number != due or before.length - before.received().size > 1024)
+  claim if is_in_doubt and message is :block(block, _) {
+    @file.received() == before.received() and @doubted == block
+  }
+
+  claim if @doubted is some(block) and old @doubted != block {
+    message is :block(heard, _) and heard == block
+  }
+
+  claim if result.action is :store(_) { @doubted is none }
+
+  // Otherwise the block that's due is always taken. A repeat of the last one changes nothing.
+  claim if message is :block(block, _) and block.number == due and not is_in_doubt {
     before.received().size > 1 << 30 or (result.action is :store(_) and @file.was_last(block))
   }
 
@@ -87,11 +105,24 @@ pub fn Receiver.hear(edit self, message: Message) -> Step {
   }
 }
 
+// A long block that has lost both its ends looks like garbage, and may end with a short block that
+// was in its data. To take that one would drop 896 bytes, which later padding could make up for.
+fn Receiver.could_be_misled_by(self, block: Block) -> Bool {
+  block.data.size == wire.short_size
+    and (not @file.is_next(block) or @file.missing() > wire.long_size)
+}
+
 fn Receiver.hear_block(edit self, block: Block, is_alone: Bool) -> Step {
+  if not is_alone and @could_be_misled_by(block) and @doubted != block {
+    @doubted = block
+    return @ask_again(:damaged_block)
+  }
+
   match @file.add(block) {
     :next(bytes) => {
       @faults_in_a_row = 0
       @repeats = 0
+      @doubted = none
       @has_heard_end = false
       Step { action: :store(bytes), fault: if is_alone { none } else { :garbage_before_block } }
     }

@@ -50,3 +50,9 @@ test "ten faults in a row end the file, and a new block starts the count again" 
 test "a file that keeps ending before its length fails" {
   expect answer([block(1)] + List.filled(10, Message.end_of_file)) == :give_up(:ended_early)
 }
+
+test "a short repeat after garbage is asked for again before it's believed" {
+  noisy = block(1, garbage_before: 5)
+  expect answer([block(1), noisy]) == nak
+  expect answer([block(1), noisy, noisy]) == :reply([wire.ack])
+}

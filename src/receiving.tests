@@ -93,6 +93,60 @@ test "CANs that are all that's left of a header don't end the batch" {
   })
 }
 
+// Returns 1,028 bytes with a whole short block 1 at bytes 200 to 333. The first 128 bytes are that
+// block's data too, so it can also pass for a short repeat.
+fn file_with_a_block_inside() -> List<u8> {
+  concat(["x".repeat(200), block(1, "x".repeat(128)), "y".repeat(695)])
+}
+
+fn expect_rest_to_deliver(file: [u8]) {
+  expect say("a", block(1, file[..1024])) == ack
+  expect say("a", block(2, concat([file[1024..], "\x1a".repeat(1020)]))) == ack
+  end_file("a")
+  expect delivered("run") == [copy file]
+}
+
+test "a block inside a long one that lost its end is never taken" {
+  with_server(() => {
+    file = file_with_a_block_inside()
+    begin_file("a", "run", file.size)
+    for _ in 0..9 { expect say("a", block(1, file[..1024])[..336]) == "C" }
+
+    expect_rest_to_deliver(file)
+  })
+}
+
+test "a block inside a long one that lost both its ends isn't stored, or taken for a repeat" {
+  with_server(() => {
+    file = file_with_a_block_inside()
+    outer = block(1, file[..1024])
+    begin_file("a", "run", file.size)
+    is_repeat = each(false, true)
+    if is_repeat { expect say("a", outer) == ack }
+
+    expect say("a", outer[each(1, 3, 202)..336]) == if is_repeat { nak } else { "C" }
+    expect_rest_to_deliver(file)
+  })
+}
+
+test "a file arrives though every copy of every block follows garbage" {
+  with_server(() => {
+    file = List.filled_by(1280, at => u8(at % 251))
+    begin_file("a", "run", file.size)
+    for index, data in file.chunks(128).list() {
+      noisy = concat(["\0", block(index + 1, data)])
+      if index < 2 {
+        expect say("a", noisy) == if index == 0 { "C" } else { nak }
+      }
+
+      expect say("a", noisy) == ack
+    }
+
+    end_file("a")
+    expect delivered("run") == [file]
+  })
+}
+
 test "a long block of zeros whose first byte is garbled isn't taken for a short one" {
   with_server(() => {
     begin_file("a", "run", 1024)

@@ -85,6 +85,21 @@ pub fn decode(frame: [u8], check: Check) -> Block? {
   Block { number, data: copy data }
 }
 
+pub spec fn has_long_start(bytes: [u8]) -> Bool {
+  any at in 0..bytes.size - 2 { bytes[at] == 0x02 and bytes[at + 2] == 255 - bytes[at + 1] }
+}
+
+// Returns whether a long block begins anywhere in `bytes`, going by its start and its number.
+pub fn begins_long_block(bytes: [u8]) -> Bool {
+  claim result == has_long_start(bytes)
+
+  for at in 0..bytes.size - 2 {
+    if bytes[at] == long_start and bytes[at + 2] == 255 - bytes[at + 1] { return true }
+  }
+
+  false
+}
+
 // A block reads back the same, whatever bytes its data has.
 pub proof fn reads_back(block: Block, check: Check) {
   claim decode(encode(block, check), check) == block
