@@ -43,5 +43,5 @@ The protocol itself has three gaps. Damage can happen to keep the checksum right
 | wire, header | Blocks and checksums, and what block 0 says |
 | line | Reads a connection as bursts between silences |
 | message, assembly, receiver, receiving | Receiving: what a burst means, the file so far, the answer, and the connection's loop |
-| reply, pace, sender, sending | Sending: what a reply means, the block size, one block's tries, and the connection's loop |
+| reply, pace, transit, sender, sending | Sending: what a reply means, the block size, the line's speed, one block's tries, and the connection's loop |
 | transfer, history, folders | How a transfer ends, its record, and the data folder |

@@ -3,10 +3,14 @@ import server/listener { Connection }
 import ./history { Failure, Fault, History }
 import ./line
 import ./reply { Reply }
+import ./transit { Speed }
 import ./wire { Block, Check }
 
 // This is longer than a receiver's usual 10 seconds, so that its NAK doesn't cross with a repeat.
 const reply_timeout = 15s
+
+// A receiver may wait for a silence before it answers.
+const answer_delay = line.quiet_gap + 500ms
 
 const start_timeout = 60s
 
@@ -16,6 +20,7 @@ pub type Sender {
   pub readonly check: Check,
   is_check_agreed: Bool = false,  // whether the receiver has accepted a block with it
   is_invited: Bool = true,        // whether the receiver has asked for more since its last ACK
+  speed: Speed = Speed(),
 }
 
 fn hear(edit connection: Connection, timeout: Duration) -> Reply {
@@ -76,6 +81,12 @@ fn frame(packet: Packet, check: Check) -> List<u8> {
   }
 }
 
+// A receiver can't answer until the packet has reached it. Before the line's speed is known, a copy
+// may be sent too soon, which only takes longer.
+fn Sender.timeout_for(self, size: Size) -> Duration {
+  if @speed.quickest is none { reply_timeout } else { @speed.crossing(size) + reply_timeout }
+}
+
 // Sends the packet until it's accepted, and returns whether it met any error. `index` is its place
 // in the file, for the history.
 pub fn Sender.deliver(
@@ -89,16 +100,18 @@ pub fn Sender.deliver(
   claim before line.say(_, bytes) { bytes == frame(packet, :crc) or bytes == frame(packet, :sum) }
   claim if succeeds { hear returned :accepted(_) }
 
-  started = Clock.monotonic()
-  var errors = 0
+  var copies = Copies {}, errors = 0
   for attempt in 0..line.max_tries {
-    line.say(edit connection, frame(packet, @check))
-    fault: Fault = match hear(edit connection, reply_timeout) {
+    bytes = frame(packet, @check)
+    line.say(edit connection, bytes)
+    copies.sent.push(Clock.monotonic())
+    fault: Fault = match hear(edit connection, @timeout_for(bytes.size)) {
       :accepted(is_invited) => {
         @is_check_agreed = true
         @is_invited = is_invited
+        if packet is :block(_) { @speed.record(Clock.monotonic() - copies.sent[0]) }
         if errors > 0 {
-          @discard_late_replies(edit connection, errors, Clock.monotonic() - started)
+          @discard_late_replies(edit connection, copies.late_replies(@speed.crossing(bytes.size)))
         }
 
         return errors > 0
@@ -112,7 +125,10 @@ pub fn Sender.deliver(
         :rejected_block
       }
       :garbled => :garbled_reply
-      :silence => :timeout
+      :silence => {
+        if copies.overdue_since is none { copies.overdue_since = copies.sent.last() }
+        :timeout
+      }
     }
 
     history.note(fault, index)
@@ -122,23 +138,42 @@ pub fn Sender.deliver(
   fail Failure.too_many_errors
 }
 
-// Replies have no numbers. If a packet was repeated because of noise or a delay, each copy may be
-// acknowledged, and a late ACK would pass for the next packet's. So this waits for those, for as
-// long as the first took, plus the silence that a receiver may wait for before it answers.
-fn Sender.discard_late_replies(
-  edit self,
-  edit connection: Connection,
-  repeats: Int,
-  first_took: Duration,
-) {
-  patience = min(first_took + line.quiet_gap + 500ms, reply_timeout)
-  var unanswered = repeats, deadline = Clock.monotonic() + patience
+// When each copy of one packet was sent, and the first of them that met only silence.
+type Copies { sent: List<MonotonicTime> = [], overdue_since: MonotonicTime? = none }
+
+// Up to `count` more replies may come. They're awaited until `due_by`, and for `patience` after
+// each one.
+type LateReplies { count: Int, due_by: MonotonicTime, patience: Duration }
+
+// Replies have no numbers, so the ACK that has just come may be the first copy's, with the others
+// still on the line. Each of those may take as long as the first did.
+fn Copies.late_replies(self, crossing: Duration) -> LateReplies {
+  now = Clock.monotonic()
+  first_took = now - @sent[0]
+
+  // Most of that time may have gone on errors. Only a timeout suggests a receiver that's so slow.
+  longest = max(reply_timeout, now - (@overdue_since else now) + answer_delay)
+  LateReplies {
+    count: @sent.size - 1,
+    due_by: transit.last_reply_by(@sent, min(first_took, crossing)) + answer_delay,
+    patience: min(first_took + answer_delay, longest),
+  }
+}
+
+// Each copy of a packet may be acknowledged, and a late ACK would pass for the next packet's.
+fn Sender.discard_late_replies(edit self, edit connection: Connection, late: LateReplies) {
+  // Nothing that's heard cuts the wait short.
+  claim if succeeds { last Clock.monotonic returned now and now >= late.due_by }
+
+  var unanswered = late.count, deadline = max(Clock.monotonic() + late.patience, late.due_by)
   while Clock.monotonic() < deadline {
+    invariant deadline >= late.due_by
+
     match hear(edit connection, deadline - Clock.monotonic()) {
       :cancel => fail Failure.canceled
       :accepted(_) | :garbled if unanswered > 0 => {
         unanswered -= 1
-        deadline = Clock.monotonic() + patience
+        deadline = max(Clock.monotonic() + late.patience, late.due_by)
       }
       :accepted(_) | :garbled | :request(_) | :silence => {}
     }

@@ -1,0 +1,57 @@
+// Scenes in which the server sends over a line that takes time to carry its bytes.
+import server/scenarios { connect_to, write_file }
+import ./instrument { errors_in, histories }
+import ./main
+import ./terminal { File, Line, Mishap, Terminal }
+
+with scenarios
+
+const flags = ["--receive", "127.0.0.1:8090", "--send", "127.0.0.1:9000"]
+
+// Block 33 is its first long one.
+fn sample() -> File {
+  File { name: "run", contents: List.filled_by(7000, at => u8(at % 251)) }
+}
+
+// Expects the files to arrive exactly, and returns how many copies of packets that took.
+fn download(take terminal: Terminal, line: Line, files: [File]) -> Int {
+  for file in files { write_file("data/outbox/{file.name}", file.contents) }
+  connect_to("a", 9000)
+  copies = terminal.download(line)
+  expect terminal.files == files
+  expect histories("sent").map(history => history.name) == files.map(file => file.name)
+  expect histories("failed").is_empty()
+  copies
+}
+
+fn with_server(scene: fn()) { scenarios.run(main.main, settings: flags, scene) }
+
+test "on a clean line no block is sent twice, however slow the line is" {
+  with_server(() => {
+    copies = download(Terminal {}, Line { baud: each(600, 110, 300, 1200, 9600) }, [sample()])
+    expect copies == 2 + 32 + 2 + 7 + 2  // headers, short, long and short blocks, and ends
+    expect errors_in("sent").is_empty()
+  })
+}
+
+test "copies that wait on a slow line are all answered before the next block is sent" {
+  with_server(() => {
+    noise = Mishap.noise(0x15)
+    mishaps: List<Mishap> = each(
+      [noise],
+      [noise, noise, :reply_lost],
+      [noise, noise, :damaged, :noise('x')],
+      [:damaged, :damaged, :damaged],
+    )
+
+    trouble = Map.of_pairs([(each(0, 1, 33), mishaps)])
+    _ = download(Terminal {}, Line { baud: each(300, 600), trouble }, [sample()])
+  })
+}
+
+test "an instrument that becomes slower than the server's timeout isn't left behind" {
+  with_server(() => {
+    trouble = Map.of([5, 6, 7], at => (at, List.filled(2, Mishap.slow_reply)))
+    _ = download(Terminal {}, Line { baud: 9600, trouble }, [sample()])
+  })
+}
