@@ -12,6 +12,10 @@ const reply_timeout = 15s
 // A receiver may wait for a silence before it answers.
 const answer_delay = line.quiet_gap + 500ms
 
+// It's usual to ask for a file's end twice, so that has a shorter wait after it than an error has.
+// This allows for an adapter that holds a small reply back for 200 ms, as TCP may.
+const end_delay = 250ms
+
 const start_timeout = 60s
 
 pub type Packet = block(Block) | end_of_file
@@ -21,6 +25,7 @@ pub type Sender {
   is_check_agreed: Bool = false,  // whether the receiver has accepted a block with it
   is_invited: Bool = true,        // whether the receiver has asked for more since its last ACK
   speed: Speed = Speed(),
+  late: LateReplies? = none,  // to the last packet, if it was sent more than once
 }
 
 fn hear(edit connection: Connection, timeout: Duration) -> Reply {
@@ -100,18 +105,29 @@ pub fn Sender.deliver(
   claim before line.say(_, bytes) { bytes == frame(packet, :crc) or bytes == frame(packet, :sum) }
   claim if succeeds { hear returned :accepted(_) }
 
+  // If a packet goes more than once, the next one waits for its late replies.
+  claim if succeeds and line.say.calls.size > 1 { @late is not none }
+  claim before line.say(_, _) {
+    if (old @late) is some(owed) { discard_late_replies(late: owed) returned _ }
+  }
+
+  if @late.take() is some(late) { discard_late_replies(edit connection, late) }
+
   var copies = Copies {}, errors = 0
   for attempt in 0..line.max_tries {
+    invariant copies.sent.size == attempt and line.say.calls.size == attempt
+
     bytes = frame(packet, @check)
     line.say(edit connection, bytes)
     copies.sent.push(Clock.monotonic())
     fault: Fault = match hear(edit connection, @timeout_for(bytes.size)) {
       :accepted(is_invited) => {
         @is_check_agreed = true
-        @is_invited = is_invited
+        @is_invited = is_invited or errors > 0  // Any invitation will be among the late replies.
         if packet is :block(_) { @speed.record(Clock.monotonic() - copies.sent[0]) }
-        if errors > 0 {
-          @discard_late_replies(edit connection, copies.late_replies(@speed.crossing(bytes.size)))
+        if copies.sent.size > 1 {
+          delay = if errors > 0 { answer_delay } else { end_delay }
+          @late = copies.late_replies(@speed.crossing(bytes.size), delay)
         }
 
         return errors > 0
@@ -146,22 +162,22 @@ type Copies { sent: List<MonotonicTime> = [], overdue_since: MonotonicTime? = no
 type LateReplies { count: Int, due_by: MonotonicTime, patience: Duration }
 
 // Replies have no numbers, so the ACK that has just come may be the first copy's, with the others
-// still on the line. Each of those may take as long as the first did.
-fn Copies.late_replies(self, crossing: Duration) -> LateReplies {
+// still on the line. Each of those may take as long as the first did, and `delay` more.
+fn Copies.late_replies(self, crossing: Duration, delay: Duration) -> LateReplies {
   now = Clock.monotonic()
   first_took = now - @sent[0]
 
   // Most of that time may have gone on errors. Only a timeout suggests a receiver that's so slow.
-  longest = max(reply_timeout, now - (@overdue_since else now) + answer_delay)
+  longest = max(reply_timeout, now - (@overdue_since else now) + delay)
   LateReplies {
     count: @sent.size - 1,
-    due_by: transit.last_reply_by(@sent, min(first_took, crossing)) + answer_delay,
-    patience: min(first_took + answer_delay, longest),
+    due_by: transit.last_reply_by(@sent, min(first_took, crossing)) + delay,
+    patience: min(first_took + delay, longest),
   }
 }
 
 // Each copy of a packet may be acknowledged, and a late ACK would pass for the next packet's.
-fn Sender.discard_late_replies(edit self, edit connection: Connection, late: LateReplies) {
+fn discard_late_replies(edit connection: Connection, late: LateReplies) {
   // Nothing that's heard cuts the wait short.
   claim if succeeds { last Clock.monotonic returned now and now >= late.due_by }
 
@@ -178,6 +194,4 @@ fn Sender.discard_late_replies(edit self, edit connection: Connection, late: Lat
       :accepted(_) | :garbled | :request(_) | :silence => {}
     }
   }
-
-  @is_invited = true  // Any invitation was among those replies.
 }

@@ -1,6 +1,6 @@
 // Scenes in which an instrument asks for the outbox.
 import tasks
-import server/scenarios { connect_to, remove_file, wait, write_bytes, write_file }
+import server/scenarios { close, connect_to, remove_file, wait, write_bytes, write_file }
 import ./instrument { ack, block, cancel, eot, errors_in, histories, last_header, nak, say }
 import ./main
 
@@ -169,5 +169,18 @@ test "a receiver that never asks is sent nothing, and is dropped after a minute"
     reply = write_bytes("a", "login: ", 61s)
     expect reply.bytes() == "" and reply.is_closed()
     expect failures().is_empty()
+  })
+}
+
+test "a file whose end is accepted was sent, even if the receiver hangs up at once" {
+  with_outbox([("run", "")], () => {
+    expect say("a", "C") == instrument.header("run", 0)
+    expect say("a", "{ack}C") == eot
+    for _ in 0..each(0, 1, 2) { expect say("a", nak) == eot }
+
+    _ = say("a", ack, 10ms)
+    close("a")
+    wait(1s)
+    expect histories("sent").size == 1 and failures().is_empty()
   })
 }

@@ -55,3 +55,12 @@ test "an instrument that becomes slower than the server's timeout isn't left beh
     _ = download(Terminal {}, Line { baud: 9600, trouble }, [sample()])
   })
 }
+
+test "when noise has a file's end sent twice, the second ACK isn't taken for the next header's" {
+  with_server(() => {
+    files = ["one", "two"].map(name => File { name, contents: ['h', 'i'] })
+    trouble = Map.of([2, 5], at => (at, List.filled(1, Mishap.noise(0x15))))
+    line = Line { baud: each(110, 300, 9600), trouble }
+    _ = download(Terminal { asks_for_end_twice: false }, line, files)
+  })
+}

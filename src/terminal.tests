@@ -111,13 +111,16 @@ fn Traffic.carry(edit self, line: Line, packet: [u8]) {
   @events.push((@busy_until, :arrival(packet, mishap)))
 }
 
+// The simulated network takes a few milliseconds, and a shorter read would miss a prompt answer.
+const shortest_read = 10ms
+
 // Asks for the batch on the connection "a", and returns how many copies of packets it was sent.
 pub fn Terminal.download(edit self, line: Line) -> Int {
   var traffic = Traffic { busy_until: Clock.monotonic() }
   var reply = copy @invitation().bytes, timeouts = 0, copies = 0
   while not @is_done {
     next = traffic.events.first()?.0 else (traffic.busy_until + 10s * (timeouts + 1))
-    heard = say("a", replace(edit reply, []), max(next - Clock.monotonic(), 1ms))
+    heard = say("a", replace(edit reply, []), max(next - Clock.monotonic(), shortest_read))
     if not heard.is_empty() {
       expect heard != instrument.cancel
 
