@@ -44,9 +44,17 @@ pub fn Folders.open_outgoing(self, name: Str) -> io.File? {
 
 // A file that's still arriving. It has a folder of its own, so that one rename publishes it and its
 // history together.
-pub type Draft { file: io.File, name: Text, folder: Path, destination: Path }
+pub type Draft {
+  file: io.File,
+  name: Text,
+  folder: Path,
+  destination: Path,
+  pub readonly written: ProofOnly<List<u8>> = proof_only([]),  // all that's been added to the file
+}
 
 pub fn Folders.begin_draft(self, id: Str, declared_name: [u8]) -> Draft {
+  claim if succeeds { result.written.size == 0 }
+
   name = header.safe_name(declared_name).utf8_lossy()
   folder: Path = "{@root}/partial/{id}"
   io.make_folders(folder, durable: false)
@@ -54,10 +62,30 @@ pub fn Folders.begin_draft(self, id: Str, declared_name: [u8]) -> Draft {
   Draft { file, name, folder, destination: "{@root}/inbox/{id}" }
 }
 
-pub fn Draft.add(self, bytes: [u8]) { @file.add(bytes) }
+pub fn Draft.add(edit self, bytes: [u8]) {
+  // `written` tells the truth: exactly these bytes go to the file, once.
+  claim if succeeds { io.File.add returned _ and @written == old @written + bytes }
+  claim before io.File.add(_, data) { data == bytes and io.File.add never called }
+  claim never uses files except [io.File.add]
+
+  @file.add(bytes)
+  @written = proof_only(@written + bytes)
+}
 
 // When this returns, the file and its history will survive a power failure.
 pub fn Draft.publish(self, report: Str) {
+  // The file and its history are synced before they appear, by a rename that replaces nothing.
+  claim before io.rename_new(source, target, is_durable) {
+    source == @folder
+      and target == @destination
+      and is_durable
+      and io.File.sync returned _
+      and any io.save(_, saved, was_synced) returned _ { saved == report.bytes and was_synced }
+  }
+
+  claim if succeeds { io.rename_new returned _ }
+  claim never uses files except [io.File.sync, io.save, io.rename_new]
+
   @file.sync()
   io.save("{@folder}/{@name}.history.json", report)  // This syncs the file's name too.
   io.rename_new(@folder, @destination)

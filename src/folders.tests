@@ -4,7 +4,7 @@ with Fs, Disk, FileInfo, FileControl = FakeDisk.new()
 
 test "a file and its history appear together, under a safe name" {
   folders = open("data")
-  draft = folders.begin_draft("1", "../../run.dat")
+  var draft = folders.begin_draft("1", "../../run.dat")
   draft.add("ab")
   draft.add("c")
   expect io.list_names("data/inbox").is_empty()
@@ -15,9 +15,14 @@ test "a file and its history appear together, under a safe name" {
   expect io.read_text("data/inbox/1/run.dat.history.json") == "fine"
 }
 
+fn leave_draft(folders: Folders) {
+  var draft = folders.begin_draft("1", "run.dat")
+  draft.add("ab")
+}
+
 test "a discarded file leaves only its history" {
   folders = open("data")
-  folders.begin_draft("1", "run.dat").add("ab")
+  leave_draft(folders)
   folders.discard("1")
   folders.record_failure("1", "skipped")
   expect Fs.files.keys() == ["data/failed/1.history.json"]
@@ -25,7 +30,7 @@ test "a discarded file leaves only its history" {
 
 test "a second server is refused, and a later one clears what was unfinished" {
   first = open("data")
-  first.begin_draft("1", "run.dat").add("ab")
+  leave_draft(first)
   expect open("data") fails io.Error { reason: :busy, .. }
   expect io.list_names("data/partial") == ["1"]
 

@@ -134,6 +134,15 @@ fn receive_file(
     last Receiver.hear returned step and step.action is :publish(_)
   }
 
+  // By then every byte of it has been written, once and in order.
+  claim before Draft.publish(draft, _) {
+    any Receiver.hear(receiver, _) returned step {
+      step.action is :publish(_)
+        and receiver.file.received().size >= receiver.file.length
+        and draft.written == receiver.file.received()[..receiver.file.length]
+    }
+  }
+
   claim if succeeds { Draft.publish returned _ }
 
   file.history.check = check
@@ -150,12 +159,14 @@ fn receive_file(
   file.history.name = declared.name.utf8_lossy()
   file.history.length = declared.length
   length = FileSize.of(declared.length) else fail Failure.too_large
-  draft = data.begin_draft(file.id, declared.name)
+  var draft = data.begin_draft(file.id, declared.name)
   var state = Receiver(Assembly(first.data, length), check)
   line.say(edit connection, [wire.ack, check.invitation])
 
   {
     loop {
+      invariant draft.written == state.file.released()
+
       due = state.file.blocks + 1
       burst = line.listen(edit connection, block_timeout, bytes => gap_after(bytes, check, due))
       step = state.hear(message.interpret(burst, check))
