@@ -7,9 +7,23 @@ import net
 import system
 import tasks
 import server/listener { Connection }
-import ./folders
+import ./folders { Draft, Folders }
 import ./receiving
 import ./sending
+
+// Only these change the disk, and only `receive_file`, with its claims, publishes a file.
+claim never uses files except [
+  files.read,
+  folders.open,
+  Folders.begin_draft,
+  Draft.add,
+  Draft.publish,
+  Folders.discard,
+  Folders.record_failure,
+  Folders.record_sent,
+]
+
+claim never uses Draft.publish except [receiving.receive_file]
 
 data Options is cli.Cli {
   receive: net.Address,  // where instruments connect to send files

@@ -71,6 +71,9 @@ pub fn Receiver.hear(edit self, message: Message) -> Step {
     @file.received() == before.received() and @file.was_last(block)
   }
 
+  // Only a block is acknowledged. It's for the caller to do that for an end, once it has published.
+  claim if result.action is :reply(bytes) and bytes.has(0x06) { message is :block(_, _) }
+
   // A skipped block ends the file.
   claim if message is :block(block, 0)
       and block.number != due

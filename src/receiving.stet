@@ -34,8 +34,22 @@ fn chosen_check(burst: line.Burst, has_offered_sum: Bool) -> Check {
 }
 
 pub fn receive_batch(edit connection: Connection, data: Folders) {
+  // A file's end is acknowledged only once it's published. While a file is still arriving,
+  // `receive_file` acknowledges no end, so an earlier file of the batch won't do.
+  claim before line.say(_, bytes) {
+    if bytes.has(0x06) and last message.interpret returned :end_of_file {
+      last receive_file returned _ and last Draft.publish returned _
+    }
+  }
+
+  claim never uses Connection.send except [line.say]
+
   var agreed: Check? = none
   loop {
+    invariant if agreed is not none {
+      last receive_file returned _ and last Draft.publish returned _
+    }
+
     var next = Transfer(connection, :incoming)
     (first, check) = await_header(edit connection, agreed, edit next.history) else return
     agreed = check
@@ -143,7 +157,12 @@ fn receive_file(
     }
   }
 
-  claim if succeeds { Draft.publish returned _ }
+  claim if succeeds { last Draft.publish returned _ }
+
+  // Until then, an ACK only ever answers the header or a block.
+  claim before line.say(_, bytes) {
+    if bytes.has(0x06) and message.interpret called { last message.interpret returned :block(_, _) }
+  }
 
   file.history.check = check
   if first.number != 0 { fail Failure.skipped_block }
