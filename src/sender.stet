@@ -26,6 +26,9 @@ pub type Sender {
   is_invited: Bool = true,        // whether the receiver has asked for more since its last ACK
   speed: Speed = Speed(),
   late: LateReplies? = none,  // to the last packet, if it was sent more than once
+
+  // The data of the blocks that have been accepted since the last header.
+  pub readonly accepted: ProofOnly<List<u8>> = proof_only([]),
 }
 
 fn hear(edit connection: Connection, timeout: Duration) -> Reply {
@@ -80,6 +83,8 @@ table check_to_try(last: Check, asked: Check, attempt: Size) -> Check {
 }
 
 fn frame(packet: Packet, check: Check) -> List<u8> {
+  claim if packet is :block(block) { wire.decode(result, check) == block } else { result == [0x04] }
+
   match packet {
     :block(block) => wire.encode(block, check)
     :end_of_file => [wire.eot]
@@ -104,6 +109,9 @@ pub fn Sender.deliver(
   // Every copy has the same number and data, and only an ACK lets the sender go on.
   claim before line.say(_, bytes) { bytes == frame(packet, :crc) or bytes == frame(packet, :sum) }
   claim if succeeds { hear returned :accepted(_) }
+  claim if succeeds and packet is :block(block) {
+    if index == 0 { @accepted.size == 0 } else { @accepted == old @accepted + block.data }
+  }
 
   // If a packet goes more than once, the next one waits for its late replies.
   claim if succeeds and line.say.calls.size > 1 { @late is not none }
@@ -124,7 +132,11 @@ pub fn Sender.deliver(
       :accepted(is_invited) => {
         @is_check_agreed = true
         @is_invited = is_invited or errors > 0  // Any invitation will be among the late replies.
-        if packet is :block(_) { @speed.record(Clock.monotonic() - copies.sent[0]) }
+        if packet is :block(block) {
+          @speed.record(Clock.monotonic() - copies.sent[0])
+          @accepted = proof_only(if index == 0 { [] } else { @accepted + block.data })
+        }
+
         if copies.sent.size > 1 {
           delay = if errors > 0 { answer_delay } else { end_delay }
           @late = copies.late_replies(@speed.crossing(bytes.size), delay)

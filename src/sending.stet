@@ -13,6 +13,9 @@ import ./wire { Block }
 type Batch { sender: Sender, pace: Pace }
 
 pub fn send_batch(edit connection: Connection, data: Folders) {
+  // A file is recorded as sent only if its end was accepted.
+  claim before Folders.record_sent(_, _, _) { last Batch.send_file returned _ }
+
   var batch = Batch { sender: sender.await_receiver(edit connection) else return, pace: Pace() }
   names = data.outbox_names() catch e {
     Log.line("can't list the outbox: {e}")
@@ -34,7 +37,55 @@ pub fn send_batch(edit connection: Connection, data: Folders) {
   batch.end(edit connection)
 }
 
+// Whether `sent` is the first `length` bytes of `contents`, and then less than a block of padding.
+spec fn is_padded_copy(sent: [u8], contents: [u8], length: Int) -> Bool {
+  0 <= length <= contents.size and length <= sent.size < length + 128 and every at in 0..sent.size {
+    sent[at] == if at < length { contents[at] } else { 0x1a }
+  }
+}
+
 fn Batch.send_file(edit self, edit connection: Connection, edit history: History, file: io.File) {
+  // Blocks are numbered in the order that they go, from the header's 0, and wrap around after 255.
+  // None goes until the one before it has been accepted.
+  claim before Sender.deliver(_, _, _, index, packet) {
+    index == Sender.deliver.calls.size
+      and Sender.deliver never failed
+      and if packet is :block(block) { block.number == index % 256 }
+  }
+
+  // The header declares the size that the file had when it was opened.
+  claim before header.write(_, length) { last io.File.stat returned stat and length == stat.size }
+  claim header.write.calls.size <= 1
+  claim before Sender.deliver(_, _, _, index, packet) {
+    if index == 0 {
+      packet is :block(block) and last header.write returned some(data) and block.data == data
+    }
+  }
+
+  // The file's end goes only once the accepted blocks add up to that much of the file.
+  claim before Sender.deliver(sender, _, _, _, packet) {
+    if packet is :end_of_file {
+      any header.write(_, length) returned _ {
+        every contents: List<u8> {
+          if io.holds(file.name, contents) { is_padded_copy(sender.accepted, contents, length) }
+        }
+      }
+    }
+  }
+
+  claim if succeeds {
+    last Sender.deliver(packet: packet) returned _ and packet is :end_of_file
+  }
+
+  claim never uses files except [files.read]
+
+  // A block is long only if the rule for sizes says so.
+  claim before Sender.deliver(_, _, _, index, packet) {
+    if index > 0 and packet is :block(block) {
+      last Pace.block_size returned size and block.data.size == size
+    }
+  }
+
   opened = file.stat()
   length = Size(opened.size)
   history.length = length
@@ -47,6 +98,12 @@ fn Batch.send_file(edit self, edit connection: Connection, edit history: History
 
   var offset: Size = 0, index: Size = 1
   while offset < length {
+    invariant index == Sender.deliver.calls.size and offset <= length
+    invariant offset == length or @sender.accepted.size == offset
+    invariant every contents: List<u8> {
+      if io.holds(file.name, contents) { is_padded_copy(@sender.accepted, contents, offset) }
+    }
+
     size = min(@pace.block_size(@sender.check, length - offset), length - offset)
     bytes = file.read_exact(offset, size) else fail Failure.file_changed
     data = wire.pad(bytes, wire.padding) else panic("it's no more than a long block")

@@ -36,7 +36,11 @@ pub data Block { number: u8, data: Payload }
 // Fills the smaller size of block that holds `data`. Returns none if neither does.
 pub fn pad(data: [u8], filler: u8) -> Payload? {
   claim (result is none) == (data.size > 1024)
-  claim if result is some(padded) { padded.starts_with(data) }
+  claim if result is some(padded) {
+    padded.starts_with(data)
+      and padded.size == (if data.size <= 128 { 128 } else { 1024 })
+      and every at in data.size..padded.size { padded[at] == filler }
+  }
 
   if data.size > long_size { return none }
   var padded = copy data
@@ -60,6 +64,11 @@ fn checksum(data: [u8], check: Check) -> List<u8> {
 }
 
 pub fn encode(block: Block, check: Check) -> List<u8> {
+  claim result
+    == [if block.data.size == 128 { 0x01 } else { 0x02 }, block.number, 255 - block.number]
+      + block.data
+      + checksum(block.data, check)
+
   start = if block.data.size == short_size { short_start } else { long_start }
   var frame: List<u8> = [start, block.number, 255 - block.number]
   frame.extend(block.data)
