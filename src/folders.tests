@@ -38,3 +38,33 @@ test "a second server is refused, and a later one clears what was unfinished" {
   _ = open("data")
   expect io.list_names("data/partial").is_empty()
 }
+
+type NamePart = slash | backslash | dots | drive | bytes(List<u8>)
+
+test "whatever a file's name is, only its own folder of the inbox changes" (parts: List<NamePart>) {
+  name = parts.flat_map(part => match part {
+    :slash => concat(["/"])
+    :backslash => concat([`\`])
+    :dots => concat([".."])
+    :drive => concat(["C:"])
+    :bytes(bytes) => copy bytes
+  })
+
+  folders = open("data")
+  folders.begin_draft("1", name).publish("fine")
+  [file, history] = Fs.files.keys().sorted()[..] else panic("there aren't just two files")
+  expect file.starts_with("data/inbox/1/") and file.count("/") == 3
+  expect history == "{file}.history.json"
+}
+
+test "a second file with the same id replaces nothing" {
+  folders = open("data")
+  folders.begin_draft("1", "run.dat").publish("first")
+  var second = folders.begin_draft("1", "run.dat")
+  second.add("ab")
+  expect second.publish("second") fails io.Error { reason: :exists, .. }
+
+  folders.discard("1")
+  expect io.read_text("data/inbox/1/run.dat") == ""
+  expect io.read_text("data/inbox/1/run.dat.history.json") == "first"
+}
