@@ -1,7 +1,7 @@
 // Whole transfers in each direction, over a line with generated glitches. The instrument is a plain
 // model of a lockstep sender or receiver, and the file always has to arrive exactly.
 import server/scenarios { connect_to, wait, write_file }
-import ./instrument { ack, begin_file, block, delivered, eot, histories, last_header, nak, say }
+import ./instrument { ack, block, delivered, eot, histories, last_header, nak, say }
 import ./main
 
 with scenarios
@@ -31,11 +31,37 @@ type Glitch =
   | noise_after(List<u8>)
   | stall(at: u16)
   | lose_reply
+  | lose_end                           // all that follows a block in its data
+  | leave_scrap(from: u16, count: u8)  // Only a few bytes arrive, and the NAK is lost too.
 
 // One glitch can cost two of the server's ten tries.
 type Glitches = List<Glitch> where it.size <= 4
-data Part { filler: Filler, is_long: Bool, glitches: Glitches }
+
+data Part {
+  filler: Filler,
+  is_long: Bool,
+  glitches: Glitches,
+  holds_a_block: Bool = false,   // a short one with its own number, if it's long
+  drops_to_short: Bool = false,  // if its first copy isn't acknowledged
+}
+
 type Parts = List<Part> where it.size <= 6
+
+// A file that `wraps` begins with clean blocks, so that its third part has the number 0.
+data Sample {
+  parts: Parts,
+  wraps: Bool = false,
+  padding: u8 = 0,
+  at_header: Glitches = [],
+  at_end: Glitches = [],
+}
+
+type Batch = List<Sample> where it.size <= 3
+
+const blocks_before_wrap = 253
+
+// Where a block in another's data ends, counting from the start of that one's frame.
+const inner_end = 336
 
 // Returns the reply that the instrument hears.
 fn send_through(glitch: Glitch, packet: [u8]) -> List<u8> {
@@ -56,6 +82,11 @@ fn send_through(glitch: Glitch, packet: [u8]) -> List<u8> {
       _ = say("a", packet, patience)
       return []
     }
+    :lose_end => bytes.truncate(inner_end)
+    :leave_scrap(from, count) => {
+      _ = say("a", packet[Int(from) % packet.size..].first_items(2 + count % 16), patience)
+      bytes = []
+    }
   }
 
   say("a", bytes, patience)
@@ -71,26 +102,74 @@ fn send_until_accepted(packet: [u8], glitches: [Glitch]) {
   expect say("a", packet).starts_with(ack)
 }
 
-fn expect_upload(parts: [Part], padding: u8, at_end: [Glitch]) {
+// `index` is the place of the last block that it sent, and `sent` is the file so far.
+type Instrument { has_crc: Bool, index: Int = 0, sent: List<u8> = [] }
+
+fn connect(has_crc: Bool) -> Instrument {
+  for offer in (if has_crc { "C" } else { "CCC{nak}" }).bytes { expect say("a", "", 4s) == [offer] }
+  Instrument { has_crc }
+}
+
+fn Part.size(self) -> Size {
+  if @is_long { 1024 } else { 128 }
+}
+
+fn Sample.length(self) -> Int {
+  size = @parts.sum(part => part.size()) + if @wraps { blocks_before_wrap * 128 } else { 0 }
+  max(size - @padding % 128, 0)
+}
+
+fn Instrument.send_block(edit self, data: [u8], glitches: [Glitch]) {
+  @index += 1
+  @sent.extend(data)
+  send_until_accepted(block(@index, data, @has_crc), glitches)
+}
+
+fn Instrument.send_part(edit self, part: Part) {
+  var data = filled(part.filler, part.size())
+  if part.is_long and part.holds_a_block {
+    inner = block(@index + 1, data[..128], @has_crc)
+    data = concat([data[..inner_end - 3 - inner.size], inner, data[inner_end - 3..]])
+  }
+
+  if not part.drops_to_short or part.glitches.is_empty() { return @send_block(data, part.glitches) }
+
+  // Whatever the server made of the first copy, the instrument didn't hear.
+  _ = send_through(part.glitches[0], block(@index + 1, data, @has_crc))
+  @send_block(data[..128], part.glitches[1..])
+  for piece in data[128..].chunks(128) { @send_block(piece, []) }
+}
+
+// Sends the header and the sample's blocks.
+fn Instrument.begin(edit self, name: Str, length: Int, sample: Sample) {
+  (@index, @sent) = (0, [])
+  send_until_accepted(instrument.header(name, length, @has_crc), sample.at_header)
+  if sample.wraps {
+    for index in 0..blocks_before_wrap { @send_block(List.filled(128, u8(index)), []) }
+  }
+
+  for part in sample.parts { @send_part(part) }
+}
+
+fn Instrument.send_files(edit self, batch: [Sample]) {
+  for place, sample in batch {
+    @begin("run{place}", sample.length(), sample)
+    send_until_accepted(eot, sample.at_end)
+    expect delivered("run{place}") == [copy @sent[..sample.length()]]
+  }
+}
+
+fn expect_upload(has_crc: Bool, batch: [Sample]) {
   scenarios.run(main.main, settings: flags, () => {
-    pieces = parts.map(part => filled(part.filler, if part.is_long { 1024 } else { 128 }))
-    var file = pieces.flat_map(piece => copy piece)
-    file.truncate(max(file.size - padding % 128, 0))
-
-    begin_file("a", "run", file.size)
-    for index, part in parts {
-      send_until_accepted(block(index + 1, pieces[index]), part.glitches)
-    }
-
-    send_until_accepted(eot, at_end)
-    expect say("a", last_header()) == ack
-    expect delivered("run") == [file]
-    expect histories("failed").is_empty()
+    var sender = connect(has_crc)
+    sender.send_files(batch)
+    expect say("a", last_header(has_crc)) == ack
+    expect histories("inbox").size == batch.size and histories("failed").is_empty()
   })
 }
 
-test "the server receives a file exactly" (parts: Parts, padding: u8, at_end: Glitches) {
-  expect_upload(parts, padding, at_end)
+test "the server receives a batch exactly" (has_crc: Bool, batch: Batch) {
+  expect_upload(has_crc, batch)
 }
 
 test "errors in a block's repeats don't use up the next block's tries" {
@@ -101,7 +180,7 @@ test "errors in a block's repeats don't use up the next block's tries" {
   }
 
   second = Part { filler: :counting, is_long: false, glitches: [:stall(1), :lose(0, 0)] }
-  expect_upload([first, second], 0, [])
+  expect_upload(true, [Sample { parts: [first, second] }])
 }
 
 type Mishap = block_damaged | ack_lost | ack_garbled(u8) | early_nak | early_noise(u8)
