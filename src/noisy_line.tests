@@ -1,7 +1,9 @@
 // Whole transfers in each direction, over a line with generated glitches. The instrument is a plain
 // model of a lockstep sender or receiver, and the file always has to arrive exactly.
 import server/scenarios { connect_to, wait, write_file }
-import ./instrument { ack, block, delivered, eot, histories, last_header, nak, say }
+import ./instrument {
+  ack, block, cancel, delivered, eot, histories, last_header, nak, paths_in, say,
+}
 import ./main
 
 with scenarios
@@ -181,6 +183,58 @@ test "errors in a block's repeats don't use up the next block's tries" {
 
   second = Part { filler: :counting, is_long: false, glitches: [:stall(1), :lose(0, 0)] }
   expect_upload(true, [Sample { parts: [first, second] }])
+}
+
+type SkipSize = Int where 1 <= it <= 600
+
+// `count` short blocks never reach the line. With `is_at_end`, they were the file's last.
+data Skip { count: SkipSize, is_at_end: Bool = false, is_after_noise: Bool = false }
+
+fn expect_skip_to_fail(has_crc: Bool, earlier: [Sample], sample: Sample, skip: Skip) {
+  scenarios.run(main.main, settings: flags, () => {
+    var sender = connect(has_crc)
+    sender.send_files(earlier)
+    more = skip.count + if skip.is_at_end { 0 } else { 1 }
+    sender.begin("gapped", Sample { ..sample, padding: 0 }.length() + more * 128, sample)
+
+    // No number shows a skip at the end, or one of a whole lap. Then it's the length that does.
+    next = block(sender.index + skip.count + 1, "after the gap", has_crc)
+    is_seen = not skip.is_at_end and skip.count % 256 != 0
+    if not skip.is_at_end {
+      if is_seen and skip.is_after_noise {
+        expect say("a", concat(["x", next]))
+          == if has_crc and sender.index == 0 { "C" } else { nak }
+      }
+
+      expect say("a", next) == if is_seen { cancel } else { ack }
+    }
+
+    if not is_seen {
+      request = if has_crc and sender.index == 0 and skip.is_at_end { "C" } else { nak }
+      for _ in 0..9 { expect say("a", eot) == request }
+      expect say("a", eot) == cancel
+    }
+
+    [failed] = histories("failed")[..] else panic("exactly one file has to fail")
+    expect failed.name == "gapped"
+    expect failed.failure == if is_seen { :skipped_block } else { :ended_early }
+    expect paths_in("inbox").size == earlier.size * 2 and paths_in("partial").is_empty()
+  })
+}
+
+test "a skip fails its file, and leaves the earlier ones" (
+  has_crc: Bool,
+  earlier: Sample?,
+  sample: Sample,
+  skip: Skip,
+) {
+  expect_skip_to_fail(has_crc, if earlier is some(first) { [first] } else { [] }, sample, skip)
+}
+
+test "a skip of about a whole lap fails its file" {
+  part = Part { filler: :counting, is_long: false, glitches: [] }
+  sample = Sample { parts: List.filled(each(0, 2), part), wraps: each(false, true) }
+  expect_skip_to_fail(true, [], sample, Skip { count: each(1, 254, 255, 256, 257, 512) })
 }
 
 type Mishap = block_damaged | ack_lost | ack_garbled(u8) | early_nak | early_noise(u8)
