@@ -64,3 +64,52 @@ test "when noise has a file's end sent twice, the second ACK isn't taken for the
     _ = download(Terminal { asks_for_end_twice: false }, line, files)
   })
 }
+
+table Speed | baud: Int {
+  teletype  | 110
+  acoustic  | 300
+  slow      | 600
+  usual     | 9600
+  fast      | 115_200
+}
+
+// Where the first file's last blocks are, and so where the trouble begins.
+table Reach         | short_blocks: Int | long_blocks: Int {
+  first_blocks      | 0                 | 0
+  first_long_blocks | 30                | 2
+  wrap              | 32                | 226
+}
+
+// A reply that's late by any amount can't be told from the next packet's, so none is slow here.
+type Mishaps = List<Mishap> where it.size <= 4 and not it.has(:slow_reply)
+type Trouble = List<Mishaps> where it.size <= 12
+type Lengths = List<u8> where 1 <= it.size <= 3
+
+data Download {
+  has_crc: Bool,
+  asks_for_end_twice: Bool,
+  speed: Speed,
+  reach: Reach,
+  lengths: Lengths,
+  trouble: Trouble,
+}
+
+fn expect_download(plan: Download) {
+  with_server(() => {
+    files = List.filled_by(plan.lengths.size, place => {
+      long_size = if plan.has_crc { 1024 } else { 128 }
+      lead = plan.reach.short_blocks * 128 + plan.reach.long_blocks * long_size
+      length = Int(plan.lengths[place]) * 2 + if place == 0 { lead } else { 0 }
+      File { name: "run{place}", contents: List.filled_by(length, at => u8((at + place) % 251)) }
+    })
+
+    var line = Line { baud: plan.speed.baud }
+    first = max(plan.reach.short_blocks + plan.reach.long_blocks - 4, 0)
+    for place, mishaps in plan.trouble { line.trouble[first + place] = mishaps }
+
+    terminal = Terminal { has_crc: plan.has_crc, asks_for_end_twice: plan.asks_for_end_twice }
+    _ = download(terminal, line, files)
+  })
+}
+
+test "the server sends a batch exactly" (plan: Download) { expect_download(plan) }
