@@ -32,6 +32,7 @@ SPEC.md is a brief, so these were decided here. The owner may want other answers
 
 ### Sending
 - A receiver has a minute to ask for the batch. It gets the outbox's regular files in the order of their names, apart from hidden ones.
+- The receiver's request chooses the checksum. If it keeps refusing the first header, the two take turns, until an ACK or an invitation shows which one it accepted.
 - Blocks are short until 32 in a row have met no error, and drop back to short when a block of data has to be repeated. A block keeps its size while it's repeated. Long blocks need CRCs.
 - A block is sent up to ten times. Each reply has 15 seconds, plus the time that the line needs for the block, which is measured from earlier ones. A line may be as slow as 110 baud.
 - After a repeat, the server waits until the line could have carried every copy, and then for late replies, before it goes on. That includes a file's second end, since the NAK that asked for it may have been noise.

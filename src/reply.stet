@@ -5,13 +5,17 @@ import ./message
 import ./wire { Check }
 
 pub type Reply =
-  | accepted(is_invited: Bool)  // an invitation follows the ACK of a header or of a file's end
-  | request(Check)              // a NAK or a C, which asks for a batch or for a block again
+  | accepted(invitation: Check?)  // which follows the ACK of a header or of a file's end
+  | request(Check)                // a NAK or a C, which asks for a batch or for a block again
   | cancel
   | garbled
   | silence
 
 fn is_request(byte: u8) -> Bool { byte == wire.nak or byte == wire.crc_request }
+
+fn requested(byte: u8) -> Check {
+  if byte == wire.nak { :sum } else { :crc }
+}
 
 pub fn interpret(bytes: [u8]) -> Reply {
   // An ACK among other bytes may be noise, so it accepts nothing.
@@ -20,11 +24,11 @@ pub fn interpret(bytes: [u8]) -> Reply {
 
   match bytes {
     [] => :silence
-    [wire.ack] => :accepted(false)
-    [wire.ack, next] if is_request(next) => :accepted(true)
+    [wire.ack] => :accepted(none)
+    [wire.ack, next] if is_request(next) => :accepted(requested(next))
 
     // An adapter may have saved up requests from before it connected. The latest one counts.
-    _ if bytes.all(is_request) => :request(if bytes.last() == wire.nak { :sum } else { :crc })
+    _ if bytes.all(is_request) => :request(requested(bytes[bytes.size - 1]))
     _ if message.is_cancel(bytes[if bytes[0] == wire.ack { 1 } else { 0 }..]) => :cancel
     else => :garbled
   }
@@ -32,8 +36,9 @@ pub fn interpret(bytes: [u8]) -> Reply {
 
 test interpret {
   ""             => :silence
-  "\x06"         => :accepted(false)
-  "\x06C"        => :accepted(true)
+  "\x06"         => :accepted(none)
+  "\x06C"        => :accepted(:crc)
+  "\x06\x15"     => :accepted(:sum)
   "\x15"         => :request(:sum)
   "CCC"          => :request(:crc)
   "CCC\x15"      => :request(:sum)

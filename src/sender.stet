@@ -22,7 +22,7 @@ pub type Packet = block(Block) | end_of_file
 
 pub type Sender {
   pub readonly check: Check,
-  is_check_agreed: Bool = false,  // whether the receiver has accepted a block with it
+  is_check_agreed: Bool = false,  // whether it's known to be the receiver's
   is_invited: Bool = true,        // whether the receiver has asked for more since its last ACK
   speed: Speed = Speed(),
   late: LateReplies? = none,  // to the last packet, if it was sent more than once
@@ -82,6 +82,19 @@ table check_to_try(last: Check, asked: Check, attempt: Size) -> Check {
   :sum | :sum | _     => :crc
 }
 
+// An ACK shows which checksum is right only if every copy had the same one. Otherwise it may be an
+// earlier copy's, so the invitation after it is a better guide, and the search goes on if they
+// differ.
+fn Sender.settle_check(edit self, was_only_check: Bool, invitation: Check?) {
+  claim if old @is_check_agreed { @is_check_agreed and @check == old @check }
+
+  if @is_check_agreed or was_only_check or invitation == @check {
+    @is_check_agreed = true
+  } else if invitation is some(asked) {
+    @check = asked
+  }
+}
+
 fn frame(packet: Packet, check: Check) -> List<u8> {
   claim if packet is :block(block) { wire.decode(result, check) == block } else { result == [0x04] }
 
@@ -121,7 +134,7 @@ pub fn Sender.deliver(
 
   if @late.take() is some(late) { discard_late_replies(edit connection, late) }
 
-  var copies = Copies {}, errors = 0
+  var copies = Copies {}, errors = 0, has_changed_check = false
   for attempt in 0..line.max_tries {
     invariant copies.sent.size == attempt and line.say.calls.size == attempt
 
@@ -129,9 +142,11 @@ pub fn Sender.deliver(
     line.say(edit connection, bytes)
     copies.sent.push(Clock.monotonic())
     fault: Fault = match hear(edit connection, @timeout_for(bytes.size)) {
-      :accepted(is_invited) => {
-        @is_check_agreed = true
-        @is_invited = is_invited or errors > 0  // Any invitation will be among the late replies.
+      :accepted(invitation) => {
+        @settle_check(packet is :block(_) and not has_changed_check, invitation)
+
+        // After an error, any invitation will be among the late replies.
+        @is_invited = invitation is not none or errors > 0
         if packet is :block(block) {
           @speed.record(Clock.monotonic() - copies.sent[0])
           @accepted = proof_only(if index == 0 { [] } else { @accepted + block.data })
@@ -149,7 +164,8 @@ pub fn Sender.deliver(
       // It's usual to ask for a file's end twice.
       :request(:sum) if packet is :end_of_file and attempt == 0 => continue
       :request(asked) => {
-        if not @is_check_agreed { @check = check_to_try(@check, asked, attempt) }
+        next = if @is_check_agreed { @check } else { check_to_try(@check, asked, attempt) }
+        if replace(edit @check, next) != next { has_changed_check = true }
         :rejected_block
       }
       :garbled => :garbled_reply

@@ -109,6 +109,7 @@ fn Batch.send_file(edit self, edit connection: Connection, edit history: History
     data = wire.pad(bytes, wire.padding) else panic("it's no more than a long block")
     block = Block { number: u8.wrap(index), data }
     @pace.record(was_repeated: @sender.deliver(edit connection, edit history, index, :block(block)))
+    history.check = @sender.check  // The header may not have settled it.
     offset += size
     index += 1
   }

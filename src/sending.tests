@@ -184,3 +184,18 @@ test "a file whose end is accepted was sent, even if the receiver hangs up at on
     expect histories("sent").size == 1 and failures().is_empty()
   })
 }
+
+test "if the header went with both checksums and no invitation tells which, a block settles it" {
+  with_outbox([("run", "hi")], () => {
+    expect say("a", nak) == instrument.header("run", 2, has_crc: false)
+
+    // This C is noise, and the ACK is the first copy's.
+    expect say("a", "C") == instrument.header("run", 2)
+    for answer in [ack, nak, nak] { expect say("a", answer, late) == block(1, "hi") }
+
+    expect say("a", nak) == block(1, "hi", has_crc: false)
+    expect say("a", ack, late) == eot
+    expect say("a", ack + nak) == last_header(has_crc: false)
+    expect histories("sent").map(history => history.check) == [:sum]
+  })
+}

@@ -113,3 +113,25 @@ fn expect_download(plan: Download) {
 }
 
 test "the server sends a batch exactly" (plan: Download) { expect_download(plan) }
+
+// Generated noise is seldom a byte that means something.
+fn telling_mishap() -> Mishap {
+  each(
+    Mishap.unharmed,
+    :damaged,
+    :reply_lost,
+    :reply_garbled(each('C', 0x15, 0x18)),
+    :noise(each('C', 0x15, 0x18)),
+  )
+}
+
+test "the first header survives any three mishaps, with either checksum" {
+  expect_download(Download {
+    has_crc: each(true, false),
+    asks_for_end_twice: true,
+    speed: :acoustic,
+    reach: :first_blocks,
+    lengths: [1],
+    trouble: [[telling_mishap(), telling_mishap(), telling_mishap()]],
+  })
+}
