@@ -135,3 +135,15 @@ test "the first header survives any three mishaps, with either checksum" {
     trouble: [[telling_mishap(), telling_mishap(), telling_mishap()]],
   })
 }
+
+test "each later packet of a batch survives any two mishaps" {
+  earlier = List.filled(each(1..=5), Mishaps([]))
+  expect_download(Download {
+    has_crc: each(true, false),
+    asks_for_end_twice: each(true, false),
+    speed: each(Speed.acoustic, :fast),
+    reach: :first_blocks,
+    lengths: [1, 0],
+    trouble: earlier + [[telling_mishap(), telling_mishap()]],
+  })
+}
