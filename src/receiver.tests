@@ -29,6 +29,7 @@ test "the invitation is repeated until the first block" {
 
 test "a skip after garbage is asked for again before it's believed" {
   expect answer([block(1), block(3, garbage_before: 5)]) == nak
+  expect answer([block(1), block(3, garbage_before: 5), block(3, garbage_before: 5)]) == nak
   expect answer([block(1), block(3, garbage_before: 5), block(3)]) == :give_up(:skipped_block)
 }
 

@@ -199,3 +199,24 @@ test "if the header went with both checksums and no invitation tells which, a bl
     expect histories("sent").map(history => history.check) == [:sum]
   })
 }
+
+test "a cancel is heard while the server waits for an invitation or for late replies" {
+  with_outbox([("run", "hi")], () => {
+    expect say("a", "C") == instrument.header("run", 2)
+    if each(false, true) { expect say("a", "C") == instrument.header("run", 2) }
+
+    expect say("a", ack, 200ms) == ""
+    expect say("a", cancel) == cancel
+    expect failures() == [:canceled]
+  })
+}
+
+test "a file that shrinks while it's being sent is canceled, and not padded" {
+  with_outbox([("run", "x".repeat(200))], () => {
+    expect say("a", "C") == instrument.header("run", 200)
+    expect say("a", "{ack}C") == block(1, "x".repeat(128))
+    write_file("data/outbox/run", "x".repeat(150))
+    expect say("a", ack) == cancel
+    expect failures() == [:file_changed]
+  })
+}
