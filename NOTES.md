@@ -6,6 +6,8 @@ SPEC.md is a brief, so these were decided here. The owner may want other answers
 - **How does an instrument choose to send or to receive?** It can't, so each direction has its own port.
 - **Which files does an instrument get?** Instruments have no names, so each gets the whole outbox, and the files stay there.
 - **Does a batch go on after a failed file?** No. The protocol can't skip one file, so the batch is canceled. Earlier files stay delivered.
+- **Is a short block after garbage taken at once?** Usually not, since it could be part of a long block's data, and rule 1 comes first. It costs one more copy of the block.
+- **How soon does a cancel take effect?** Rule 3 comes first, so an instrument that cancels and stays connected is asked again for up to 90 seconds.
 
 ## Rules that must always hold
 1. A delivered file is what the instrument sent, trimmed to the length that it declared.
@@ -19,7 +21,7 @@ SPEC.md is a brief, so these were decided here. The owner may want other answers
 ## Other rules
 ### Receiving
 - A new connection is invited every 3 seconds for a minute, and then closed. Every fourth invitation offers 8-bit sums in place of CRCs. The first header's checksum holds for the batch.
-- A block counts only if nothing follows it. Anything but the block that's due is answered after a second of silence, and an end of file after a tenth of one. A line that never falls silent is answered after a minute.
+- A block counts only if nothing follows it. Anything but the block that's due is answered after a second of silence, and an end of file after a tenth of one. A line that never falls silent is answered after a minute, so long blocks need about 200 baud or more.
 - A short block that follows garbage may be part of a long block's data. If a long block begins in that garbage, it counts as garbage too. Otherwise it's asked for again and taken the second time, or at once if it's due and no more than 1,024 bytes of the file are left.
 - A block is asked for again after 10 seconds. The tenth error in a row, or the tenth repeat of one block, fails the file.
 - A long block may be repeated as a short one with its first 128 bytes. Any other data under the last block's number counts as a skip.

@@ -18,24 +18,39 @@ Point an adapter at the `--receive` port to have its instrument send files, or a
 NOTES.md has the rules, the timeouts and the limits.
 
 ## What's proved
-These are about the code that decides, given what was heard between two silences.
-- A block is accepted only if its size, its number's complement and its checksum are right. A whole block is heard as that block whatever its data, and garbage before it doesn't hide it, unless it's a short block and a long one begins in that garbage. Then it's never accepted.
+The proofs start from what was heard between two silences, and stop at the calls that write to the connection or the disk.
+
+Receiving:
+- A block is accepted only if its size, its number's complement and its checksum are right. A whole block is heard as that block whatever its data. Garbage before it doesn't hide it, unless it's a short block and a long one begins in that garbage. Then it's never accepted.
+- A short block that follows other garbage changes the file only once it has been heard twice, or if it's due and no more than 1,024 bytes are left.
 - Only the block that's due adds to a file. Repeating it changes nothing, however often the numbers have wrapped around.
-- A short block that follows garbage changes the file only once it has been heard twice, or if it's due and no more than 1,024 bytes are left.
-- A file is published only once its declared length has arrived. The bytes that are handed out to be written are its blocks' data, cut to that length, and no others are written.
 - A block that arrives by itself, and has neither the next number nor the last one, fails the file as skipped.
-- The receiver takes bytes for a cancel only if they're all CANs and backspaces, and the sender then stays silent to its last try (or hangs up, which is only tested). Until the tenth error in a row, no garbage, control bytes or silence end a file as failed.
+- Until the tenth error in a row, no garbage, control bytes or silence fail a file. It's taken as canceled only after a burst of nothing but CANs and backspaces, and then silence to its last try (or a hang-up, which is only tested).
+- A file is published only once its declared length has arrived, and exactly its blocks' data, cut to that length, has been written.
+- The file is synced and its history saved before the rename that publishes them, which is durable and replaces nothing. No other code publishes a file.
+- A file's end is acknowledged only after that has succeeded.
 - A name that's been made safe has no slash, and doesn't begin with a dot.
-- The server repeats a block with the same number and data, and doesn't go on until it has heard an ACK. The rule for sizes allows a long block only after 32 clean ones in a row.
+
+Sending:
+- Blocks are numbered in order from the header's 0, and wrap around after 255. Each is laid out as its start, its number, the complement, its data and a checksum.
+- A file's end goes only once the accepted blocks are exactly the file, up to the size that it had when it was opened, and less than 128 bytes of padding. That assumes that nothing changes the file meanwhile. It's recorded as sent only after that end is accepted.
+- The server repeats a block with the same number and data, and doesn't go on until it has heard an ACK. A block of data has the size that the rule for sizes gave, and that allows a long one only after 32 clean ones in a row.
+- After a packet has gone more than once, the next one waits for late replies, and no reply cuts that wait short. Given a limit on the time that one copy takes, the server can work out a time by which all are answered. Measuring that limit, and waiting for that time, are only tested.
 
 ## What's only tested
-- Where one burst ends and the next begins, all timeouts, a block's layout, the two checksums' arithmetic, reading headers, and choosing a checksum.
-- What happens between files, and that each connection's loop carries out every decision, once.
-- That a file and its history appear together and survive a crash or a power failure, and that a failed file leaves nothing in the inbox.
-- That the server cuts a file into the right blocks, and doesn't take a late ACK for the next block's.
-- Whole transfers in each direction with generated glitches, 40 noisy instruments at once, and a file of 1 GiB (slow/largest.sh). It hasn't been tried with real equipment, or with another YMODEM program.
+- Where one burst ends and the next begins, all timeouts, the two checksums' arithmetic, reading and writing headers, and choosing a checksum.
+- What happens between files, and that the receiving loop sends every reply that was decided, once.
+- The paths that files are given, and so that no name leaves the inbox. What a history says.
+- That a file and its history survive a crash or a power failure, and that a failed file leaves nothing in the inbox.
+- That a skip which the numbers don't show, at a file's end or of 256 blocks, fails the file by its length.
+- That the server doesn't take a late ACK for the next packet's, on simulated lines from 110 to 115,200 baud. That it counts clean blocks, and notices a file that changes.
+- Generated batches in each direction, with glitches, either checksum and numbers that wrap around, and incoming ones with skips.
+- 40 noisy instruments at once, and a file of 1 GiB (slow/largest.sh). It hasn't been tried with real equipment, or with another YMODEM program.
 
-The protocol itself has three gaps. Damage can happen to keep the checksum right, which for the 8-bit sum is about 1 time in 256. And noise that is exactly an ACK can't be told from one, so an instrument may miss a block and fail the file. And if a file's data holds a whole short block with the number that's due, and the long block around it is lost, then it can pass for a real one: if it arrives by itself, or twice without the long block's start.
+## What the protocol can't rule out
+- Damage can happen to keep the checksum right, which for the 8-bit sum is about 1 time in 256.
+- A file's data may hold a whole short block with the number that's due. If the long block around it is lost, it passes for a real one when it arrives by itself, or twice without that block's start. The file may then be delivered with the wrong bytes.
+- Noise that is exactly an ACK can't be told from one. Nor can the ACK of a repeat that's much slower than the first copy's be told from the next block's. Either way an instrument may miss a block and fail the file, and the server may still record it as sent.
 
 ## The code
 | In src/ | Job |
