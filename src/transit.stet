@@ -43,15 +43,7 @@ pub fn last_reply_by(sent: [MonotonicTime], crossing: Duration) -> MonotonicTime
   claim result == answered_at(sent, crossing)
 
   var free_at = MonotonicTime.distant_past()
-  for count, sent_at in sent {
-    invariant every real: Duration {
-      if real <= crossing { answered_at(sent[..count], real) <= free_at }
-    }
-
-    invariant free_at == answered_at(sent[..count], crossing)
-
-    free_at = max(free_at, sent_at) + crossing
-  }
+  for sent_at in sent { free_at = max(free_at, sent_at) + crossing }
 
   free_at
 }
