@@ -35,7 +35,7 @@ Sending:
 - Blocks are numbered in order from the header's 0, and wrap around after 255. Each is laid out as its start, its number, the complement, its data and a checksum.
 - A file's end goes only once the accepted blocks are exactly the file, up to the size that it had when it was opened, and less than 128 bytes of padding. That assumes that nothing changes the file meanwhile. It's recorded as sent only after that end is accepted.
 - The server repeats a block with the same number and data, and doesn't go on until it has heard an ACK. A block of data has the size that the rule for sizes gave, and that allows a long one only after 32 clean ones in a row.
-- After a packet has gone more than once, the next one waits for late replies, and no reply cuts that wait short. Given a limit on the time that one copy takes, the server can work out a time by which all are answered. Measuring that limit, and waiting for that time, are only tested.
+- After a packet has gone more than once, the next one waits for late replies, and nothing but a cancel or a hang-up cuts that wait short. Given a limit on the time that one copy takes, the server can work out a time by which all are answered. Measuring that limit, and waiting for that time, are only tested.
 
 ## What's only tested
 - Where one burst ends and the next begins, all timeouts, the two checksums' arithmetic, reading and writing headers, and choosing a checksum.
