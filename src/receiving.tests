@@ -129,6 +129,26 @@ test "a block inside a long one that lost both its ends isn't stored, or taken f
   })
 }
 
+test "a file isn't delivered if a long block's ACK was taken for its short repeat's" {
+  with_server(() => {
+    file = List.filled_by(3072, at => u8(at % 251))
+    begin_file("a", "run", file.size)
+    expect say("a", block(1, file[..1024])) == ack
+
+    // Noise came before that ACK. So the instrument drops to short blocks, then reads the ACK, and
+    // goes on before the server has answered the repeat.
+    expect say("a", concat([block(1, file[..128]), block(2, file[128..256])])) == nak
+    for index, data in file[128..].chunks(128).list() {
+      expect say("a", block(index + 2, data)) == ack
+    }
+
+    for _ in 0..9 { expect say("a", eot) == nak }
+
+    expect say("a", eot) == cancel
+    expect paths_in("inbox").is_empty() and paths_in("partial").is_empty()
+  })
+}
+
 test "a file arrives though every copy of every block follows garbage" {
   with_server(() => {
     file = List.filled_by(1280, at => u8(at % 251))
