@@ -19,6 +19,7 @@ pub type Assembly {
   header: Payload,
   held: List<u8> = [],
   held_at: Size = 0,
+  has_overlap: Bool = false,  // whether a block has followed one that it `overlaps`
   before_held: ProofOnly<List<u8>> = proof_only([]),
 }
   claim @before_held.size == @held_at
@@ -48,6 +49,22 @@ fn Assembly.trimmed_held(self) -> [u8] { @held.first_items(max(@length - @held_a
 fn Assembly.is_repeat(self, block: Block) -> Bool {
   block.number == @blocks % 256
     and if @blocks == 0 { block.data == @header } else { @held.starts_with(block.data) }
+}
+
+// A sender may take a long block's ACK for that of a short repeat which the server never heard. Its
+// next block is then the long one's second 128 bytes.
+fn Assembly.overlaps(self, block: Block) -> Bool {
+  @held.size == wire.long_size
+    and block.data.size == wire.short_size
+    and @held[wire.short_size..].starts_with(block.data)
+}
+
+// Whether the end of a long block seems to be in the file twice. A file's own data can look like an
+// overlap, and padding can be as long as one, so it takes both.
+pub fn Assembly.seems_doubled(self) -> Bool {
+  claim if result { @received().size >= @length + 896 }
+
+  @has_overlap and @held_at + @held.size - @length >= wire.long_size - wire.short_size
 }
 
 pub fn Assembly.is_next(self, block: Block) -> Bool { block.number == (@blocks + 1) % 256 }
@@ -103,6 +120,7 @@ pub fn Assembly.add(edit self, block: Block) -> Placement {
   if not @is_next(block) { return :out_of_sequence }
   if @held_at + @held.size > max_file_size { return :too_large }
 
+  if @missing() > 0 and @overlaps(block) { @has_overlap = true }
   released = copy @trimmed_held()
   @before_held = proof_only(@before_held + @held)
   @held_at += @held.size

@@ -51,3 +51,17 @@ test "a skip, a step back, or other data under the last number is out of sequenc
   _ = assembly.add(block(2, 'b'))
   expect assembly.add(each(block(4, 'd'), block(1, 'a'), block(2 + 256, 'z'))) is :out_of_sequence
 }
+
+test "data seems doubled only after an overlap inside the file, and with 896 bytes to spare" {
+  for (length, second, is_doubled) in [
+    (1280, block(2, 'a'), true),
+    (1281, block(2, 'a'), false),
+    (1280, block(2, 'b'), false),
+    (1280, block(2, 'a', 1024), false),
+    (1024, block(2, 'a'), false),
+  ] {
+    var assembly = start(FileSize(length))
+    for next in [block(1, 'a', 1024), second, block(3, 'c', 1024)] { _ = assembly.add(next) }
+    expect assembly.seems_doubled() == is_doubled
+  }
+}

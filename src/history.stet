@@ -12,12 +12,14 @@ pub type Fault =
   | rejected_block  // the receiver asked for it again
   | garbled_reply
   | early_end     // the sender ended the file before its declared length
+  | late_end      // or so long after it that some data seems to have come twice
   | cancel_heard  // the sender may have canceled
 
 // Why a transfer ended without its file.
 pub type Failure =
   | skipped_block
   | ended_early
+  | doubled_data
   | too_many_errors
   | no_length  // the header didn't declare one
   | too_large

@@ -21,7 +21,7 @@ pub type Receiver {
   pub readonly faults_in_a_row: Size = 0,       // with no good block between them
   repeats: Size = 0,                            // of the last block
   pub readonly has_heard_cancel: Bool = false,  // with only silence since
-  has_heard_end: Bool = false,                  // since the last block
+  pub readonly has_heard_end: Bool = false,     // since the last block
   pub readonly doubted: Block? = none,          // a block that counts if it comes again
 } where faults_in_a_row < line.max_tries and repeats < line.max_tries
 
@@ -43,6 +43,12 @@ pub fn Receiver.hear(edit self, message: Message) -> Step {
       and before.released() + bytes == before.received()[..before.length]
     :reply(_) | :give_up(_) =>
       @file.released() == before.released() and before.received().starts_with(@file.received())
+  }
+
+  // A file that has all arrived is published at its second end, unless it has enough bytes over its
+  // length to hold part of a long block twice.
+  claim if message is :end_of_file and 0 <= before.received().size - before.length < 896 {
+    if old @has_heard_end { result.action is :publish(_) } else { @has_heard_end }
   }
 
   // A short block after garbage may be part of a long one's data. The first time that it's heard,
@@ -154,6 +160,7 @@ fn Receiver.hear_repeat(edit self) -> Step {
 // The end of a file has no checksum, so the sender is asked to say it twice.
 fn Receiver.hear_end(edit self) -> Step {
   rest = @file.finish() else return @ask_again(:early_end)
+  if @file.seems_doubled() { return @ask_again(:late_end) }
   if @has_heard_end { return Step { action: :publish(rest) } }
   @has_heard_end = true
   Step { action: :reply([wire.nak]) }
@@ -163,6 +170,7 @@ fn Receiver.ask_again(edit self, fault: Fault) -> Step {
   if @faults_in_a_row + 1 == line.max_tries {
     failure: Failure = match fault {
       :early_end => :ended_early
+      :late_end => :doubled_data
       :timeout if @has_heard_cancel => :canceled
       else => :too_many_errors
     }

@@ -145,6 +145,7 @@ test "a file isn't delivered if a long block's ACK was taken for its short repea
     for _ in 0..9 { expect say("a", eot) == nak }
 
     expect say("a", eot) == cancel
+    expect failures() == [:doubled_data]
     expect paths_in("inbox").is_empty() and paths_in("partial").is_empty()
   })
 }
