@@ -266,6 +266,19 @@ test "an instrument may answer an earlier offer than the latest" {
   })
 }
 
+test "a new batch's header isn't taken for block 256 of a file that was canceled" {
+  with_server(() => {
+    ignore_offers("a", "CCC{nak}")
+    expect say("a", instrument.header("first", 40_000, has_crc: false)) == ack + nak
+    for index in 1..=255 { expect say("a", block(index, "data", has_crc: false)) == ack }
+
+    // To an instrument that has started again, this NAK is an invitation.
+    expect say("a", cancel) == nak
+    expect say("a", instrument.header("second", 12_800, has_crc: false)) == cancel
+    expect failures() == [:skipped_block]
+  })
+}
+
 test "a sum isn't accepted before it's offered" {
   with_server(() => {
     expect say("a", "") == "C"
