@@ -237,6 +237,44 @@ test "a skip of about a whole lap fails its file" {
   expect_skip_to_fail(true, [], sample, Skip { count: each(1, 254, 255, 256, 257, 512) })
 }
 
+// Why an instrument leaves a file unfinished. With `ends`, it takes its first end for accepted.
+type Departure = cancels | falls_silent | makes_noise | ends
+
+// The instrument leaves a file that has `missing` bytes to come, and answers the server's next
+// request with another file's header.
+fn expect_new_start_to_fail(has_crc: Bool, sample: Sample, missing: Int, departure: Departure) {
+  scenarios.run(main.main, settings: flags, () => {
+    var sender = connect(has_crc)
+    sender.begin("left", Sample { ..sample, padding: 0 }.length() + missing, sample)
+    last_words = match departure {
+      :cancels => cancel
+      :falls_silent => ""
+      :makes_noise => "READY"
+      :ends => eot
+    }
+
+    expect say("a", last_words, patience).size == 1
+    expect say("a", instrument.header("next", 100, has_crc)) == cancel
+    expect histories("failed").map(history => history.name) == ["left"]
+    expect paths_in("inbox").is_empty() and paths_in("partial").is_empty()
+  })
+}
+
+test "a header is never added to an earlier file" (
+  has_crc: Bool,
+  sample: Sample,
+  missing: u16,
+  departure: Departure,
+) {
+  expect_new_start_to_fail(has_crc, sample, missing, departure)
+}
+
+test "a header isn't added to an earlier file as its numbers wrap around" {
+  part = Part { filler: :counting, is_long: false, glitches: [] }
+  sample = Sample { parts: List.filled(each(1, 2, 3), part), wraps: true }
+  expect_new_start_to_fail(each(true, false), sample, each(0, 100, 5000), each(Departure.all))
+}
+
 type Mishap = block_damaged | ack_lost | ack_garbled(u8) | early_nak | early_noise(u8)
 type Mishaps = List<Mishap> where it.size <= 4
 type Trouble = List<Mishaps> where it.size <= 6
