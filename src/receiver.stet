@@ -1,7 +1,8 @@
 // Decides how to answer each message of one incoming file, from after its header to its end.
 must only panic explicitly
 
-import ./assembly { Assembly }
+import ./assembly { Assembly, Placement }
+import ./header
 import ./history { Failure, Fault }
 import ./line
 import ./message { Message }
@@ -68,8 +69,18 @@ pub fn Receiver.hear(edit self, message: Message) -> Step {
 
   claim if result.action is :store(_) { @doubted is none }
 
+  // A header that answers a request may begin another file, so it's never added to this one.
+  spec is_new_start = message is :block(first, _)
+    and first.number == 0
+    and header.is_whole_header(first.data)
+    and (old @faults_in_a_row > 0 or old @has_heard_end)
+  claim if is_new_start { result.action is not :store(_) }
+
   // Otherwise the block that's due is always taken. A repeat of the last one changes nothing.
-  claim if message is :block(block, _) and block.number == due and not is_in_doubt {
+  claim if message is :block(block, _)
+      and block.number == due
+      and not is_in_doubt
+      and not is_new_start {
     before.received().size > 1 << 30 or (result.action is :store(_) and @file.was_last(block))
   }
 
@@ -121,13 +132,26 @@ fn Receiver.could_be_misled_by(self, block: Block) -> Bool {
     and (not @file.is_next(block) or @file.missing() > wire.long_size)
 }
 
+// A sender that has left this file takes a request for an invitation, and answers with a header.
+// When the numbers wrap around, that has the one that's due.
+fn Receiver.is_from_another_file(self, block: Block) -> Bool {
+  has_asked = @faults_in_a_row > 0 or @has_heard_end
+  has_asked and block.number == 0 and @file.is_next(block) and header.is_whole_header(block.data)
+}
+
 fn Receiver.hear_block(edit self, block: Block, is_alone: Bool) -> Step {
   if not is_alone and @could_be_misled_by(block) and @doubted != block {
     @doubted = block
     return @ask_again(:damaged_block)
   }
 
-  match @file.add(block) {
+  placement: Placement = if @is_from_another_file(block) {
+    :out_of_sequence
+  } else {
+    @file.add(block)
+  }
+
+  match placement {
     :next(bytes) => {
       @faults_in_a_row = 0
       @repeats = 0
