@@ -1,5 +1,5 @@
 // Scenes in which an instrument sends files over a bad line.
-import server/scenarios { close, wait, write_bytes, write_bytes_until }
+import server/scenarios { close, set_disk_fault, wait, write_bytes, write_bytes_until }
 import ./instrument {
   ack, begin_file, block, cancel, delivered, end_file, eot, errors_in, histories, last_header, nak,
   paths_in, say,
@@ -232,6 +232,29 @@ test "a lost reply to a file's end doesn't deliver it twice" {
     expect say("a", eot) == "{ack}C"
     expect say("a", last_header()) == ack
     expect delivered("run").size == 1
+  })
+}
+
+test "an end that's repeated while a slow disk saves the file gets no second ACK" {
+  with_server(() => {
+    begin_file("a", "first", 0)
+    expect say("a", eot) == nak
+    set_disk_fault(:slow(3s))
+    expect say("a", eot, timeout: 10s) == ""
+    expect say("a", eot, timeout: 10s) == "{ack}C"
+
+    // The instrument would take anything more for the answer to its next header.
+    expect say("a", "", timeout: 300ms) == ""
+    expect say("a", instrument.header("second", 0)) == "{ack}C"
+  })
+}
+
+test "a header whose first byte is garbled to an EOT isn't acknowledged" {
+  with_server(() => {
+    begin_file("a", "first", 0)
+    end_file("a")
+    expect say("a", eot, timeout: 200ms) == ""
+    expect say("a", instrument.header("second", 0)[1..]) == "C"
   })
 }
 
