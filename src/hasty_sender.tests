@@ -2,7 +2,7 @@
 // answer to its latest copy. So noise has it repeat a packet before the real answer comes, and go
 // on before the server has answered the repeat.
 import server/scenarios
-import ./instrument { block, cancel, delivered, eot, nak, paths_in, say }
+import ./instrument { block, cancel, delivered, eot, histories, nak, paths_in, say }
 import ./main
 import ./terminal { File, Noise }
 
@@ -18,34 +18,50 @@ data Station {
   has_crc: Bool,
   drops_to_short: Bool,   // at its first error, even in a block that it's repeating
   trouble: List<Mishap>,  // for its next copies
+  pause: Duration,        // after each reply
   is_long: Bool = true,
   unread: List<u8> = [],
+  is_copy_lost: Bool = false,  // its latest one
+
+  // If the copy after a repeat is lost whole, the repeat gets an ACK of its own, which may pass for
+  // the next packet's. No server can prevent that, since it looks the same as a lost ACK.
+  was_misled: Bool = false,
 }
 
 type Canceled {}
 
-fn Station.exchange(edit self, bytes: [u8], is_reply_lost: Bool = false) {
-  reply = say("a", bytes, if @unread.is_empty() { patience } else { 10ms })
+fn Station.exchange(edit self, bytes: [u8], timeout: Duration) {
+  reply = say("a", bytes, timeout)
   if reply.ends_with(cancel) { fail Canceled {} }
-  if not is_reply_lost { @unread.extend(reply) }
+  if reply.has(0x06) and @is_copy_lost { @was_misled = true }
+  @unread.extend(reply)
 }
 
 // Sends one copy of a packet, and returns whether the next byte of its input is an ACK.
 fn Station.is_accepted(edit self, packet: [u8]) -> Bool {
   mishap = if @trouble.is_empty() { Mishap.unharmed } else { @trouble.remove(0) }
+  @is_copy_lost = mishap is :lost
   if mishap is :noise(byte) { @unread.push(byte) }
-  match mishap {
-    :damaged => @exchange(concat(["x", packet[1..]]))
-    :lost => @exchange([])
-    else => @exchange(packet, is_reply_lost: mishap is :reply_lost)
+  arriving: List<u8> = match mishap {
+    :damaged => concat(["x", packet[1..]])
+    :lost => []
+    else => copy packet
   }
 
-  not @unread.is_empty() and @unread.remove(0) == 0x06
+  earlier = @unread.size
+  @exchange(arriving, if earlier == 0 { patience } else { 10ms })
+  if mishap is :reply_lost { @unread.truncate(earlier) }
+  is_ack = not @unread.is_empty() and @unread.remove(0) == 0x06
+  @exchange([], @pause)
+
+  // A second ACK would pass for the next packet's.
+  if is_ack and not @was_misled { expect not @unread.has(0x06) }
+  is_ack
 }
 
 fn Station.await_invitation(edit self) {
   loop {
-    if @unread.is_empty() { @exchange([]) }
+    if @unread.is_empty() { @exchange([], patience) }
     if @unread.remove(0) == (if @has_crc { "C" } else { nak }).bytes[0] { return }
   }
 }
@@ -67,6 +83,8 @@ fn Station.send_file(edit self, file: File) {
   }
 
   while not @is_accepted(eot) {}
+
+  expect @was_misled or delivered(file.name) == [file.contents]
 }
 
 // Each of the sizes is in units of 100 bytes.
@@ -79,7 +97,12 @@ fn expect_upload(take station: Station, sizes: [Int]) {
   scenarios.run(main.main, settings: ["--receive", "127.0.0.1:8090"], () => {
     {
       for file in files { station.send_file(file) }
-    } catch Canceled(_) {}
+    } catch Canceled(_) {
+      if not station.was_misled {
+        expect station.drops_to_short
+        expect histories("failed").map(history => history.failure) == [:doubled_data]
+      }
+    }
 
     // Whatever is delivered is a file that was sent.
     for file in files {
@@ -94,9 +117,15 @@ fn any_mishap() -> Mishap {
   each(Mishap.unharmed, :damaged, :lost, :reply_lost, :noise(0x15))
 }
 
-test "no two mishaps in a row make a hasty instrument's file arrive with the wrong bytes" {
+test "a hasty instrument's batch arrives exactly, or fails as doubled, after any two mishaps" {
   trouble = List.filled(each(0..=5), Mishap.unharmed) + [any_mishap(), any_mishap()]
-  station = Station { has_crc: each(true, false), drops_to_short: each(true, false), trouble }
+  station = Station {
+    has_crc: each(true, false),
+    drops_to_short: each(true, false),
+    trouble,
+    pause: each(10ms, 500ms),
+  }
+
   expect_upload(station, [25, 0, 1])
 }
 
@@ -104,11 +133,16 @@ test "no two mishaps in a row make a hasty instrument's file arrive with the wro
 type Trouble = List<Mishap> where it.size <= 12 and it.count(mishap => mishap is not :unharmed) <= 4
 type Sizes = List<u8> where 1 <= it.size <= 3
 
-test "a hasty instrument's batch never arrives with the wrong bytes" (
+test "a hasty instrument's batch arrives exactly, or fails as doubled" (
   has_crc: Bool,
   drops_to_short: Bool,
   trouble: Trouble,
+  is_prompt: Bool,
   sizes: Sizes,
 ) {
-  expect_upload(Station { has_crc, drops_to_short, trouble }, sizes.map(size => Int(size % 40)))
+  pause = if is_prompt { 10ms } else { 500ms }
+  expect_upload(
+    Station { has_crc, drops_to_short, trouble, pause },
+    sizes.map(size => Int(size % 40)),
+  )
 }
