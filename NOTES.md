@@ -21,7 +21,7 @@ SPEC.md is a brief, so these were decided here. The owner may want other answers
 ## Other rules
 ### Receiving
 - A new connection is invited every 3 seconds for a minute, and then closed. Every fourth invitation offers 8-bit sums in place of CRCs. The first header's checksum holds for the batch.
-- A block counts only if nothing follows it. Anything but the block that's due is answered after a second of silence, and an end of file after a tenth of one. A line that never falls silent is answered after a minute, so long blocks need about 200 baud or more.
+- A block counts only if nothing follows it. Anything but the block that's due is answered after a second of silence, and the end of a file that's arriving after a tenth of one. A line that never falls silent is answered after a minute, so long blocks need about 200 baud or more.
 - A short block that follows garbage may be part of a long block's data. If a long block begins in that garbage, it counts as garbage too. Otherwise it's asked for again and taken the second time, or at once if it's due and no more than 1,024 bytes of the file are left.
 - A block is asked for again after 10 seconds. The tenth error in a row, or the tenth repeat of one block, fails the file.
 - A long block may be repeated as a short one with its first 128 bytes. Any other data under the last block's number counts as a skip.

@@ -19,7 +19,8 @@ const block_timeout = 10s
 // This outlasts a sender's usual timeout of 10 seconds.
 const linger_time = 15s
 
-// An end of file has to be heard twice, so it needs less silence after it than other bursts do.
+// A file's end has to be heard twice, so it needs less silence after it than other bursts do. That
+// isn't so between files, where one EOT gets an ACK that could pass for the next header's.
 const end_gap = 100ms
 
 // Every fourth offer is for an instrument that knows only 8-bit sums. The offers go back to CRCs
@@ -187,7 +188,10 @@ fn receive_file(
       invariant draft.written == state.file.released()
 
       due = state.file.blocks + 1
-      burst = line.listen(edit connection, block_timeout, bytes => gap_after(bytes, check, due))
+      burst = line.listen(edit connection, block_timeout, bytes => {
+        if bytes == [wire.eot] { end_gap } else { gap_after(bytes, check, due) }
+      })
+
       step = state.hear(message.interpret(burst, check))
       if step.fault is some(fault) {
         file.history.note(fault, if fault is :repeated_block { due - 1 } else { due })
@@ -214,6 +218,6 @@ fn receive_file(
 
 // Only the block that's due is answered at once. Anything else may have more to come.
 fn gap_after(bytes: [u8], check: Check, due: Int) -> Duration {
-  if wire.decode(bytes, check) is some(block) and block.number == due % 256 { return 0s }
-  if bytes == [wire.eot] { end_gap } else { line.quiet_gap }
+  is_due = wire.decode(bytes, check) is some(block) and block.number == due % 256
+  if is_due { 0s } else { line.quiet_gap }
 }
