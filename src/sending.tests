@@ -1,4 +1,5 @@
 // Scenes in which an instrument asks for the outbox.
+import system
 import tasks
 import server/scenarios { close, connect_to, remove_file, wait, write_bytes, write_file }
 import ./instrument { ack, block, cancel, eot, errors_in, histories, last_header, nak, say }
@@ -37,6 +38,13 @@ test "each instrument gets the outbox in order, with the checksum that it asks f
 
     expect histories("sent").map(history => history.name) == ["one", "two", "one", "two"]
     expect histories("sent").all(history => history.errors.is_empty())
+  })
+}
+
+test "a name that isn't UTF-8 is sent as it is on the disk, even the longest" {
+  name = List.filled(each(1, 255), u8(0xe9))
+  with_outbox([(system.decode_file_name(name), "x".repeat(100))], () => {
+    expect say("a", "C") == block(0, concat([name, "\0100\0"]), padding: 0)
   })
 }
 
