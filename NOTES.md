@@ -30,12 +30,12 @@ SPEC.md is a brief, so these were decided here. The owner may want other answers
 - A cancel is answered like any error, since it may be all that's left of a block. It takes effect if the sender hangs up, or stays silent through the rest of its ten tries, which takes up to 90 seconds.
 - A file's first EOT gets a NAK, and its second an ACK. An EOT before the declared length is an error. Blocks past that length are acknowledged and trimmed off.
 - A file may have up to 1 GiB. The inbox has no quota, and a full disk cancels the transfer.
-- A name loses its folders and drive, and is cut to 200 bytes. A leading dot, and each byte that isn't printable ASCII, becomes `_`. The history has the name as it was sent.
+- A name loses its folders and drive, and is cut to 200 bytes. A leading dot, and each byte that isn't printable ASCII, becomes `_`. The history has the name as it was sent, with U+FFFD for what isn't UTF-8.
 - A file that's sent twice is delivered twice, under two ids.
 - The connection closes 15 seconds after a batch's end, in case its last reply was lost.
 
 ### Sending
-- A receiver has a minute to ask for the batch. It gets the outbox's regular files in the order of their names, apart from hidden ones.
+- A receiver has a minute to ask for the batch. It gets the outbox's regular files in the order of their names, apart from hidden ones. A name goes as the bytes that it has on the disk.
 - The receiver's request chooses the checksum. If it keeps refusing the first header, the two take turns, until an ACK or an invitation shows which one it accepted.
 - Blocks are short until 32 in a row have met no error, and drop back to short when a block of data has to be repeated. A block keeps its size while it's repeated. Long blocks need CRCs.
 - A block is sent up to ten times. Each reply has 15 seconds, plus the time that the line needs for the block, which is measured from earlier ones. A line may be as slow as 110 baud.

@@ -58,4 +58,6 @@ pub fn safe_name(name: [u8]) -> List<u8> {
 }
 
 // Returns the data of a file's block 0, or none if the name doesn't fit in one.
-pub fn write(name: Str, length: Size) -> wire.Payload? { wire.pad("{name}\0{length}\0", filler: 0) }
+pub fn write(name: [u8], length: Size) -> wire.Payload? {
+  wire.pad(concat([name, "\0{length}\0"]), filler: 0)
+}

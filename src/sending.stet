@@ -1,5 +1,6 @@
 // Sends the outbox to an instrument, as one batch.
 import io
+import system
 import server/listener { Connection, EndReason }
 import ./folders { Folders }
 import ./header
@@ -90,7 +91,8 @@ fn Batch.send_file(edit self, edit connection: Connection, edit history: History
   length = Size(opened.size)
   history.length = length
 
-  first = header.write(history.name, length) else panic("a disk's names fit in a long block")
+  name = system.raw_name_bytes(history.name)
+  first = header.write(name, length) else panic("a disk's names fit in a long block")
   @sender.await_invitation(edit connection, edit history, 0)
   _ = @sender.deliver(edit connection, edit history, 0, :block(Block { number: 0, data: first }))
   history.check = @sender.check
