@@ -158,6 +158,11 @@ fn receive_file(
     }
   }
 
+  // Its length is the one that its header declared.
+  claim before Draft.publish(draft, _) {
+    header.parse(first.data) is :file(announced) and draft.written.size == announced.length
+  }
+
   claim if succeeds { last Draft.publish returned _ }
 
   // Until then, an ACK only ever answers the header or a block.
@@ -185,7 +190,7 @@ fn receive_file(
 
   {
     loop {
-      invariant draft.written == state.file.released()
+      invariant draft.written == state.file.released() and state.file.length == length
 
       due = state.file.blocks + 1
       burst = line.listen(edit connection, block_timeout, bytes => {

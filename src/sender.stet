@@ -32,6 +32,11 @@ pub type Sender {
 }
 
 fn hear(edit connection: Connection, timeout: Duration) -> Reply {
+  // It's the whole burst that's judged, so an ACK among other bytes accepts nothing.
+  claim if succeeds {
+    last line.listen returned heard and result == reply.interpret(heard.tail)
+  }
+
   burst = line.listen(edit connection, timeout, bytes => {
     if reply.interpret(bytes) is :accepted(_) | :request(_) { 0s } else { line.quiet_gap }
   })
@@ -121,7 +126,7 @@ pub fn Sender.deliver(
 ) -> Bool {
   // Every copy has the same number and data, and only an ACK lets the sender go on.
   claim before line.say(_, bytes) { bytes == frame(packet, :crc) or bytes == frame(packet, :sum) }
-  claim if succeeds { hear returned :accepted(_) }
+  claim if succeeds { last hear returned :accepted(_) }
   claim if succeeds and packet is :block(block) {
     if index == 0 { @accepted.size == 0 } else { @accepted == old @accepted + block.data }
   }
