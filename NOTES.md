@@ -7,7 +7,11 @@ SPEC.md is a brief, so these were decided here. The owner may want other answers
 - **Which files does an instrument get?** Instruments have no names, so each gets the whole outbox, and the files stay there.
 - **Does a batch go on after a failed file?** No. The protocol can't skip one file, so the batch is canceled. Earlier files stay delivered.
 - **Is a short block after garbage taken at once?** Usually not, since it could be part of a long block's data, and rule 1 comes first. It costs one more copy of the block.
-- **How soon does a cancel take effect?** Rule 3 comes first, so an instrument that cancels and stays connected is asked again for up to 90 seconds.
+- **How soon does a cancel take effect?** Rule 3 comes first, so an instrument that cancels and stays connected is asked again for up to 90 seconds. If it starts a new batch in that time, that one is canceled too.
+- **Should a long block that keeps being refused go again as a short one?** It doesn't, since a receiver that already had it would then get 896 bytes twice. So on a line or an instrument that can never take a long block, every file of 5 KiB or more fails. The alternative is an option that sends only short blocks.
+- **Should a file fail if a block inside a block's data may have been taken for a real one?** It's delivered (see README.md). That needs a last block with 896 bytes of padding or more, so the alternative is to refuse such a file if it had short blocks too, which would refuse some good ones.
+- **Should a whole file be delivered after only one EOT?** It fails, like any file whose sender falls silent. Delivering it would help an instrument that took a stray ACK for its end's.
+- **When is a file recorded as sent?** As soon as its end is acknowledged, even if that ACK was noise and the instrument then cancels. Waiting for the next header's ACK would be surer, but a file would count as failed if the instrument hung up first.
 
 ## Rules that must always hold
 1. A delivered file is what the instrument sent, trimmed to the length that it declared.
@@ -40,7 +44,6 @@ SPEC.md is a brief, so these were decided here. The owner may want other answers
 - Blocks are short until 32 in a row have met no error, and drop back to short when a block of data has to be repeated. A block keeps its size while it's repeated. Long blocks need CRCs.
 - A block is sent up to ten times. Each reply has 15 seconds, plus the time that the line needs for the block, which is measured from earlier ones. A line may be as slow as 110 baud.
 - After a repeat, the server waits until the line could have carried every copy, and then for late replies, before it goes on. That includes a file's second end, since the NAK that asked for it may have been noise.
-- A file is recorded as sent as soon as its end is acknowledged.
 - A file that's changed in place while it's being sent is canceled. To replace one, write it under a hidden name and rename it.
 
 ### Both
