@@ -26,7 +26,7 @@ Receiving:
 - Only the block that's due adds to a file. Repeating it changes nothing, however often the numbers have wrapped around.
 - A block that arrives by itself, and has neither the next number nor the last one, fails the file as skipped.
 - Until the tenth error in a row, no garbage, control bytes or silence fail a file. It's taken as canceled only after a burst of nothing but CANs and backspaces, and then silence to its last try (or a hang-up, which is only tested).
-- A block that answers a NAK or an invitation, and holds nothing but a header, is never added to a file under the number 0.
+- After an error or an end, a block with the number 0 that's recognized as a header is never added to a file. Recognizing one is only tested.
 - A file is published only once its declared length has arrived, and exactly its blocks' data, cut to that length, has been written. If its blocks run less than 896 bytes past that length, its second end is never refused.
 - The file is synced and its history saved before the rename that publishes them, which is durable and replaces nothing. No other code publishes a file.
 - A file's end is acknowledged only after that has succeeded.
