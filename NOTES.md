@@ -1,18 +1,5 @@
 # Notes
 
-## Open questions
-SPEC.md is a brief, so these were decided here. The owner may want other answers.
-- **Which dialect?** Plain XMODEM has no batches and no declared length, so this is YMODEM, in which block 0 names each file. A file with no block 0, or with no length in it, is refused, since it couldn't be trimmed.
-- **How does an instrument choose to send or to receive?** It can't, so each direction has its own port.
-- **Which files does an instrument get?** Instruments have no names, so each gets the whole outbox, and the files stay there.
-- **Does a batch go on after a failed file?** No. The protocol can't skip one file, so the batch is canceled. Earlier files stay delivered.
-- **Is a short block after garbage taken at once?** Usually not, since it could be part of a long block's data, and rule 1 comes first. It costs one more copy of the block.
-- **How soon does a cancel take effect?** Rule 3 comes first, so an instrument that cancels and stays connected is asked again for up to 90 seconds. If it starts a new batch in that time, that one is canceled too.
-- **Should a long block that keeps being refused go again as a short one?** It doesn't, since a receiver that already had it would then get 896 bytes twice. So on a line or an instrument that can never take a long block, every file of 5 KiB or more fails. The alternative is an option that sends only short blocks.
-- **Should a file fail if a block inside a block's data may have been taken for a real one?** It's delivered (see README.md). That needs a last block with 896 bytes of padding or more, so the alternative is to refuse such a file if it had short blocks too, which would refuse some good ones.
-- **Should a whole file be delivered after only one EOT?** It fails, like any file whose sender falls silent. Delivering it would help an instrument that took a stray ACK for its end's.
-- **When is a file recorded as sent?** As soon as its end is acknowledged, even if that ACK was noise and the instrument then cancels. Waiting for the next header's ACK would be surer, but a file would count as failed if the instrument hung up first.
-
 ## Rules that must always hold
 1. A delivered file is what the instrument sent, trimmed to the length that it declared.
 2. A block that's repeated after a lost reply is stored once, even when block numbers wrap around.
@@ -21,32 +8,38 @@ SPEC.md is a brief, so these were decided here. The owner may want other answers
 5. Once an instrument is told that its file arrived, the file and its error history are on the disk, and nothing overwrites them.
 6. A garbled reply never makes the server skip a block that it's sending, or send other data under the same number.
 7. A file's name can't put it outside the inbox.
+8. No byte of an abandoned file is published, alone or as part of the next file.
+9. With `--short-blocks`, no block of data that the server sends has more than 128 bytes.
 
 ## Other rules
 ### Receiving
 - A new connection is invited every 3 seconds for a minute, and then closed. Every fourth invitation offers 8-bit sums in place of CRCs. The first header's checksum holds for the batch.
+- A file with no block 0, or with no length in it, is refused, since it couldn't be trimmed.
 - A block counts only if nothing follows it. Anything but the block that's due is answered after a second of silence, and the end of a file that's arriving after a tenth of one. A line that never falls silent is answered after a minute, so long blocks need about 200 baud or more.
-- A short block that follows garbage may be part of a long block's data. If a long block begins in that garbage, it counts as garbage too. Otherwise it's asked for again and taken the second time, or at once if it's due and no more than 1,024 bytes of the file are left.
+- A short block that follows garbage may be part of a long block's data. If a long block begins in that garbage, it counts as garbage too. Otherwise it's asked for again and taken the second time, or at once if it's due and no more than 1,024 bytes of the file are left. A file isn't refused just because such a block may have been taken for a real one.
 - A block is asked for again after 10 seconds. The tenth error in a row, or the tenth repeat of one block, fails the file.
 - A long block may be repeated as a short one with its first 128 bytes. Any other data under the last block's number counts as a skip.
 - If a short block has the second 128 bytes of the long one before it, and the file runs 896 bytes or more past its length, the server has probably missed such a repeat. It refuses the file's end, and the file fails as `doubled_data`.
 - An instrument that starts another file before it has ended one fails the first as skipped, and is canceled. So block 256, 512 and so on count as a skip if they follow a NAK and hold nothing but a header.
 - A cancel is answered like any error, since it may be all that's left of a block. It takes effect if the sender hangs up, or stays silent through the rest of its ten tries, which takes up to 90 seconds.
-- A file's first EOT gets a NAK, and its second an ACK. An EOT before the declared length is an error. Blocks past that length are acknowledged and trimmed off.
+- A file's first EOT gets a NAK, and its second an ACK. A whole file with only one EOT fails, like any whose sender falls silent. An EOT before the declared length is an error. Blocks past that length are acknowledged and trimmed off.
 - A file may have up to 1 GiB. The inbox has no quota, and a full disk cancels the transfer.
 - A name loses its folders and drive, and is cut to 200 bytes. A leading dot, and each byte that isn't printable ASCII, becomes `_`. The history has the name as it was sent, with U+FFFD for what isn't UTF-8.
 - A file that's sent twice is delivered twice, under two ids.
 - The connection closes 15 seconds after a batch's end, in case its last reply was lost.
 
 ### Sending
-- A receiver has a minute to ask for the batch. It gets the outbox's regular files in the order of their names, apart from hidden ones. A name goes as the bytes that it has on the disk.
+- A receiver has a minute to ask for the batch. Every receiver gets all the outbox's regular files in the order of their names, apart from hidden ones, and they stay there. A name goes as the bytes that it has on the disk.
 - The receiver's request chooses the checksum. If it keeps refusing the first header, the two take turns, until an ACK or an invitation shows which one it accepted.
 - Blocks are short until 32 in a row have met no error, and drop back to short when a block of data has to be repeated. A block keeps its size while it's repeated. Long blocks need CRCs.
+- With `--short-blocks`, every block of data is short. With or without it, a header is long only if it doesn't fit in a short block.
 - A block is sent up to ten times. Each reply has 15 seconds, plus the time that the line needs for the block, which is measured from earlier ones. A line may be as slow as 110 baud.
 - After a repeat, the server waits until the line could have carried every copy, and then for late replies, before it goes on. That includes a file's second end, since the NAK that asked for it may have been noise.
+- A file is recorded as sent as soon as its end is acknowledged, even if that ACK was noise and the instrument then cancels.
 - A file that's changed in place while it's being sent is canceled. To replace one, write it under a hidden name and rename it.
 
 ### Both
+- The protocol can't skip one file, so a failed file ends its batch. Earlier files stay delivered.
 - A history lists its first 1,000 errors, and counts all of them.
 - A shutdown cancels unfinished files, and records them as failed. After a crash they have no history, and the next start removes them.
 - If the disk fails just as a file is published, the file stays in the inbox, but the instrument is canceled so that it sends again.
