@@ -1,4 +1,5 @@
 // Scenes in which an instrument sends files over a bad line.
+import random
 import server/scenarios { close, set_disk_fault, wait, write_bytes, write_bytes_until }
 import ./instrument {
   ack, begin_file, block, cancel, delivered, end_file, eot, errors_in, histories, last_header, nak,
@@ -147,6 +148,40 @@ test "a file isn't delivered if a long block's ACK was taken for its short repea
     expect say("a", eot) == cancel
     expect failures() == [:doubled_data]
     expect paths_in("inbox").is_empty() and paths_in("partial").is_empty()
+  })
+}
+
+fn random_bytes(count: Size) -> List<u8> {
+  var generator = random.new(1)
+  generator.bytes(count)
+}
+
+test "a file isn't delivered if its sender went on in long blocks after a missed short repeat" {
+  with_server(() => {
+    file = random_bytes(3000)
+    begin_file("a", "run", file.size)
+    for index, start in [0, 128, 1152, 2176] {
+      expect say("a", block(index + 1, file[start..].first_items(1024))) == ack
+    }
+
+    for _ in 0..9 { expect say("a", eot) == nak }
+
+    expect say("a", eot) == cancel
+    expect failures() == [:doubled_data]
+    expect paths_in("inbox").is_empty() and paths_in("partial").is_empty()
+  })
+}
+
+test "a file whose long blocks repeat, or that has a whole block of padding, is delivered" {
+  with_server(() => {
+    (file, blocks, padding) = each((List.filled(2049, u8(0)), 3, 0), (random_bytes(1024), 2, 0x1a))
+    var padded = copy file
+    padded.grow_to(blocks * 1024, u8(padding))
+    begin_file("a", "run", file.size)
+    for index, data in padded.chunks(1024).list() { expect say("a", block(index + 1, data)) == ack }
+
+    end_file("a")
+    expect delivered("run") == [file]
   })
 }
 
