@@ -20,6 +20,7 @@
 - A block is asked for again after 10 seconds. The tenth error in a row, or the tenth repeat of one block, fails the file.
 - A long block may be repeated as a short one with its first 128 bytes. Any other data under the last block's number counts as a skip.
 - If a short block has the second 128 bytes of the long one before it, and the file runs 896 bytes or more past its length, the server has probably missed such a repeat. It refuses the file's end, and the file fails as `doubled_data`.
+- So does a file in which a long block begins with the last 896 bytes of the long block before it, if a whole block of either size lies past its length. Neither mark is enough alone, and a good file that has both fails too.
 - An instrument that starts another file before it has ended one fails the first as skipped, and is canceled. So block 256, 512 and so on count as a skip if they follow a NAK and hold nothing but a header.
 - A cancel is answered like any error, since it may be all that's left of a block. It takes effect if the sender hangs up, or stays silent through the rest of its ten tries, which takes up to 90 seconds.
 - A file's first EOT gets a NAK, and its second an ACK. A whole file with only one EOT fails, like any whose sender falls silent. An EOT before the declared length is an error. Blocks past that length are acknowledged and trimmed off.

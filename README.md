@@ -27,7 +27,8 @@ Receiving:
 - A block that arrives by itself, and has neither the next number nor the last one, fails the file as skipped.
 - Until the tenth error in a row, no garbage, control bytes or silence fail a file. It's taken as canceled only after a burst of nothing but CANs and backspaces, and then silence to its last try (or a hang-up, which is only tested).
 - After an error or an end, a block with the number 0 that's recognized as a header is never added to a file. Recognizing one is only tested.
-- A file is published only once its declared length has arrived, and exactly its blocks' data, cut to that length, has been written. If its blocks run less than 896 bytes past that length, its second end is never refused.
+- A file is published only once its declared length has arrived, and exactly its blocks' data, cut to that length, has been written.
+- A file is never published if a long block began with the last 896 bytes of the long block before it, and a whole block lies past its length. Any other whole file's second end is never refused if its blocks run less than 896 bytes past that length.
 - The file is synced and its history saved before the rename that publishes them, which is durable and replaces nothing. No other code publishes a file.
 - A file's end is acknowledged only after that has succeeded.
 - A name that's been made safe has no slash, and doesn't begin with a dot.
@@ -44,7 +45,7 @@ Sending:
 - The paths that files are given, and so that no name leaves the inbox. What a history says.
 - That a file and its history survive a crash or a power failure, and that a failed file leaves nothing in the inbox.
 - That a skip which the numbers don't show, at a file's end or of 256 blocks, fails the file by its length.
-- That a file fails if the server missed a long block's short repeat, and that an instrument which repeats a packet and goes on within a second gets only one ACK for it.
+- That a file fails if the server missed a long block's short repeat, apart from the case below, and that an instrument which repeats a packet and goes on within a second gets only one ACK for it.
 - That the server doesn't take a late ACK for the next packet's, on simulated lines from 110 to 115,200 baud. That it counts clean blocks, and notices a file that changes.
 - Generated batches in each direction, with glitches, either checksum and numbers that wrap around, and incoming ones with skips.
 - 40 noisy instruments at once, and a file of 1 GiB (slow/largest.sh). It hasn't been tried with real equipment, or with another YMODEM program.
@@ -52,7 +53,7 @@ Sending:
 ## What the protocol can't rule out
 - Damage can happen to keep the checksum right, which for the 8-bit sum is about 1 time in 256.
 - A file's data may hold a whole short block with the number that's due. If the long block around it is lost, it passes for a real one when it arrives by itself, or twice without that block's start. The file may then be delivered with the wrong bytes.
-- An instrument may repeat a long block as a short one that the server misses, and then go straight back to long blocks. That can't be told from a file whose data repeats, so it's delivered with 896 bytes twice.
+- An instrument may repeat a long block as a short one that the server misses, and then go straight back to long blocks. The file fails if that leaves a whole block past its length. But if it happens just once, and the last block is a long one with less than 128 bytes of padding, none is left over. That can't be told from a file whose data repeats, so it's delivered with 896 bytes twice. About one length in eight ends so.
 - If a repeat is followed by a second of silence, it gets an ACK of its own, since the first may have been lost. An instrument that takes that one for its next packet's is a reply ahead. Its file may fail, even though it believes that the end was acknowledged.
 - Noise that is an ACK, or that begins with one and then pauses, can't be told from one. Nor can the ACK of a repeat be told from the next block's if it's much slower than the first copy's, or if a slow instrument has lost or refused a copy in between. In each case an instrument may miss a block and fail the file, and the server may still record it as sent.
 

@@ -8,6 +8,9 @@ import ./wire { Block, Payload }
 
 pub const max_file_size = 1 << 30
 
+// The part of a long block that its short repeat leaves out.
+const overlap_size = wire.long_size - wire.short_size
+
 pub type FileSize = Int where 0 <= it <= max_file_size
 
 // How a block relates to those before it. A `next` block releases the bytes of the one before.
@@ -19,7 +22,8 @@ pub type Assembly {
   header: Payload,
   held: List<u8> = [],
   held_at: Size = 0,
-  has_overlap: Bool = false,  // whether a block has followed one that it `overlaps`
+  has_short_overlap: Bool = false,  // whether a short block has followed one that it `overlaps`
+  pub readonly has_long_overlap: Bool = false,  // and whether a long one has
   before_held: ProofOnly<List<u8>> = proof_only([]),
 }
   claim @before_held.size == @held_at
@@ -32,13 +36,18 @@ pub spec fn Assembly.received(self) -> [u8] { @before_held + @held }
 // All the bytes that have been released.
 pub spec fn Assembly.released(self) -> [u8] { @before_held[..min(@held_at, @length)] }
 
+pub spec fn Assembly.last_size(self) -> Int { @held.size }
+
+// Whether a whole block lies past the declared length.
+pub spec fn Assembly.has_spare_block(self) -> Bool { @received().size - @last_size() >= @length }
+
 pub spec fn Assembly.was_last(self, block: Block) -> Bool {
   @blocks > 0 and block.number == @blocks % 256 and block.data == @held
 }
 
 pub fn Assembly.new(header: Payload, length: FileSize) -> Assembly {
   claim result.received().size == 0 and result.released().size == 0
-  claim result.length == length and result.blocks == 0
+  claim result.length == length and result.blocks == 0 and not result.has_long_overlap
 
   Assembly { length, header }
 }
@@ -52,19 +61,24 @@ fn Assembly.is_repeat(self, block: Block) -> Bool {
 }
 
 // A sender may take a long block's ACK for that of a short repeat which the server never heard. Its
-// next block is then the long one's second 128 bytes.
+// next block then begins at the long one's byte 128.
 fn Assembly.overlaps(self, block: Block) -> Bool {
   @held.size == wire.long_size
-    and block.data.size == wire.short_size
-    and @held[wire.short_size..].starts_with(block.data)
+    and @held[wire.short_size..].starts_with(block.data.first_items(overlap_size))
 }
 
 // Whether the end of a long block seems to be in the file twice. A file's own data can look like an
-// overlap, and padding can be as long as one, so it takes both.
+// overlap, and padding can be as long as one, so it takes both. A sender of long blocks often pads
+// with 896 bytes or more, so there it takes a whole block.
 pub fn Assembly.seems_doubled(self) -> Bool {
-  claim if result { @received().size >= @length + 896 }
+  claim if @has_long_overlap and @has_spare_block() {
+    result
+  } else {
+    not result or @received().size >= @length + 896
+  }
 
-  @has_overlap and @held_at + @held.size - @length >= wire.long_size - wire.short_size
+  (@has_short_overlap and @held_at + @held.size - @length >= overlap_size)
+    or (@has_long_overlap and @held_at >= @length)
 }
 
 pub fn Assembly.is_next(self, block: Block) -> Bool { block.number == (@blocks + 1) % 256 }
@@ -112,6 +126,12 @@ pub fn Assembly.add(edit self, block: Block) -> Placement {
     result is :repeat and @received() == (old self).received() and @was_last(block)
   }
 
+  // It's never forgotten that a long block began with the last 896 bytes of a long one before it.
+  spec is_long_overlap = (old self).last_size() == 1024
+    and block.data.size == 1024
+    and (old self).received().ends_with(block.data[..896])
+  claim @has_long_overlap == (old @has_long_overlap or (result is :next(_) and is_long_overlap))
+
   if @is_repeat(block) {
     @held.truncate(block.data.size)
     return :repeat
@@ -120,7 +140,14 @@ pub fn Assembly.add(edit self, block: Block) -> Placement {
   if not @is_next(block) { return :out_of_sequence }
   if @held_at + @held.size > max_file_size { return :too_large }
 
-  if @missing() > 0 and @overlaps(block) { @has_overlap = true }
+  if @overlaps(block) {
+    if block.data.size == wire.long_size {
+      @has_long_overlap = true
+    } else if @missing() > 0 {
+      @has_short_overlap = true
+    }
+  }
+
   released = copy @trimmed_held()
   @before_held = proof_only(@before_held + @held)
   @held_at += @held.size

@@ -57,11 +57,28 @@ test "data seems doubled only after an overlap inside the file, and with 896 byt
     (1280, block(2, 'a'), true),
     (1281, block(2, 'a'), false),
     (1280, block(2, 'b'), false),
-    (1280, block(2, 'a', 1024), false),
+    (2049, block(2, 'a', 1024), false),
     (1024, block(2, 'a'), false),
   ] {
     var assembly = start(FileSize(length))
     for next in [block(1, 'a', 1024), second, block(3, 'c', 1024)] { _ = assembly.add(next) }
+    expect assembly.seems_doubled() == is_doubled
+  }
+}
+
+test "long blocks seem doubled only if all 896 bytes overlap, and a whole block is to spare" {
+  for (length, same, is_doubled) in [
+    (2048, 896, true),
+    (2049, 896, false),
+    (2048, 895, false),
+    (1024, 896, true),
+  ] {
+    second = Block { number: 2, data: concat(["a".repeat(same), "b".repeat(1024 - same)]) }
+    var assembly = start(FileSize(length))
+    for next in [block(1, 'a', 1024), second, block(3, 'c', each(128, 1024))] {
+      _ = assembly.add(next)
+    }
+
     expect assembly.seems_doubled() == is_doubled
   }
 }

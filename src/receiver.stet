@@ -46,9 +46,15 @@ pub fn Receiver.hear(edit self, message: Message) -> Step {
       @file.released() == before.released() and before.received().starts_with(@file.received())
   }
 
-  // A file that has all arrived is published at its second end, unless it has enough bytes over its
-  // length to hold part of a long block twice.
-  claim if message is :end_of_file and 0 <= before.received().size - before.length < 896 {
+  // A file is never published if its long blocks overlap and a whole block lies past its length.
+  spec has_both_marks = before.has_long_overlap and before.has_spare_block()
+  claim if has_both_marks { result.action is not :publish(_) }
+
+  // Any other file that has all arrived is published at its second end, unless it has enough bytes
+  // over its length to hold part of a long block twice.
+  claim if message is :end_of_file
+      and not has_both_marks
+      and 0 <= before.received().size - before.length < 896 {
     if old @has_heard_end { result.action is :publish(_) } else { @has_heard_end }
   }
 
