@@ -72,7 +72,7 @@ test "CANs that are all that's left of a block cancel nothing, however many NAKs
     begin_file("a", "run", 256)
     expect say("a", block(1, data)) == ack
     expect say("a", block(2, data)[3..13]) == nak
-    for _ in 0..each(1, 8) { expect say("a", "", timeout: 11s) == nak }
+    for _ in 0..each(1, 2, 8) { expect say("a", "", timeout: 11s) == nak }
 
     expect say("a", block(2, data)) == ack
     end_file("a")

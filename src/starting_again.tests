@@ -1,0 +1,83 @@
+// Scenes in which an instrument aborts a file and starts another, on the same connection.
+import server/scenarios { write_bytes_until }
+import ./instrument {
+  ack, begin_file, block, cancel, delivered, end_file, eot, errors_in, histories, last_header, nak,
+  paths_in, say,
+}
+import ./main
+import ./history { Failure }
+
+with scenarios
+
+fn with_server(scene: fn()) {
+  scenarios.run(main.main, settings: ["--receive", "127.0.0.1:8090"], scene)
+}
+
+// Returns all that the server says in that time.
+fn say_and_wait(bytes: [u8], time: Duration) -> List<u8> {
+  write_bytes_until("a", bytes, time, _ => false).bytes()
+}
+
+fn begin_first() {
+  begin_file("a", "first", 1000)
+  expect say("a", block(1, "old".repeat(42))) == ack
+}
+
+fn send_last_file(name: Str, contents: Str, has_crc: Bool) {
+  invitation = if has_crc { "C" } else { nak }
+  expect say("a", instrument.header(name, contents.size, has_crc)) == ack + invitation
+  expect say("a", block(1, contents, has_crc)) == ack
+  expect say("a", eot) == nak
+  expect say("a", eot) == ack + invitation
+  expect say("a", last_header(has_crc)) == ack
+
+  expect delivered(name) == [copy contents.bytes]
+  expect histories("inbox").map(history => history.check) == [if has_crc { :crc } else { :sum }]
+  expect errors_in("inbox").is_empty()
+}
+
+fn expect_first_to_fail(failure: Failure) {
+  expect histories("failed").map(history => (history.name, history.failure)) == [("first", failure)]
+  expect paths_in("partial").is_empty()
+}
+
+test "an instrument that cancels may take a NAK for an invitation, and start again with sums" {
+  with_server(() => {
+    begin_first()
+    expect say_and_wait(cancel, 15s) == nak.repeat(2)
+    send_last_file("second", "hello", has_crc: false)
+    expect_first_to_fail(:canceled)
+  })
+}
+
+test "a file that's sent again after a cancel and noise has only its new contents" {
+  with_server(() => {
+    begin_first()
+    expect say_and_wait(cancel, 5s) == nak
+    expect say_and_wait("x\0\x7f", 10s) == nak
+    send_last_file("first", "new!".repeat(250), has_crc: true)
+    expect_first_to_fail(:canceled)
+  })
+}
+
+test "an instrument that cancels and waits for a C gets one, and no CAN" {
+  with_server(() => {
+    begin_first()
+    expect say_and_wait(cancel, 90s) == nak.repeat(9)
+    expect say("a", "") == "C"
+    send_last_file("second", "hello", has_crc: true)
+    expect_first_to_fail(:canceled)
+  })
+}
+
+test "a header that could be the canceled file's block 256 is a skip" {
+  with_server(() => {
+    begin_file("a", "first", 40_000)
+    for index in 1..=255 { expect say("a", block(index, "data")) == ack }
+
+    expect say("a", cancel) == nak
+    expect say("a", instrument.header("second", 5)) == cancel
+    expect_first_to_fail(:skipped_block)
+    expect paths_in("inbox").is_empty()
+  })
+}
