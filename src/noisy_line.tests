@@ -275,6 +275,113 @@ test "a header isn't added to an earlier file as its numbers wrap around" {
   expect_new_start_to_fail(each(true, false), sample, each(0, 100, 5000), each(Departure.all))
 }
 
+// What the server hears between a cancel and the next header.
+type Interlude = silence | noise(List<u8>) | another_cancel | stray_end
+
+// Each of them costs one of the ten tries. Two ends can't be told from the old file's own.
+type Interludes = List<Interlude> where it.size <= 8 and it.count(each => each is :stray_end) <= 1
+
+// The instrument cancels a file that has `missing` bytes to come, and starts a new batch.
+data Restart {
+  missing: u16,
+  has_sent_end: Bool = false,  // once, before it cancels
+  interludes: Interludes = [],
+  waits_it_out: Bool = false,  // until the cancel has taken effect
+  has_crc: Bool,
+  batch: Batch,
+}
+
+// The server asks for something, with a NAK or a C.
+fn expect_request(after: [u8]) { expect say("a", after, patience) is [0x15] | ['C'] }
+
+fn Restart.leave_file(self) {
+  if @has_sent_end and @missing == 0 { expect_request(eot) }
+  expect_request(cancel)
+  for interlude in @interludes {
+    match interlude {
+      :silence => expect_request("")
+      :noise(bytes) => expect_request(concat(["x", bytes]))
+      :another_cancel => expect_request(cancel)
+      :stray_end => expect_request(eot)
+    }
+  }
+
+  if not @waits_it_out { return }
+  var heard = List<u8>()
+  while histories("failed").is_empty() { heard.extend(say("a", "", patience)) }
+
+  if not @has_crc {
+    for _ in 0..3 { heard.extend(say("a", "", patience)) }
+  }
+
+  expect not heard.has(0x18) and heard.ends_with(if @has_crc { "C" } else { "CCC{nak}" })
+}
+
+fn expect_restart(had_crc: Bool, sample: Sample, restart: Restart) {
+  scenarios.run(main.main, settings: flags, () => {
+    var first = connect(had_crc)
+    first.begin("left", Sample { ..sample, padding: 0 }.length() + restart.missing, sample)
+    restart.leave_file()
+
+    has_crc = restart.has_crc
+    answer = say("a", instrument.header("next", 2, has_crc))
+    failures = histories("failed").map(history => (history.name, history.failure))
+    if first.index == 255 and has_crc == had_crc and not restart.waits_it_out {
+      expect answer == cancel and failures == [("left", :skipped_block)]
+      expect paths_in("inbox").is_empty() and paths_in("partial").is_empty()
+      return
+    }
+
+    expect answer == ack + if has_crc { "C" } else { nak }
+    expect failures == [("left", :canceled)]
+    var second = Instrument { has_crc }
+    second.send_block("hi", [])
+    send_until_accepted(eot, [])
+    expect delivered("next") == [['h', 'i']] and instrument.errors_in("inbox").is_empty()
+
+    second.send_files(restart.batch)
+    expect say("a", last_header(has_crc)) == ack
+    expect histories("failed").size == 1 and paths_in("partial").is_empty()
+    expect paths_in("inbox").size == 2 * (restart.batch.size + 1)
+  })
+}
+
+test "a batch that follows a cancel arrives exactly, and nothing of the canceled file does" (
+  had_crc: Bool,
+  sample: Sample,
+  restart: Restart,
+) {
+  expect_restart(had_crc, sample, restart)
+}
+
+test "a batch follows a cancel as the old file's numbers wrap around" {
+  part = Part { filler: :counting, is_long: false, glitches: [] }
+  sample = Sample { parts: List.filled(each(1, 2, 3), part), wraps: true }
+  expect_restart(each(true, false), sample, Restart {
+    missing: each(0, 5000),
+    waits_it_out: each(false, true),
+    has_crc: each(true, false),
+    batch: [],
+  })
+}
+
+test "a batch follows a cancel, whatever is heard between them" {
+  part = Part { filler: :counting, is_long: false, glitches: [] }
+  interlude = each(Interlude.silence, :noise([]), :another_cancel, :stray_end)
+  expect_restart(
+    true,
+    Sample { parts: List.filled(each(0, 1), part) },
+    Restart {
+      missing: each(0, 100),
+      has_sent_end: each(false, true),
+      interludes: [interlude] + List.filled(each(0, 7), Interlude.noise([])),
+      waits_it_out: each(false, true),
+      has_crc: each(true, false),
+      batch: [],
+    },
+  )
+}
+
 type Mishap = block_damaged | ack_lost | ack_garbled(u8) | early_nak | early_noise(u8)
 type Mishaps = List<Mishap> where it.size <= 4
 type Trouble = List<Mishaps> where it.size <= 6
