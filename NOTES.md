@@ -1,5 +1,9 @@
 # Notes
 
+## Open questions
+- **Should a cancel, then noise and then silence count as a cancel?** It does, so that noise doesn't stop an instrument that's waiting for a C. But if the tenth error itself is anything but silence, the sender may still be trying, and rule 3 comes first. Then the file fails as `too_many_errors` and the batch is canceled.
+- **Should a cancel between files let a new batch change its checksum?** It doesn't, since no file is open. The server asks nine more times with the batch's checksum, and then closes the connection.
+
 ## Rules that must always hold
 1. A delivered file is what the instrument sent, trimmed to the length that it declared.
 2. A block that's repeated after a lost reply is stored once, even when block numbers wrap around.
@@ -21,9 +25,12 @@
 - A long block may be repeated as a short one with its first 128 bytes. Any other data under the last block's number counts as a skip.
 - If a short block has the second 128 bytes of the long one before it, and the file runs 896 bytes or more past its length, the server has probably missed such a repeat. It refuses the file's end, and the file fails as `doubled_data`.
 - So does a file in which a long block begins with the last 896 bytes of the long block before it, if a whole block of either size lies past its length. Neither mark is enough alone, and a good file that has both fails too.
-- An instrument that starts another file before it has ended one fails the first as skipped, and is canceled. So block 256, 512 and so on count as a skip if they follow a NAK and hold nothing but a header.
-- A cancel is answered like any error, since it may be all that's left of a block. It takes effect if the sender hangs up, or stays silent through the rest of its ten tries, which takes up to 90 seconds.
-- A file's first EOT gets a NAK, and its second an ACK. A whole file with only one EOT fails, like any whose sender falls silent. An EOT before the declared length is an error. Blocks past that length are acknowledged and trimmed off.
+- An instrument that starts another file before it has ended or canceled one fails the first as skipped, and is canceled. So block 256, 512 and so on count as a skip if they follow a NAK and hold nothing but a header.
+- A cancel is answered like any error, since it may be all that's left of a block. It stands, through any noise, until the file's next block or a repeat of its last one is acknowledged. Then the file goes on.
+- If another file's header arrives by itself while a cancel stands, with either checksum, the old file fails as `canceled`. The header is accepted at once, and begins a new batch with its checksum. The server sends no CANs.
+- If that header could be the old file's block 256, 512 and so on, it's a skip, and the batch is canceled. That's so if it has the old file's checksum, and either that block is due or it matches the one just taken. Before block 1, the old file's own header is just a repeat.
+- With no header, a cancel takes effect when the last of the ten tries meets silence, which takes up to 90 seconds. The server then sends no CANs, and invites as it does on a new connection. It also takes effect if the sender's next act is to hang up.
+- A file's first EOT gets a NAK, and its second an ACK, unless a cancel came between them. A whole file with only one EOT fails, like any whose sender falls silent. An EOT before the declared length is an error. Blocks past that length are acknowledged and trimmed off.
 - A file may have up to 1 GiB. The inbox has no quota, and a full disk cancels the transfer.
 - A name loses its folders and drive, and is cut to 200 bytes. A leading dot, and each byte that isn't printable ASCII, becomes `_`. The history has the name as it was sent, with U+FFFD for what isn't UTF-8.
 - A file that's sent twice is delivered twice, under two ids.

@@ -24,8 +24,9 @@ Receiving:
 - A block is accepted only if its size, its number's complement and its checksum are right. A whole block is heard as that block whatever its data. Garbage before it doesn't hide it, unless it's a short block and a long one begins in that garbage. Then it's never accepted.
 - A short block that follows other garbage changes the file only once it has been heard twice, or if it's due and no more than 1,024 bytes are left.
 - Only the block that's due adds to a file. Repeating it changes nothing, however often the numbers have wrapped around.
-- A block that arrives by itself, and has neither the next number nor the last one, fails the file as skipped.
-- Until the tenth error in a row, no garbage, control bytes or silence fail a file. It's taken as canceled only after a burst of nothing but CANs and backspaces, and then silence to its last try (or a hang-up, which is only tested).
+- A block that arrives by itself, and has neither the next number nor the last one, fails the file as skipped, unless it begins a new batch.
+- A block begins a new batch exactly when it's recognized as a header, arrives by itself after a cancel with no good block since, and can't be the old file's own. The old file is then never published.
+- Until the tenth error in a row, no garbage, control bytes or silence fail a file. It's taken as canceled only after a burst of nothing but CANs and backspaces, and then a new batch's header, or no good block and silence at its last try (or a hang-up, which is only tested).
 - After an error or an end, a block with the number 0 that's recognized as a header is never added to a file. Recognizing one is only tested.
 - A file is published only once its declared length has arrived, and exactly its blocks' data, cut to that length, has been written.
 - A file is never published if a long block began with the last 896 bytes of the long block before it, and a whole block lies past its length. Any other whole file's second end is never refused if its blocks run less than 896 bytes past that length.
@@ -41,6 +42,7 @@ Sending:
 
 ## What's only tested
 - Where one burst ends and the next begins, all timeouts, the two checksums' arithmetic, reading and writing headers, and choosing a checksum.
+- That a canceled file is recorded so and gets no CANs, and that the batch after it has its own checksum and histories.
 - What happens between files, and that the receiving loop sends every reply that was decided, once.
 - The paths that files are given, and so that no name leaves the inbox. What a history says.
 - That a file and its history survive a crash or a power failure, and that a failed file leaves nothing in the inbox.
@@ -52,7 +54,8 @@ Sending:
 
 ## What the protocol can't rule out
 - Damage can happen to keep the checksum right, which for the 8-bit sum is about 1 time in 256.
-- A file's data may hold a whole short block with the number that's due. If the long block around it is lost, it passes for a real one when it arrives by itself, or twice without that block's start. The file may then be delivered with the wrong bytes.
+- A file's data may hold a whole short block with the number that's due. If the long block around it is lost, it passes for a real one when it arrives by itself, or twice without that block's start. The file may then be delivered with the wrong bytes. A header in a file's data can pass for a real one in the same way, if a cancel was heard just before it.
+- Once a cancel has taken effect by silence, the connection is like a new one. If the instrument was only cut off, and goes on with a block 256 that looks like a header, that begins a file.
 - An instrument may repeat a long block as a short one that the server misses, and then go straight back to long blocks. The file fails if that leaves a whole block past its length. But if it happens just once, and the last block is a long one with less than 128 bytes of padding, none is left over. That can't be told from a file whose data repeats, so it's delivered with 896 bytes twice. About one length in eight ends so.
 - If a repeat is followed by a second of silence, it gets an ACK of its own, since the first may have been lost. An instrument that takes that one for its next packet's is a reply ahead. Its file may fail, even though it believes that the end was acknowledged.
 - Noise that is an ACK, or that begins with one and then pauses, can't be told from one. Nor can the ACK of a repeat be told from the next block's if it's much slower than the first copy's, or if a slow instrument has lost or refused a copy in between. In each case an instrument may miss a block and fail the file, and the server may still record it as sent.

@@ -55,7 +55,7 @@ pub fn Assembly.new(header: Payload, length: FileSize) -> Assembly {
 fn Assembly.trimmed_held(self) -> [u8] { @held.first_items(max(@length - @held_at, 0)) }
 
 // The number alone doesn't show a repeat, since a sender that skipped 255 blocks has it too.
-fn Assembly.is_repeat(self, block: Block) -> Bool {
+pub fn Assembly.is_repeat(self, block: Block) -> Bool {
   block.number == @blocks % 256
     and if @blocks == 0 { block.data == @header } else { @held.starts_with(block.data) }
 }

@@ -23,6 +23,11 @@ fn parse_length(fields: [u8]) -> Size? {
   Size.of(try fields[..end].parse_digits(10))
 }
 
+// Whether a file could begin with this block.
+pub fn begins_file(block: wire.Block) -> Bool {
+  block.number == 0 and parse(block.data) is :file(_)
+}
+
 // Whether `data` is a file's header and nothing else, as a file's own data hardly ever is. Some
 // senders put a count of blocks in the last two bytes.
 pub fn is_whole_header(data: [u8]) -> Bool {

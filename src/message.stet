@@ -5,6 +5,7 @@
 // be the data of a damaged block, which can hold control bytes and even whole blocks.
 must only panic explicitly
 
+import ./header
 import ./line { Burst }
 import ./wire { Block, Check }
 
@@ -13,6 +14,7 @@ const max_cancel_size = 32
 
 pub type Message =
   | block(block: Block, garbage_before: Size)
+  | header_with_other_check(Block)  // by itself
   | end_of_file
   | cancel
   | garbage(size: Size)
@@ -41,6 +43,9 @@ pub fn interpret(burst: Burst, check: Check) -> Message {
 
   // Only a block that's the whole burst is said to have come alone.
   claim if result is :block(block, 0) { burst.tail == wire.encode(block, check) }
+  claim if result is :header_with_other_check(block) {
+    burst.tail == wire.encode(block, check.other()) and header.begins_file(block)
+  }
 
   // Control bytes count only by themselves, so not if even one other byte came with them.
   claim (result is :end_of_file) == (burst.tail == [0x04])
@@ -51,6 +56,11 @@ pub fn interpret(burst: Burst, check: Check) -> Message {
   if burst.tail.is_empty() { return :silence }
   if burst.tail == [wire.eot] { return :end_of_file }
   if is_cancel(burst.tail) { return :cancel }
+
+  // A sender that starts a new batch may choose the other checksum.
+  if wire.decode(burst.tail, check.other()) is some(first) and header.begins_file(first) {
+    return :header_with_other_check(first)
+  }
 
   block = block_at_end(burst.tail, wire.long_size, check)
     else block_at_end(burst.tail, wire.short_size, check)

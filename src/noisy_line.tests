@@ -237,8 +237,8 @@ test "a skip of about a whole lap fails its file" {
   expect_skip_to_fail(true, [], sample, Skip { count: each(1, 254, 255, 256, 257, 512) })
 }
 
-// Why an instrument leaves a file unfinished. With `ends`, it takes its first end for accepted.
-type Departure = cancels | falls_silent | makes_noise | ends
+// How an instrument leaves a file with no cancel. With `ends`, it takes its first end for accepted.
+type Departure = falls_silent | makes_noise | ends
 
 // The instrument leaves a file that has `missing` bytes to come, and answers the server's next
 // request with another file's header.
@@ -247,7 +247,6 @@ fn expect_new_start_to_fail(has_crc: Bool, sample: Sample, missing: Int, departu
     var sender = connect(has_crc)
     sender.begin("left", Sample { ..sample, padding: 0 }.length() + missing, sample)
     last_words = match departure {
-      :cancels => cancel
       :falls_silent => ""
       :makes_noise => "READY"
       :ends => eot

@@ -8,11 +8,15 @@ import ./line
 import ./message { Message }
 import ./wire { Block, Check }
 
+// The block that a file begins with, and the checksum that it had.
+pub data Opening { first: Block, check: Check }
+
 pub type Action =
   | store(List<u8>)    // add these bytes to the file, and acknowledge
   | publish(List<u8>)  // add these last bytes, deliver the file, and acknowledge
   | reply(List<u8>)
   | give_up(Failure)
+  | abandon(next: Opening?)  // the sender has canceled, and may have begun a new batch
 
 pub data Step { action: Action, fault: Fault? = none }
 
@@ -21,7 +25,8 @@ pub type Receiver {
   pub readonly check: Check,
   pub readonly faults_in_a_row: Size = 0,       // with no good block between them
   repeats: Size = 0,                            // of the last block
-  pub readonly has_heard_cancel: Bool = false,  // with only silence since
+  pub readonly has_heard_cancel: Bool = false,  // with only silence since, so a hang-up confirms it
+  pub readonly may_have_left: Bool = false,     // a cancel was heard, with no good block since
   pub readonly has_heard_end: Bool = false,     // since the last block
   pub readonly doubted: Block? = none,          // a block that counts if it comes again
 } where faults_in_a_row < line.max_tries and repeats < line.max_tries
@@ -42,7 +47,7 @@ pub fn Receiver.hear(edit self, message: Message) -> Step {
     :publish(bytes) => message is :end_of_file
       and before.received().size >= before.length
       and before.released() + bytes == before.received()[..before.length]
-    :reply(_) | :give_up(_) =>
+    :reply(_) | :give_up(_) | :abandon(_) =>
       @file.released() == before.released() and before.received().starts_with(@file.received())
   }
 
@@ -76,11 +81,34 @@ pub fn Receiver.hear(edit self, message: Message) -> Step {
   claim if result.action is :store(_) { @doubted is none }
 
   // A header that answers a request may begin another file, so it's never added to this one.
-  spec is_new_start = message is :block(first, _)
-    and first.number == 0
-    and header.is_whole_header(first.data)
-    and (old @faults_in_a_row > 0 or old @has_heard_end)
+  // After a cancel, that goes for any block that a file could begin with.
+  spec is_header_after_cancel =
+    old @may_have_left and message is :block(any_header, _) and header.begins_file(any_header)
+  spec is_new_start = is_header_after_cancel
+    or (message is :block(first, _)
+      and first.number == 0
+      and header.is_whole_header(first.data)
+      and (old @faults_in_a_row > 0 or old @has_heard_end))
   claim if is_new_start { result.action is not :store(_) }
+
+  // Nor is it acknowledged as a repeat, or the next file's blocks would follow this one's.
+  claim if is_header_after_cancel and before.blocks > 0 and result.action is :reply(bytes) {
+    not bytes.has(0x06)
+  }
+
+  // A new batch begins with a header that comes by itself after a cancel, and in no other way. With
+  // the same checksum, it mustn't be a block that this file could have there.
+  spec begins_batch = old @may_have_left and match message {
+    :block(block, 0) => header.begins_file(block) and due != 0 and not before.is_repeat(block)
+    :header_with_other_check(_) => true
+    else => false
+  }
+
+  claim (result.action is :abandon(some(_))) == begins_batch
+  claim if result.action is :abandon(some(next)) {
+    (message == :block(next.first, 0) and next.check == @check)
+      or (message == :header_with_other_check(next.first) and next.check != @check)
+  }
 
   // Otherwise the block that's due is always taken. A repeat of the last one changes nothing.
   claim if message is :block(block, _)
@@ -97,38 +125,63 @@ pub fn Receiver.hear(edit self, message: Message) -> Step {
   // Only a block is acknowledged. It's for the caller to do that for an end, once it has published.
   claim if result.action is :reply(bytes) and bytes.has(0x06) { message is :block(_, _) }
 
-  // A skipped block ends the file.
+  // A skipped block ends the file, and so does a header that could be its own block 256.
   claim if message is :block(block, 0)
-      and block.number != due
-      and block.number != before.blocks % 256 {
+      and not begins_batch
+      and ((block.number != due and block.number != before.blocks % 256)
+        or (is_new_start and due == 0)) {
     result.action is :give_up(:skipped_block)
   }
 
-  // No bytes cancel a transfer by themselves. The sender has to stay silent to its last try.
-  claim (result.action is :give_up(:canceled))
-    == (old @has_heard_cancel and message is :silence and old @faults_in_a_row == 9)
+  // No control bytes cancel a transfer by themselves. Unless the sender begins a new batch, it has
+  // to use up all its tries with no good block, and be silent at the last.
+  claim result.action is not :give_up(:canceled)
+  claim (result.action is :abandon(none))
+    == (old @may_have_left and message is :silence and old @faults_in_a_row == 9)
+
+  // A cancel stands until a block is acknowledged, whatever else is heard.
+  spec is_acknowledged =
+    result.action is :store(_) or (result.action is :reply(sent) and sent.has(0x06))
+  claim @may_have_left == (message is :cancel or (old @may_have_left and not is_acknowledged))
   claim @has_heard_cancel == (message is :cancel or (message is :silence and old @has_heard_cancel))
 
   // Whatever is left of a damaged block, it costs one of the ten tries and nothing more. So does
   // each silence after it, and a block that's stored gives them all back.
-  claim if message is not :block(_, _) and old @faults_in_a_row < 9 {
-    result.action is not :give_up(_) and @file.received() == before.received()
+  claim if message is not :block(_, _) and not begins_batch and old @faults_in_a_row < 9 {
+    result.action is not :give_up(_) | :abandon(_) and @file.received() == before.received()
   }
 
   claim @faults_in_a_row <= if result.action is :store(_) { 0 } else { old @faults_in_a_row + 1 }
 
-  // A block that has lost nearly all its bytes can look like a cancel, and the silence after it may
-  // only mean that the NAK was lost. So a cancel is an error like any other, which names the
-  // failure if the sender never tries again.
   if message is not :silence { @has_heard_cancel = message is :cancel }
 
   match message {
+    :block(first, 0) if @may_have_left and @is_new_header(first) => start_again(first, @check)
+    :header_with_other_check(first) if @may_have_left => start_again(first, @check.other())
     :block(block, garbage_before) => @hear_block(block, is_alone: garbage_before == 0)
     :end_of_file => @hear_end()
-    :cancel => @ask_again(:cancel_heard)
-    :garbage(_) => @ask_again(:damaged_block)
+    :cancel => @hear_cancel()
+    :garbage(_) | :header_with_other_check(_) => @ask_again(:damaged_block)
     :silence => @ask_again(:timeout)
   }
+}
+
+// A block that has lost nearly all its bytes can look like a cancel, and the silence after it may
+// only mean that the NAK was lost. So a cancel is an error like any other, until the sender shows
+// that it has left the file.
+fn Receiver.hear_cancel(edit self) -> Step {
+  @may_have_left = true
+  @has_heard_end = false  // Otherwise one byte of noise could publish a canceled file.
+  @ask_again(:cancel_heard)
+}
+
+// Whether it's a header, and can't be one of this file's own blocks.
+fn Receiver.is_new_header(self, block: Block) -> Bool {
+  header.begins_file(block) and not @file.is_next(block) and not @file.is_repeat(block)
+}
+
+fn start_again(first: Block, check: Check) -> Step {
+  Step { action: :abandon(Opening { first, check }) }
 }
 
 // A long block that has lost both its ends looks like garbage, and may end with a short block that
@@ -139,8 +192,10 @@ fn Receiver.could_be_misled_by(self, block: Block) -> Bool {
 }
 
 // A sender that has left this file takes a request for an invitation, and answers with a header.
-// When the numbers wrap around, that has the one that's due.
+// When the numbers wrap around, that has the one that's due. After a cancel a header is likely
+// enough that it needn't be a whole one, and isn't taken for a repeat of block 256 either.
 fn Receiver.is_from_another_file(self, block: Block) -> Bool {
+  if @may_have_left and @file.blocks > 0 and header.begins_file(block) { return true }
   has_asked = @faults_in_a_row > 0 or @has_heard_end
   has_asked and block.number == 0 and @file.is_next(block) and header.is_whole_header(block.data)
 }
@@ -162,6 +217,7 @@ fn Receiver.hear_block(edit self, block: Block, is_alone: Bool) -> Step {
       @faults_in_a_row = 0
       @repeats = 0
       @doubted = none
+      @may_have_left = false
       @has_heard_end = false
       Step { action: :store(bytes), fault: if is_alone { none } else { :garbage_before_block } }
     }
@@ -180,6 +236,7 @@ fn Receiver.hear_repeat(edit self) -> Step {
   if @repeats + 1 == line.max_tries { return Step { action: :give_up(:too_many_errors), fault } }
   @repeats += 1
   @faults_in_a_row = 0
+  @may_have_left = false
   @has_heard_end = false
 
   // A sender that repeats the header has missed the invitation after it too.
@@ -201,7 +258,7 @@ fn Receiver.ask_again(edit self, fault: Fault) -> Step {
     failure: Failure = match fault {
       :early_end => :ended_early
       :late_end => :doubled_data
-      :timeout if @has_heard_cancel => :canceled
+      :timeout if @may_have_left => return Step { action: :abandon(none), fault }
       else => :too_many_errors
     }
 

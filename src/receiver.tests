@@ -36,11 +36,12 @@ test "a skip after garbage is asked for again before it's believed" {
   expect answer([block(1), block(3, garbage_before: 5), block(3)]) == :give_up(:skipped_block)
 }
 
-test "a cancel counts only if the sender then stays silent to its last try" {
+test "with no header, a cancel counts only if the sender is silent at its last try" {
   eight = List.filled(8, Message.silence)
   expect answer([block(1), :cancel] + eight) == nak
-  expect answer([block(1), :cancel] + eight + [:silence]) == :give_up(:canceled)
-  expect answer([block(1), :cancel, :garbage(9)] + eight) == :give_up(:too_many_errors)
+  expect answer([block(1), :cancel] + eight + [:silence]) == :abandon(none)
+  expect answer([block(1), :cancel, :garbage(9)] + eight) == :abandon(none)
+  expect answer([block(1), :cancel] + eight + [:garbage(9)]) == :give_up(:too_many_errors)
   expect answer([block(1), :cancel, block(2), :silence]) == nak
 }
 

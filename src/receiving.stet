@@ -6,7 +6,7 @@ import ./header
 import ./history { Failure, History }
 import ./line
 import ./message
-import ./receiver { Receiver }
+import ./receiver { Opening, Receiver }
 import ./transfer { Transfer }
 import ./wire { Block, Check }
 
@@ -34,35 +34,53 @@ fn chosen_check(burst: line.Burst, has_offered_sum: Bool) -> Check {
   if not has_offered_sum or message.interpret(burst, :crc) is :block(_, _) { :crc } else { :sum }
 }
 
+// How a file ends, if that doesn't cancel the batch.
+type Ending = published | abandoned(next: Opening?)
+
 pub fn receive_batch(edit connection: Connection, data: Folders) {
   // A file's end is acknowledged only once it's published. While a file is still arriving,
   // `receive_file` acknowledges no end, so an earlier file of the batch won't do.
   claim before line.say(_, bytes) {
     if bytes.has(0x06) and last message.interpret returned :end_of_file {
-      last receive_file returned _ and last Draft.publish returned _
+      last receive_file returned :published and last Draft.publish returned _
     }
   }
 
   claim never uses Connection.send except [line.say]
 
   var agreed: Check? = none
+  var pending: Opening? = none  // a header that arrived in the last file's place
   loop {
     invariant if agreed is not none {
-      last receive_file returned _ and last Draft.publish returned _
+      last receive_file returned :published and last Draft.publish returned _
     }
 
     var next = Transfer(connection, :incoming)
-    (first, check) = await_header(edit connection, agreed, edit next.history) else return
-    agreed = check
+    if pending is none {
+      pending = await_header(edit connection, agreed, edit next.history)
+    }
+
+    Opening { first, check } = pending.take() else return
     if is_end_of_batch(first) { return end_batch(edit connection, check) }
 
-    was_delivered = next.attempt(edit connection, data, (file, peer) => {
+    ending = next.attempt(edit connection, data, (file, peer) => {
       receive_file(edit peer, data, edit file, first, check)
-    })
+    }) else return
 
-    if not was_delivered { return }
-    Log.line("transfer {next.id} of {next.history.name} was delivered")
-    line.say(edit connection, [wire.ack])
+    match take ending {
+      :published => {
+        agreed = check
+        Log.line("transfer {next.id} of {next.history.name} was delivered")
+        line.say(edit connection, [wire.ack])
+      }
+
+      // CANs would cancel the instrument's next batch, which starts as on a new connection.
+      :abandoned(opening) => {
+        next.end_as_failed(data, :canceled)
+        agreed = none
+        pending = opening
+      }
+    }
   }
 }
 
@@ -78,7 +96,7 @@ fn end_batch(edit connection: Connection, check: Check) {
     burst = line.listen(edit connection, linger_time, _ => line.quiet_gap)
     match message.interpret(burst, check) {
       :block(block, _) if is_end_of_batch(block) => line.say(edit connection, [wire.ack])
-      :garbage(_) => line.say(edit connection, [wire.nak])
+      :garbage(_) | :header_with_other_check(_) => line.say(edit connection, [wire.nak])
       :block(_, _) | :end_of_file => return line.say(edit connection, wire.cancel)
       :cancel | :silence => return
     }
@@ -87,11 +105,7 @@ fn end_batch(edit connection: Connection, check: Check) {
 
 // Invites the next file, and returns its first block and the checksum that it has. `agreed` is the
 // checksum of the batch's earlier files, if there were any.
-fn await_header(
-  edit connection: Connection,
-  agreed: Check?,
-  edit history: History,
-) -> (Block, Check)? {
+fn await_header(edit connection: Connection, agreed: Check?, edit history: History) -> Opening? {
   (tries, timeout) = if agreed is none {
     (max_offers, offer_interval)
   } else {
@@ -108,16 +122,17 @@ fn await_header(
       line.listen(edit connection, timeout, bytes => gap_after(bytes, agreed else :crc, due: 0))
     check = agreed else chosen_check(burst, has_offered_sum)
     match message.interpret(burst, check) {
-      :block(block, 0) => return (block, check)
+      :block(block, 0) => return Opening { first: block, check }
       :block(block, _) if block.number == 0 => {
         history.note(:garbage_before_block, 0)
-        return (block, check)
+        return Opening { first: block, check }
       }
       :end_of_file if agreed is not none => {
         history.note(:repeated_end, 0)
         line.say(edit connection, [wire.ack])
       }
-      :block(_, _) | :end_of_file | :garbage(_) => history.note(:damaged_block, 0)
+      :block(_, _) | :header_with_other_check(_) | :end_of_file | :garbage(_) =>
+        history.note(:damaged_block, 0)
       :cancel => history.note(:cancel_heard, 0)
       :silence => if agreed is not none { history.note(:timeout, 0) }
     }
@@ -130,14 +145,14 @@ fn await_header(
   none
 }
 
-// Returns once the file is published. The caller acknowledges its end.
+// The caller acknowledges the end of a file that's published, and records one that's abandoned.
 fn receive_file(
   edit connection: Connection,
   data: Folders,
   edit file: Transfer,
   first: Block,
   check: Check,
-) {
+) -> Ending {
   // Only what the receiver released is written, and only a file that it found whole is published.
   claim before Draft.add(_, bytes) {
     last Receiver.hear returned step
@@ -163,7 +178,14 @@ fn receive_file(
     header.parse(first.data) is :file(announced) and draft.written.size == announced.length
   }
 
-  claim if succeeds { last Draft.publish returned _ }
+  claim if succeeds {
+    match result {
+      :published => last Draft.publish returned _
+      :abandoned(next) => Draft.publish never called
+        and last Receiver.hear returned step
+        and step.action == :abandon(next)
+    }
+  }
 
   // Until then, an ACK only ever answers the header or a block.
   claim before line.say(_, bytes) {
@@ -209,10 +231,12 @@ fn receive_file(
         }
         :publish(bytes) => {
           draft.add(bytes)
-          return draft.publish(file.history.report(none))
+          draft.publish(file.history.report(none))
+          return :published
         }
         :reply(bytes) => line.say(edit connection, bytes)
         :give_up(failure) => fail failure
+        :abandon(next) => return :abandoned(next)
       }
     }
   } catch EndReason(reason) {

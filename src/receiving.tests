@@ -229,7 +229,7 @@ test "a sender that cancels, falls silent or hangs up publishes nothing" {
       expect say(name, block(1, "one")) == ack
       match name {
         "cancels" => {
-          expect write_bytes_until(name, cancel, 92s, _ => false).bytes() == nak.repeat(9) + cancel
+          expect write_bytes_until(name, cancel, 92s, _ => false).bytes() == nak.repeat(9) + "C"
         }
         "silent" => {
           expect write_bytes_until(name, "", 101s, _ => false).bytes() == nak.repeat(9) + cancel

@@ -26,13 +26,13 @@ pub fn send_batch(edit connection: Connection, data: Folders) {
   for name in names {
     var next = Transfer(connection, :outgoing)
     next.history.name = name
-    can_go_on = next.attempt(edit connection, data, (current, peer) => {
+    outcome = next.attempt(edit connection, data, (current, peer) => {
       file = data.open_outgoing(name) else return
       batch.send_file(edit peer, edit current.history, file)
       record_sent(data, current)
     })
 
-    if not can_go_on { return }
+    if outcome is none { return }
   }
 
   batch.end(edit connection)

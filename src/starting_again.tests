@@ -81,3 +81,64 @@ test "a header that could be the canceled file's block 256 is a skip" {
     expect paths_in("inbox").is_empty()
   })
 }
+
+test "after a cancel, no header is stored as block 256 or taken for its repeat" {
+  with_server(() => {
+    second = block(0, "second\05\0", padding: each(0, 0x1a))
+    begin_file("a", "first", 40_000)
+    for index in 1..=255 { expect say("a", block(index, "data")) == ack }
+    if each(false, true) { expect say("a", second) == ack }
+
+    expect say("a", cancel) == nak
+    expect say("a", second) == cancel
+    expect_first_to_fail(:skipped_block)
+  })
+}
+
+test "a new header may be a long one, and is asked for again if it follows garbage" {
+  with_server(() => {
+    (name, has_crc) = ("n".repeat(each(1, 150)), each(true, false))
+    begin_first()
+    expect say("a", cancel) == nak
+    expect say("a", concat(["sb\r\n", instrument.header(name, 5, has_crc)])) == nak
+    expect histories("failed").is_empty()
+    send_last_file(name, "hello", has_crc)
+    expect_first_to_fail(:canceled)
+  })
+}
+
+test "a good block ends a cancel, so a header after it starts nothing" {
+  with_server(() => {
+    begin_first()
+    expect say("a", cancel) == nak
+    expect say("a", each(block(1, "old".repeat(42)), block(2, "more"))) == ack
+    expect say("a", instrument.header("second", 5, has_crc: false)) == nak
+    expect say("a", instrument.header("second", 5)) == cancel
+    expect_first_to_fail(:skipped_block)
+  })
+}
+
+test "CANs that are all that's left of a repeated header cancel nothing" {
+  with_server(() => {
+    name = "\x18".repeat(10)
+    begin_file("a", name, 0)
+    expect say("a", instrument.header(name, 0)[3..13]) == "C"
+    expect say("a", instrument.header(name, 0)) == "{ack}C"
+    end_file("a")
+    expect histories("inbox").size == 1 and histories("failed").is_empty()
+  })
+}
+
+test "once a cancel has taken effect, the offers are a new connection's, and no end gets an ACK" {
+  with_server(() => {
+    begin_file("a", "earlier", 0)
+    end_file("a")
+    expect say("a", instrument.header("first", 0)) == "{ack}C"
+    expect say_and_wait(cancel, 92s) == "C".repeat(10)
+
+    offers = write_bytes_until("a", eot, 61s, _ => false)
+    expect offers.bytes() == "CC{nak}" + "CCC{nak}".repeat(4) and offers.is_closed()
+    expect_first_to_fail(:canceled)
+    expect histories("inbox").size == 1
+  })
+}

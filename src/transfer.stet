@@ -13,15 +13,15 @@ pub fn Transfer.new(connection: Connection, direction: Direction) -> Transfer {
   Transfer { id: folders.new_id(), history: History { direction, peer, started: Clock.now() } }
 }
 
-// Runs `work`, and returns true if it succeeds. Otherwise this records the failure, and cancels the
-// batch.
-pub fn Transfer.attempt(
+// Runs `work`, and returns its result. If it fails, this records the failure, cancels the batch and
+// returns none.
+pub fn Transfer.attempt<T>(
   edit self,
   edit connection: Connection,
   data: Folders,
-  work: fn(edit Transfer, edit Connection) fails Failure | EndReason | io.Error,
-) -> Bool {
-  work(edit self, edit connection) catch e {
+  work: fn(edit Transfer, edit Connection) -> T fails Failure | EndReason | io.Error,
+) -> T? {
+  outcome = work(edit self, edit connection) catch e {
     failure: Failure = match e {
       Failure(reason) => reason
       EndReason(_) => if listener.is_draining() { :shutdown } else { :disconnected }
@@ -31,15 +31,19 @@ pub fn Transfer.attempt(
       }
     }
 
-    as_cleanup(() => @record_failure(data, failure)) catch unsaved {
-      Log.line("transfer {@id} has no history: {unsaved}")
-    }
-
+    @end_as_failed(data, failure)
     line.say(edit connection, wire.cancel)
-    return false
+    return none
   }
 
-  true
+  some(outcome)
+}
+
+// Removes what has arrived of the file, and records why.
+pub fn Transfer.end_as_failed(self, data: Folders, failure: Failure) {
+  as_cleanup(() => @record_failure(data, failure)) catch unsaved {
+    Log.line("transfer {@id} has no history: {unsaved}")
+  }
 }
 
 fn Transfer.record_failure(self, data: Folders, failure: Failure) {

@@ -26,6 +26,12 @@ pub table Check | invitation: u8 | size: Size {
   sum           | nak            | 1
 }
 
+pub fn Check.other(self) -> Check {
+  claim result != self
+
+  if self is :crc { :sum } else { :crc }
+}
+
 pub fn frame_size(data_size: u16, check: Check) -> Size {
   prefix_size + Int(data_size) + check.size
 }
