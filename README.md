@@ -7,6 +7,8 @@ A TCP server that exchanges batches of files with old instruments behind serial 
 
 Point an adapter at the `--receive` port to have its instrument send files, or at the optional `--send` port to have it get the outbox. The protocol has no sign-in, so listen only on a network that you trust.
 
+On a clean line the server moves on from blocks of 128 bytes to blocks of 1,024, and it can't shorten one that keeps being refused. Add `--short-blocks` if an instrument asks for CRCs but takes only short blocks, so that files of 5 KiB or more fail, or if a line can turn noisy partway through a batch. All data then goes in short blocks, to every instrument, which is slower on a good line. A header is still long if a name of about 120 bytes or more doesn't fit in a short one. Receiving is the same either way.
+
 | In the data folder | What it is |
 |-|-|
 | `inbox/ID/NAME` | A delivered file. Its folder appears whole, and ids sort by time. |
@@ -38,6 +40,7 @@ Sending:
 - Blocks are numbered in order from the header's 0, and wrap around after 255. Each is laid out as its start, its number, the complement, its data and a checksum.
 - A file's end goes only once the accepted blocks are exactly the file, up to the size that it had when it was opened, and less than 128 bytes of padding. That assumes that nothing changes the file meanwhile. It's recorded as sent only after that end is accepted.
 - The server repeats a block with the same number and data, and doesn't go on until it has heard an ACK. A block of data has the size that the rule for sizes gave, and that allows a long one only after 32 clean ones in a row.
+- When it's told to send only short blocks, no block but a header has more than 128 bytes. That `--short-blocks` tells it so is only tested.
 - After a packet has gone more than once, the next one waits for late replies, and nothing but a cancel or a hang-up cuts that wait short. Given a limit on the time that one copy takes, the server can work out a time by which all are answered. Measuring that limit, and waiting for that time, are only tested.
 
 ## What's only tested

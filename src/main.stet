@@ -1,4 +1,4 @@
-// lockstep --receive HOST:PORT [--send HOST:PORT] [--data FOLDER]
+// lockstep --receive HOST:PORT [--send HOST:PORT] [--data FOLDER] [--short-blocks]
 //
 // Exchanges batches of files with old instruments, by YMODEM over TCP.
 
@@ -29,6 +29,7 @@ data Options is cli.Cli {
   receive: net.Address,  // where instruments connect to send files
   send: net.Address?,    // where instruments connect to get the outbox
   data: cli.File?,       // the folder for files and their histories (data by default)
+  short_blocks: Bool,    // send data only in blocks of 128 bytes
 }
 
 const listener_options: listener.Options = listener.Options {
@@ -62,7 +63,7 @@ fn main() {
   _ = tasks.all(
     () => serve("receiving", options.receive, peer => receiving.receive_batch(edit peer, data)),
     () => if options.send is some(address) {
-      serve("sending", address, peer => sending.send_batch(edit peer, data))
+      serve("sending", address, peer => sending.send_batch(edit peer, data, options.short_blocks))
     },
   )
 }

@@ -13,11 +13,20 @@ import ./wire { Block }
 
 type Batch { sender: Sender, pace: Pace }
 
-pub fn send_batch(edit connection: Connection, data: Folders) {
+pub fn send_batch(edit connection: Connection, data: Folders, is_short_only: Bool) {
   // A file is recorded as sent only if its end was accepted.
   claim before Folders.record_sent(_, _, _) { last Batch.send_file returned _ }
 
-  var batch = Batch { sender: sender.await_receiver(edit connection) else return, pace: Pace() }
+  // With `is_short_only`, no block but a header has more than 128 bytes.
+  claim before Sender.deliver(_, _, _, index, packet) {
+    if is_short_only and index > 0 and packet is :block(block) { block.data.size == 128 }
+  }
+
+  var batch = Batch {
+    sender: sender.await_receiver(edit connection) else return,
+    pace: Pace(is_short_only),
+  }
+
   names = data.outbox_names() catch e {
     Log.line("can't list the outbox: {e}")
     return line.say(edit connection, wire.cancel)

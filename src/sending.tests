@@ -8,16 +8,16 @@ import ./main
 with scenarios
 
 // The connections "a" and "b" go to the sending port.
-fn with_outbox(files: [(Str, Str)], scene: fn()) {
-  scenarios.run(
-    main.main,
-    settings: ["--receive", "127.0.0.1:8090", "--send", "127.0.0.1:9000"],
-    () => {
-      for (name, contents) in files { write_file("data/outbox/{name}", contents) }
-      for name in ["a", "b"] { connect_to(name, 9000) }
-      scene()
-    },
-  )
+fn with_outbox(files: [(Str, Str)], scene: fn()) { with_options([], files, scene) }
+
+fn with_options(options: [Str], files: [(Str, Str)], scene: fn()) {
+  var settings: List<Str> = ["--receive", "127.0.0.1:8090", "--send", "127.0.0.1:9000"]
+  settings.extend(options)
+  scenarios.run(main.main, settings: settings, () => {
+    for (name, contents) in files { write_file("data/outbox/{name}", contents) }
+    for name in ["a", "b"] { connect_to(name, 9000) }
+    scene()
+  })
 }
 
 fn failures() -> List<Failure?> { histories("failed").map(history => history.failure) }
@@ -131,6 +131,38 @@ test "blocks drop to short ones after an error, but never while one is being rep
     for _ in 0..5 { expect say("a", nak) == block(34, long) }
 
     expect say("a", ack, late) == block(35, short)
+  })
+}
+
+test "a file of 5 KiB ends with a long block, unless the server has --short-blocks" {
+  is_short_only = each(true, false)
+  options: List<Str> = if is_short_only { ["--short-blocks"] } else { [] }
+  with_options(options, [("run", "x".repeat(5120))], () => {
+    short = "x".repeat(128)
+    expect say("a", "C") == instrument.header("run", 5120)
+    expect say("a", "{ack}C") == block(1, short)
+    for index in 2..=32 { expect say("a", ack) == block(index, short) }
+
+    if is_short_only {
+      for index in 33..=40 { expect say("a", ack) == block(index, short) }
+    } else {
+      expect say("a", ack) == block(33, "x".repeat(1024))
+    }
+
+    expect say("a", ack) == eot
+    expect say("a", "{ack}C") == last_header()
+    expect histories("sent").size == 1 and failures().is_empty()
+  })
+}
+
+test "with --short-blocks, a header may still be long, and long blocks are still received" {
+  name = "n".repeat(200)
+  with_options(["--short-blocks"], [(name, "hi")], () => {
+    expect say("a", "C") == instrument.header(name, 2)
+
+    instrument.begin_file("uploader", "run", 1024)
+    expect say("uploader", block(1, "x".repeat(1024))) == ack
+    instrument.end_file("uploader")
   })
 }
 
