@@ -27,7 +27,7 @@ Receiving:
 - A short block that follows other garbage changes the file only once it has been heard twice, or if it's due and no more than 1,024 bytes are left.
 - Only the block that's due adds to a file. Repeating it changes nothing, however often the numbers have wrapped around.
 - A block that arrives by itself, and has neither the next number nor the last one, fails the file as skipped, unless it begins a new batch.
-- A block begins a new batch exactly when it's recognized as a header, arrives by itself after a cancel with no good block since, and can't be the old file's own. The old file is then never published.
+- A file gives way to a new batch exactly when a header, with either checksum, arrives by itself after a cancel with no good block since, and can't be that file's next block or a repeat of its last. The old file is then never published. Recognizing a header or a repeat is only tested.
 - Until the tenth error in a row, no garbage, control bytes or silence fail a file. It's taken as canceled only after a burst of nothing but CANs and backspaces, and then a new batch's header, or no good block and silence at its last try (or a hang-up, which is only tested).
 - After an error or an end, a block with the number 0 that's recognized as a header is never added to a file. Recognizing one is only tested.
 - A file is published only once its declared length has arrived, and exactly its blocks' data, cut to that length, has been written.

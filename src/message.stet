@@ -81,6 +81,13 @@ pub proof fn data_is_never_a_command(burst: Burst, block: Block, check: Check) {
   claim interpret(burst, check) is :block(heard, _) and heard == block
 }
 
+// A header that arrives by itself is heard even if it has the other checksum.
+pub proof fn either_check_shows_a_header(burst: Burst, block: Block, check: Check) {
+  require burst.tail == wire.encode(block, check.other()) and header.begins_file(block)
+
+  claim interpret(burst, check) == :header_with_other_check(block)
+}
+
 // A block is still found when any amount of garbage comes before it, unless it's a short one and a
 // long one begins in that garbage.
 pub proof fn garbage_hides_no_block(burst: Burst, block: Block, check: Check) {
