@@ -185,6 +185,14 @@ test "errors in a block's repeats don't use up the next block's tries" {
   expect_upload(true, [Sample { parts: [first, second] }])
 }
 
+test "errors in a file's repeated end don't use up the next header's tries" {
+  scrap = Glitch.leave_scrap(0, 0)
+  expect_upload(false, [
+    Sample { parts: [], at_end: [:lose_reply, scrap, scrap] },
+    Sample { parts: [], at_header: [scrap, scrap, scrap] },
+  ])
+}
+
 type SkipSize = Int where 1 <= it <= 600
 
 // `count` short blocks never reach the line. With `is_at_end`, they were the file's last.
