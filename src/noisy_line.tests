@@ -1,6 +1,6 @@
 // Whole transfers in each direction, over a line with generated glitches. The instrument is a plain
 // model of a lockstep sender or receiver, and the file always has to arrive exactly.
-import server/scenarios { connect_to, wait, write_file }
+import server/scenarios { connect_to, wait, write_bytes, write_file }
 import ./instrument {
   ack, block, cancel, delivered, eot, histories, last_header, nak, paths_in, say,
 }
@@ -65,6 +65,13 @@ const blocks_before_wrap = 253
 // Where a block in another's data ends, counting from the start of that one's frame.
 const inner_end = 336
 
+// A scene connects again by itself, which would hide a hang-up.
+fn exchange(bytes: [u8], timeout: Duration) -> List<u8> {
+  reply = write_bytes("a", bytes, timeout)
+  expect not reply.is_closed()
+  reply.bytes()
+}
+
 // Returns the reply that the instrument hears.
 fn send_through(glitch: Glitch, packet: [u8]) -> List<u8> {
   var bytes = copy packet
@@ -77,21 +84,21 @@ fn send_through(glitch: Glitch, packet: [u8]) -> List<u8> {
     :noise_before(noise) => bytes = concat([noise, packet])
     :noise_after(noise) => bytes.extend(noise)
     :stall(at) => {
-      _ = say("a", packet[..Int(at) % packet.size], 1500ms)
+      _ = exchange(packet[..Int(at) % packet.size], 1500ms)
       bytes = copy packet[Int(at) % packet.size..]
     }
     :lose_reply => {
-      _ = say("a", packet, patience)
+      _ = exchange(packet, patience)
       return []
     }
     :lose_end => bytes.truncate(inner_end)
     :leave_scrap(from, count) => {
-      _ = say("a", packet[Int(from) % packet.size..].first_items(2 + count % 16), patience)
+      _ = exchange(packet[Int(from) % packet.size..].first_items(2 + count % 16), patience)
       bytes = []
     }
   }
 
-  say("a", bytes, patience)
+  exchange(bytes, patience)
 }
 
 fn send_until_accepted(packet: [u8], glitches: [Glitch]) {
@@ -191,6 +198,26 @@ test "errors in a file's repeated end don't use up the next header's tries" {
     Sample { parts: [], at_end: [:lose_reply, scrap, scrap] },
     Sample { parts: [], at_header: [scrap, scrap, scrap] },
   ])
+}
+
+test "each packet has its own tries, however many the one before it needed" {
+  // Each of these costs two tries. The first packet's reply is lost, so its errors are in repeats.
+  costly = each(Glitch.leave_scrap(0, 0), :stall(1))
+  in_repeats = Glitches([:lose_reply] + List.filled(3, costly))
+  in_copies = Glitches(List.filled(4, costly))
+  place = each(0..5)
+  glitches = List.filled_by(6, at => {
+    if at == place { in_repeats } else if at == place + 1 { in_copies } else { Glitches([]) }
+  })
+
+  expect_upload(
+    each(true, false),
+    glitches.chunks(3).map(file => Sample {
+      at_header: file[0],
+      parts: [Part { filler: :counting, is_long: false, glitches: file[1] }],
+      at_end: file[2],
+    }),
+  )
 }
 
 type SkipSize = Int where 1 <= it <= 600
