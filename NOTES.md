@@ -31,6 +31,7 @@
 - If that header could be the old file's block 256, 512 and so on, it's a skip, and the batch is canceled. That's so if it has the old file's checksum, and either that block is due or it matches the one just taken. Before block 1, the old file's own header is just a repeat.
 - With no header, a cancel takes effect when the last of the ten tries meets silence, which takes up to 90 seconds. The server then sends no CANs, and invites as it does on a new connection. It also takes effect if the sender's next act is to hang up.
 - A file's first EOT gets a NAK, and its second an ACK, unless a cancel came between them. A whole file with only one EOT fails, like any whose sender falls silent. An EOT before the declared length is an error. Blocks past that length are acknowledged and trimmed off.
+- Between files, a header has ten tries of its own, counted from the last ACK of the end before it. The tenth repeat of that end closes the connection.
 - A file may have up to 1 GiB. The inbox has no quota, and a full disk cancels the transfer.
 - A name loses its folders and drive, and is cut to 200 bytes. A leading dot, and each byte that isn't printable ASCII, becomes `_`. The history has the name as it was sent, with U+FFFD for what isn't UTF-8.
 - A file that's sent twice is delivered twice, under two ids.

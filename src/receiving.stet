@@ -112,9 +112,10 @@ fn await_header(edit connection: Connection, agreed: Check?, edit history: Histo
     (line.max_tries, block_timeout)
   }
 
-  var has_offered_sum = false
-  for attempt in 0..tries {
+  var has_offered_sum = false, attempt: Size = 0, repeated_ends = 0
+  while attempt < tries and repeated_ends < line.max_tries {
     offered = agreed else offer(attempt)
+    attempt += 1
     if offered is :sum { has_offered_sum = true }
     line.say(edit connection, [offered.invitation])
     connection.mark_idle()
@@ -129,6 +130,10 @@ fn await_header(edit connection: Connection, agreed: Check?, edit history: Histo
       }
       :end_of_file if agreed is not none => {
         history.note(:repeated_end, 0)
+        repeated_ends += 1
+
+        // The sender goes on to the header after this, which gets all of its own tries.
+        attempt = 0
         line.say(edit connection, [wire.ack])
       }
       :block(_, _) | :header_with_other_check(_) | :end_of_file | :garbage(_) =>

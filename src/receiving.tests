@@ -270,6 +270,17 @@ test "a lost reply to a file's end doesn't deliver it twice" {
   })
 }
 
+test "the tenth repeat of a file's end closes the connection" {
+  with_server(() => {
+    begin_file("a", "run", 0)
+    end_file("a")
+    for _ in 0..9 { expect say("a", eot) == "{ack}C" }
+
+    reply = write_bytes_until("a", eot, 2s, _ => false)
+    expect reply.bytes() == ack and reply.is_closed()
+  })
+}
+
 test "an end that's repeated while a slow disk saves the file gets no second ACK" {
   with_server(() => {
     begin_file("a", "first", 0)
