@@ -1,8 +1,7 @@
 # Notes
 
 ## Open questions
-- **Should a cancel, then noise and then silence count as a cancel?** It does, so that noise doesn't stop an instrument that's waiting for a C. But if the tenth error itself is anything but silence, the sender may still be trying, and rule 3 comes first. Then the file fails as `too_many_errors` and the batch is canceled.
-- **Should a cancel between files let a new batch change its checksum?** It doesn't, since no file is open. The server asks nine more times with the batch's checksum, and then closes the connection.
+- **May the list of instruments be kept inside the data folder?** It may not. The list decides which ports the server may open, so the server refuses one that it could itself change, and exits with 1, as for an unreadable list.
 
 ## Rules that must always hold
 1. A delivered file is what the instrument sent, trimmed to the length that it declared.
@@ -14,6 +13,9 @@
 7. A file's name can't put it outside the inbox.
 8. No byte of an abandoned file is published, alone or as part of the next file.
 9. With `--short-blocks`, no block of data that the server sends has more than 128 bytes.
+10. No instrument is sent another's file, and no file or history lands in another's folder.
+11. A file leaves its queue only after those very contents were confirmed.
+12. The server never loses a queued file. Even after a crash, it's whole in `queue/` or in `sent/`.
 
 ## Other rules
 ### Receiving
@@ -25,11 +27,14 @@
 - A long block may be repeated as a short one with its first 128 bytes. Any other data under the last block's number counts as a skip.
 - If a short block has the second 128 bytes of the long one before it, and the file runs 896 bytes or more past its length, the server has probably missed such a repeat. It refuses the file's end, and the file fails as `doubled_data`.
 - So does a file in which a long block begins with the last 896 bytes of the long block before it, if a whole block of either size lies past its length. Neither mark is enough alone, and a good file that has both fails too.
+- A short block past the declared length is no mark of doubled data.
 - An instrument that starts another file before it has ended or canceled one fails the first as skipped, and is canceled. So block 256, 512 and so on count as a skip if they follow a NAK and hold nothing but a header.
 - A cancel is answered like any error, since it may be all that's left of a block. It stands, through any noise, until the file's next block or a repeat of its last one is acknowledged. Then the file goes on.
 - If another file's header arrives by itself while a cancel stands, with either checksum, the old file fails as `canceled`. The header is accepted at once, and begins a new batch with its checksum. The server sends no CANs.
 - If that header could be the old file's block 256, 512 and so on, it's a skip, and the batch is canceled. That's so if it has the old file's checksum, and either that block is due or it matches the one just taken. Before block 1, the old file's own header is just a repeat.
 - With no header, a cancel takes effect when the last of the ten tries meets silence, which takes up to 90 seconds. The server then sends no CANs, and invites as it does on a new connection. It also takes effect if the sender's next act is to hang up.
+- So a cancel, then noise and then silence counts as a cancel. But if the tenth error itself is anything but silence, the sender may still be trying. Then the file fails as `too_many_errors` and the batch is canceled.
+- A cancel between files doesn't let a new batch change its checksum. The server asks nine more times with the batch's checksum, and then closes the connection.
 - A file's first EOT gets a NAK, and its second an ACK, unless a cancel came between them. A whole file with only one EOT fails, like any whose sender falls silent. An EOT before the declared length is an error. Blocks past that length are acknowledged and trimmed off.
 - Between files, a header has ten tries of its own, counted from the last ACK of the end before it. The tenth repeat of that end closes the connection.
 - A file may have up to 1 GiB. The inbox has no quota, and a full disk cancels the transfer.
@@ -44,10 +49,23 @@
 - With `--short-blocks`, every block of data is short. With or without it, a header is long only if it doesn't fit in a short block.
 - A block is sent up to ten times. Each reply has 15 seconds, plus the time that the line needs for the block, which is measured from earlier ones. A line may be as slow as 110 baud.
 - After a repeat, the server waits until the line could have carried every copy, and then for late replies, before it goes on. That includes a file's second end, since the NAK that asked for it may have been noise.
-- A file is recorded as sent as soon as its end is acknowledged, even if that ACK was noise and the instrument then cancels.
+- An outbox file is recorded as sent as soon as its end is acknowledged, even if that ACK was noise and the instrument then cancels.
 - A file that's changed in place while it's being sent is canceled. To replace one, write it under a hidden name and rename it.
 
-### Both
+### Named instruments
+- The list is read once, at the start. It has 1 to 32 instruments, each with a name of 1 to 32 lowercase letters, digits or hyphens, an address to receive on, and perhaps one to send on. Blank lines are skipped, and so are those whose very first character is `#`.
+- A bad list exits with 2, and gives its first bad line's number, before the data folder is touched. An unreadable list, or a port that can't be opened, exits with 1.
+- A repeated name or address is bad, counting those of `--receive` and `--send`, however an IP address or a port is spelled. Port 0 means any free port, so it may repeat. Host names aren't looked up, so addresses that only overlap, such as `localhost:9010` and `127.0.0.1:9010`, exit with 1.
+- Each instrument's files and histories go in `instruments/NAME/`, which is made at the start and never removed, and its histories name it. The other rules hold on its ports, with its queue for the outbox, except as follows.
+
+### An instrument's queue
+- A file is confirmed when its end has been acknowledged and the instrument then accepts the next header, which may be the empty one. It then moves at once to `sent/ID/`, under its own name, and its history is `sent/ID.history.json`.
+- If the batch stops between those two, for any reason but a crash, the file fails as `unconfirmed`. If another file was being offered, that fails too, for the reason that the batch stopped. A file that fails stays in the queue, and has no history in `sent/`.
+- If a confirmed file has been replaced, changed or removed since it was opened, only its history goes to `sent/`, and whatever has its name stays. A new modification time counts as a change, and so do other contents under the old time.
+- If a confirmed file can't be moved, it stays, its history still goes to `sent/`, the log says so, and the batch goes on. One whose history can't be saved is still moved.
+- A queue goes to one connection at a time. Another that asks for it takes over within 5 seconds, unless the disk needs longer to record the older batch's files. That batch is canceled and its connection closed, and the file that it was sending fails as `superseded`. A connection that hasn't asked disturbs nothing.
+
+### Both directions
 - The protocol can't skip one file, so a failed file ends its batch. Earlier files stay delivered.
 - A history lists its first 1,000 errors, and counts all of them.
 - A shutdown cancels unfinished files, and records them as failed. After a crash they have no history, and the next start removes them.
