@@ -5,11 +5,22 @@
 //   sent/ID.history.json                        a file that an instrument accepted
 //   failed/ID.history.json                      a transfer that failed
 //   partial/ID/                                 a file that's still arriving
+//
+// Each named instrument has its own inbox/, sent/ and failed/ in instruments/NAME/, and a queue/ in
+// place of the outbox. They all share partial/.
 import io
 import uuid
 import ./header
+import ./instruments
 
-pub type Folders { root: Path, _lock: io.Lock }
+// The folders of one named instrument, or else those of `--receive` and `--send`.
+pub type Folders {
+  pub readonly instrument: instruments.Name? = none,
+  root: Path,
+  outgoing: Path,
+  partial: Path,
+  _lock: io.Lock? = none,
+}
 
 // Fails if another server has the folder, since this removes the files that are still arriving.
 pub fn open(root: Path) -> Folders {
@@ -17,7 +28,13 @@ pub fn open(root: Path) -> Folders {
   lock = io.lock("{root}/", 0s)
   io.remove_tree("{root}/partial")
   for name in ["inbox", "outbox", "sent", "failed", "partial"] { io.make_folders("{root}/{name}") }
-  Folders { root, _lock: lock }
+  Folders { root, outgoing: "{root}/outbox", partial: "{root}/partial", _lock: lock }
+}
+
+pub fn Folders.open_instrument(self, name: instruments.Name) -> Folders {
+  root: Path = "{@root}/instruments/{name}"
+  for folder in ["inbox", "queue", "sent", "failed"] { io.make_folders("{root}/{folder}") }
+  Folders { instrument: name, root, outgoing: "{root}/queue", partial: @partial }
 }
 
 pub fn new_id() -> Text { "{uuid.v7(Clock.now(), Random.bytes(16))}" }
@@ -31,15 +48,15 @@ pub fn Folders.record_sent(self, id: Str, report: Str) {
 }
 
 // Leaves out hidden files, so that a file can be written under such a name and then renamed.
-pub fn Folders.outbox_names(self) -> List<Text> {
-  io.list("{@root}/outbox")
+pub fn Folders.outgoing_names(self) -> List<Text> {
+  io.list(@outgoing)
     .filter(entry => entry.stat.kind is :file and not entry.name.starts_with("."))
     .map(entry => entry.name)
 }
 
 // Returns none if the file has been removed.
 pub fn Folders.open_outgoing(self, name: Str) -> io.File? {
-  io.open("{@root}/outbox/{name}") catch io.Error { reason: :missing, .. } { return none }
+  io.open("{@outgoing}/{name}") catch io.Error { reason: :missing, .. } { return none }
 }
 
 // A file that's still arriving. It has a folder of its own, so that one rename publishes it and its
@@ -56,7 +73,7 @@ pub fn Folders.begin_draft(self, id: Str, declared_name: [u8]) -> Draft {
   claim if succeeds { result.written.size == 0 }
 
   name = header.safe_name(declared_name).utf8_lossy()
-  folder: Path = "{@root}/partial/{id}"
+  folder: Path = "{@partial}/{id}"
   io.make_folders(folder, durable: false)
   file = io.create_new("{folder}/{name}", replacing: none)
   Draft { file, name, folder, destination: "{@root}/inbox/{id}" }
@@ -94,4 +111,4 @@ pub fn Draft.publish(self, report: Str) {
 // A `publish` that fails may have moved the file all the same.
 pub fn Folders.is_published(self, id: Str) -> Bool { io.exists("{@root}/inbox/{id}") }
 
-pub fn Folders.discard(self, id: Str) { io.remove_tree("{@root}/partial/{id}", durable: false) }
+pub fn Folders.discard(self, id: Str) { io.remove_tree("{@partial}/{id}", durable: false) }

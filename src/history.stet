@@ -39,7 +39,8 @@ pub type Direction = incoming | outgoing
 
 pub data History is Json {
   direction: Direction,
-  name: Text = "",  // as it was on the line, which may not be a safe name for a file
+  instrument: Text? = none,  // if it used a named instrument's port
+  name: Text = "",           // as it was on the line, which may not be a safe name for a file
   length: Size? = none,
   peer: Text,
   check: Check? = none,

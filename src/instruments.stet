@@ -17,6 +17,8 @@ pub data Address { host: net.Host, port: net.Port }
 
 pub data Instrument { name: Name, receive: Address, send: Address? }
 
+pub fn Address.of(given: net.Address) -> Address { Address { host: given.host, port: given.port } }
+
 // Port 0 means any free port, so it's never the same one twice.
 pub fn Address.repeats(self, other: Address) -> Bool {
   @port.number() != 0 and @port == other.port and plain_host(@host) == plain_host(other.host)

@@ -15,6 +15,11 @@ fn with_server(scene: fn()) {
   scenarios.run(main, settings: ["--receive", "127.0.0.1:8090"], scene)
 }
 
+test "a port is announced as it would be written in an option" {
+  (host, written) = each(("127.0.0.1", "127.0.0.1:90"), ("::1", "[::1]:90"), ("", ":90"))
+  expect ready_line("sending", host, 90)[..] == "sending on {written}"
+}
+
 test "a silent instrument is offered both checksums for a minute" {
   with_server(() => {
     offers = write_bytes_until("a", [], 61s, _ => false)

@@ -55,7 +55,7 @@ pub fn receive_batch(edit connection: Connection, data: Folders) {
       last receive_file returned :published and last Draft.publish returned _
     }
 
-    var next = Transfer(connection, :incoming)
+    var next = Transfer(connection, data, :incoming)
     if pending is none {
       pending = await_header(edit connection, agreed, edit next.history)
     }

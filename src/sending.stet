@@ -1,4 +1,4 @@
-// Sends the outbox to an instrument, as one batch.
+// Sends an instrument the outbox or its own queue, as one batch.
 import io
 import system
 import server/listener { Connection, EndReason }
@@ -27,13 +27,13 @@ pub fn send_batch(edit connection: Connection, data: Folders, is_short_only: Boo
     pace: Pace(is_short_only),
   }
 
-  names = data.outbox_names() catch e {
-    Log.line("can't list the outbox: {e}")
+  names = data.outgoing_names() catch e {
+    Log.line("can't list the files to send: {e}")
     return line.say(edit connection, wire.cancel)
   }
 
   for name in names {
-    var next = Transfer(connection, :outgoing)
+    var next = Transfer(connection, data, :outgoing)
     next.history.name = name
     outcome = next.attempt(edit connection, data, (current, peer) => {
       file = data.open_outgoing(name) else return
@@ -44,7 +44,7 @@ pub fn send_batch(edit connection: Connection, data: Folders, is_short_only: Boo
     if outcome is none { return }
   }
 
-  batch.end(edit connection)
+  batch.end(edit connection, data)
 }
 
 // Whether `sent` is the first `length` bytes of `contents`, and then less than a block of padding.
@@ -139,8 +139,8 @@ fn record_sent(data: Folders, file: Transfer) {
 }
 
 // Sends the empty header. Every file has been accepted by now, so errors here aren't recorded.
-fn Batch.end(edit self, edit connection: Connection) {
-  var unrecorded = Transfer(connection, :outgoing).history
+fn Batch.end(edit self, edit connection: Connection, data: Folders) {
+  var unrecorded = Transfer(connection, data, :outgoing).history
   empty = Block { number: 0, data: List.filled(wire.short_size, u8(0)) }
   {
     @sender.await_invitation(edit connection, edit unrecorded, 0)

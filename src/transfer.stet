@@ -8,9 +8,10 @@ import ./wire
 
 pub data Transfer { id: Text, history: History }
 
-pub fn Transfer.new(connection: Connection, direction: Direction) -> Transfer {
+pub fn Transfer.new(connection: Connection, data: Folders, direction: Direction) -> Transfer {
   peer = connection.address()?.text() else "unknown"
-  Transfer { id: folders.new_id(), history: History { direction, peer, started: Clock.now() } }
+  history = History { direction, instrument: data.instrument, peer, started: Clock.now() }
+  Transfer { id: folders.new_id(), history }
 }
 
 // Runs `work`, and returns its result. If it fails, this records the failure, cancels the batch and
