@@ -7,7 +7,7 @@
 //   partial/ID/                                 a file that's still arriving
 //
 // Each named instrument has its own inbox/, sent/ and failed/ in instruments/NAME/, and a queue/ in
-// place of the outbox. They all share partial/.
+// place of the outbox. A file moves from there to sent/ID/NAME. They all share partial/.
 import io
 import uuid
 import ./header
@@ -57,6 +57,35 @@ pub fn Folders.outgoing_names(self) -> List<Text> {
 // Returns none if the file has been removed.
 pub fn Folders.open_outgoing(self, name: Str) -> io.File? {
   io.open("{@outgoing}/{name}") catch io.Error { reason: :missing, .. } { return none }
+}
+
+// A file as it was sent. It's kept open, so that no later file can be given its inode.
+pub data SentFile { name: Text, file: io.File, opened: io.Stat }
+
+// Moves a file out of the queue. Returns false if its name no longer leads to what was sent.
+pub fn Folders.move_to_sent(self, id: Str, sent: SentFile) -> Bool {
+  folder: Path = "{@root}/sent/{id}"
+  io.make_folders(folder)
+  has_moved = move_if_unchanged(sent, @outgoing, folder) catch e {
+    _ = io.remove_folder_if_empty(folder)
+    fail e
+  }
+
+  if not has_moved { _ = io.remove_folder_if_empty(folder) }
+  has_moved
+}
+
+fn move_if_unchanged(sent: SentFile, queue: Path, folder: Path) -> Bool {
+  source: Path = "{queue}/{sent.name}"
+  target: Path = "{folder}/{sent.name}"
+
+  // A durable rename would wait for these syncs itself, and the file could be replaced meanwhile.
+  sent.file.sync()
+  if io.stat_no_follow(source) != sent.opened { return false }
+  io.rename_new(source, target, durable: false)
+  io.sync(folder)
+  io.sync(queue)
+  true
 }
 
 // A file that's still arriving. It has a folder of its own, so that one rename publishes it and its

@@ -28,6 +28,7 @@ pub type Failure =
   | shutdown
   | disk_error
   | file_changed  // while it was being sent
+  | unconfirmed   // its end was acknowledged, but the header after it wasn't
 
 // A longer history only counts its errors.
 const max_listed_errors = 1000

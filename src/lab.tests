@@ -40,6 +40,18 @@ pub fn expect_batch(connection: Str, files: [(Str, Str)]) {
   expect say(connection, ack) == ""
 }
 
+// Accepts a queued file of one block, and leaves its end for the caller to answer.
+pub fn accept_until_end(connection: Str, name: Str, contents: Str) {
+  expect say(connection, "C") == header(name, contents.size)
+  expect say(connection, "{ack}C") == block(1, contents)
+  expect say(connection, ack) == eot
+}
+
+// Returns each of gc1's failures as its file's name and its reason.
+pub fn failures() -> List<Text> {
+  histories("{gc1}/failed").map(history => "{history.name} {history.failure?.name else "none"}")
+}
+
 // Returns each file below a folder as NAME=CONTENTS, apart from histories.
 pub fn files_in(folder: Str) -> List<Text> {
   paths_in(folder).filter(path => not path.ends_with(".history.json")).map(path => {

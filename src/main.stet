@@ -25,6 +25,7 @@ claim never uses files except [
   Folders.discard,
   Folders.record_failure,
   Folders.record_sent,
+  Folders.move_to_sent,
 ]
 
 claim never uses Draft.publish except [receiving.receive_file]
@@ -39,7 +40,7 @@ data Options is cli.Cli {
 
 const listener_options: listener.Options = listener.Options {
   shutdown_timeout: 4s,
-  files_per_connection: 3,           // a file, its history and their folder
+  files_per_connection: 4,           // a file, the one before it, a history and its folder
   memory_per_connection: 256 << 10,  // for writing out the longest history
   limits: tasks.Limits { cpu: :per_slice(10s) },
 }

@@ -2,7 +2,7 @@
 import io
 import system
 import server/listener { Connection, EndReason }
-import ./folders { Folders }
+import ./folders { Folders, SentFile }
 import ./header
 import ./history { Failure, History }
 import ./line
@@ -11,7 +11,11 @@ import ./sender { Sender }
 import ./transfer { Transfer }
 import ./wire { Block }
 
-type Batch { sender: Sender, pace: Pace }
+// A file whose end has been acknowledged.
+type Ended { transfer: Transfer, sent: SentFile }
+
+// One ACK can be noise, so a queued file is `unconfirmed` until the next header is accepted too.
+type Batch { sender: Sender, pace: Pace, unconfirmed: Ended? = none }
 
 pub fn send_batch(edit connection: Connection, data: Folders, is_short_only: Bool) {
   // A file is recorded as sent only if its end was accepted.
@@ -36,15 +40,26 @@ pub fn send_batch(edit connection: Connection, data: Folders, is_short_only: Boo
     var next = Transfer(connection, data, :outgoing)
     next.history.name = name
     outcome = next.attempt(edit connection, data, (current, peer) => {
-      file = data.open_outgoing(name) else return
-      batch.send_file(edit peer, edit current.history, file)
-      record_sent(data, current)
+      batch.send_named(edit peer, data, edit current) catch e {
+        batch.fail_unconfirmed(data)
+        fail e
+      }
     })
 
     if outcome is none { return }
   }
 
   batch.end(edit connection, data)
+}
+
+fn Batch.send_named(edit self, edit connection: Connection, data: Folders, edit current: Transfer) {
+  file = data.open_outgoing(current.history.name) else return
+  sent = @send_file(edit connection, data, edit current.history, file)
+  if data.instrument is none {
+    record_sent(data, current)
+  } else {
+    @unconfirmed = Ended { transfer: current, sent }
+  }
 }
 
 // Whether `sent` is the first `length` bytes of `contents`, and then less than a block of padding.
@@ -54,7 +69,13 @@ spec fn is_padded_copy(sent: [u8], contents: [u8], length: Int) -> Bool {
   }
 }
 
-fn Batch.send_file(edit self, edit connection: Connection, edit history: History, file: io.File) {
+fn Batch.send_file(
+  edit self,
+  edit connection: Connection,
+  folders: Folders,
+  edit history: History,
+  take file: io.File,
+) -> SentFile {
   // Blocks are numbered in the order that they go, from the header's 0, and wrap around after 255.
   // None goes until the one before it has been accepted.
   claim before Sender.deliver(_, _, _, index, packet) {
@@ -87,7 +108,7 @@ fn Batch.send_file(edit self, edit connection: Connection, edit history: History
     last Sender.deliver(packet: packet) returned _ and packet is :end_of_file
   }
 
-  claim never uses files except [files.read]
+  claim never uses files except [files.read, Batch.confirm_last]
 
   // A block is long only if the rule for sizes says so.
   claim before Sender.deliver(_, _, _, index, packet) {
@@ -104,6 +125,7 @@ fn Batch.send_file(edit self, edit connection: Connection, edit history: History
   first = header.write(name, length) else panic("a disk's names fit in a long block")
   @sender.await_invitation(edit connection, edit history, 0)
   _ = @sender.deliver(edit connection, edit history, 0, :block(Block { number: 0, data: first }))
+  @confirm_last(folders)
   history.check = @sender.check
   @sender.await_invitation(edit connection, edit history, 1)
 
@@ -128,6 +150,7 @@ fn Batch.send_file(edit self, edit connection: Connection, edit history: History
   // Otherwise the instrument could keep a mix of two versions.
   if file.stat() != opened { fail Failure.file_changed }
   _ = @sender.deliver(edit connection, edit history, index, :end_of_file)
+  SentFile { name: history.name, file, opened }
 }
 
 // The instrument has the file, so it hasn't failed even if its history can't be saved.
@@ -145,7 +168,31 @@ fn Batch.end(edit self, edit connection: Connection, data: Folders) {
   {
     @sender.await_invitation(edit connection, edit unrecorded, 0)
     _ = @sender.deliver(edit connection, edit unrecorded, 0, :block(empty))
-  } catch Failure(reason) {
-    Log.line("{unrecorded.peer} didn't confirm the end of its batch: {reason.name}")
+    @confirm_last(data)
+  } catch e {
+    @fail_unconfirmed(data)
+    match e {
+      Failure(reason) =>
+        Log.line("{unrecorded.peer} didn't confirm the end of its batch: {reason.name}")
+      EndReason(reason) => fail reason
+    }
   }
+}
+
+// Call this when a header has been accepted, which confirms the queued file before it.
+fn Batch.confirm_last(edit self, data: Folders) {
+  Ended { transfer, sent } = @unconfirmed.take() else return
+  record_sent(data, transfer)
+  has_moved = as_cleanup(() => data.move_to_sent(transfer.id, sent)) catch e {
+    return Log.line("transfer {transfer.id} of {sent.name} couldn't be moved to sent/: {e}")
+  }
+
+  if not has_moved {
+    Log.line("transfer {transfer.id} of {sent.name} has changed in the queue")
+  }
+}
+
+// Call this when the batch stops early.
+fn Batch.fail_unconfirmed(edit self, data: Folders) {
+  if @unconfirmed.take() is some(ended) { ended.transfer.end_as_failed(data, :unconfirmed) }
 }
