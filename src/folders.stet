@@ -9,6 +9,8 @@
 // Each named instrument has its own inbox/, sent/ and failed/ in instruments/NAME/, and a queue/ in
 // place of the outbox. A file moves from there to sent/ID/NAME. They all share partial/.
 import io
+import sha256 { Sha256 }
+import tasks
 import uuid
 import ./header
 import ./instruments
@@ -60,7 +62,18 @@ pub fn Folders.open_outgoing(self, name: Str) -> io.File? {
 }
 
 // A file as it was sent. It's kept open, so that no later file can be given its inode.
-pub data SentFile { name: Text, file: io.File, opened: io.Stat }
+pub data SentFile { name: Text, file: io.File, opened: io.Stat, digest: [u8; 32] }
+
+// A change in place can keep a file's size and time, as `cp -p` may, so this reads it again.
+fn SentFile.has_same_contents(self) -> Bool {
+  var hash = Sha256()
+  @file.read_with(f: chunk => {
+    hash.add(chunk)
+    _ = tasks.yield_now()
+  })
+
+  hash.digest() == @digest
+}
 
 // Moves a file out of the queue. Returns false if its name no longer leads to what was sent.
 pub fn Folders.move_to_sent(self, id: Str, sent: SentFile) -> Bool {
@@ -81,11 +94,20 @@ fn move_if_unchanged(sent: SentFile, queue: Path, folder: Path) -> Bool {
 
   // A durable rename would wait for these syncs itself, and the file could be replaced meanwhile.
   sent.file.sync()
-  if io.stat_no_follow(source) != sent.opened { return false }
-  io.rename_new(source, target, durable: false)
+  if not sent.has_same_contents() or io.stat_no_follow(source) != sent.opened { return false }
+  if not rename_only(sent.opened, source, target) { return false }
   io.sync(folder)
   io.sync(queue)
   true
+}
+
+// Another program can replace a file between any look at it and its rename. So this looks at what
+// it has moved, and puts that back if it isn't the `expected` one.
+fn rename_only(expected: io.Stat, source: Path, target: Path) -> Bool {
+  io.rename_new(source, target, durable: false)
+  if io.stat_no_follow(target) == expected { return true }
+  io.rename_new(target, source)
+  false
 }
 
 // A file that's still arriving. It has a folder of its own, so that one rename publishes it and its

@@ -68,3 +68,11 @@ test "a second file with the same id replaces nothing" {
   expect io.read_text("data/inbox/1/run.dat") == ""
   expect io.read_text("data/inbox/1/run.dat.history.json") == "first"
 }
+
+test "a file that's replaced just before it's moved is put back" {
+  io.save("queued", "old")
+  file = io.open("queued")
+  io.save("queued", "new")
+  expect not rename_only(file.stat(), "queued", "sent")
+  expect io.read_text("queued") == "new" and not io.exists("sent")
+}

@@ -1,7 +1,10 @@
 // Scenes in which an instrument gets its queue, and confirms the files or doesn't.
+import file_details
+import io
 import system
 import server/scenarios {
-  TestHost, checkpoint, close, connect_to, power_loss, remove_file, send_sigterm, start, wait,
+  checkpoint, close, connect_to, main_host, power_loss, remove_file, send_sigterm, start, wait,
+  write_file,
 }
 
 import ./instrument { ack, block, cancel, eot, header, last_header, nak, paths_in, say }
@@ -127,7 +130,7 @@ test "a file that's removed before its turn doesn't confirm the one before it" {
 test "a file is unconfirmed if the one after it can't be opened" {
   with_queue([("a", "1"), ("b", "2")], () => {
     accept_until_end("a", "a", "1")
-    TestHost { id: 0 }.edit_disk(disk => disk.denied.push("data/{queue}/b"))
+    main_host().edit_disk(disk => disk.denied.push("data/{queue}/b"))
     expect say("a", "{ack}C") == cancel
     expect failures() == ["a unconfirmed", "b disk_error"] and paths_in(sent).is_empty()
   })
@@ -149,11 +152,77 @@ test "with --short-blocks, a file with the longest name goes and moves under all
   })
 }
 
+fn replace_queued(name: Str, contents: Str) {
+  write_file("data/{queue}/.new", contents)
+  main_host().run_function(() => io.rename("data/instruments/gc1/queue/.new", queued_path(name)))
+}
+
+fn queued_path(name: Str) -> Path { "data/instruments/gc1/queue/{name}" }
+
+fn names_in_sent() -> List<Text> {
+  main_host().run_function(() => io.list_names("data/instruments/gc1/sent"))
+}
+
+test "a file that's replaced as it goes is sent whole, and the new one stays for the next batch" {
+  (x, y) = ("x".repeat(300), "y".repeat(300))
+  with_queue([("m", x)], () => {
+    expect say("a", "C") == header("m", 300)
+    expect say("a", "{ack}C") == block(1, x[..128])
+    expect say("a", ack) == block(2, x[..128])
+    replace_queued("m", y)
+    expect say("a", ack) == block(3, x[..44])
+    expect say("a", ack) == eot
+    expect say("a", "{ack}C") == last_header()
+    _ = say("a", ack)
+    expect history_names(sent) == ["m"] and names_in_sent().size == 1
+
+    expect_batch("b", [("m", y)])
+    expect files_in(sent) == ["m={y}"] and files_in(queue).is_empty()
+  })
+}
+
+type Change = replaced | removed | grown | overwritten_with_same_time
+
+test "if a file changes between its end and the next header, only its history goes to sent/" {
+  change = each(Change.all)
+  with_queue([("a", "1")], () => {
+    accept_until_end("a", "a", "1")
+    expect say("a", "{ack}C") == last_header()
+    match change {
+      :replaced => replace_queued("a", "1")
+      :removed => remove_file("data/{queue}/a")
+      :grown => write_file("data/{queue}/a", "12")
+      :overwritten_with_same_time => main_host().run_function(() => {
+        file = io.open_to_write(queued_path("a"))
+        before = file.stat()
+        file.write_at(0, "2")
+        file_details.set_times(queued_path("a"), before.modified, before.modified)
+        expect file.stat() == before
+      })
+    }
+
+    left = files_in(queue)
+    _ = say("a", ack)
+    expect files_in(queue) == left and failures().is_empty()
+    expect history_names(sent) == ["a"] and names_in_sent().size == 1
+  })
+}
+
+test "a change in place before a file's end cancels it" {
+  with_queue([("a", "1")], () => {
+    expect say("a", "C") == header("a", 1)
+    expect say("a", "{ack}C") == block(1, "1")
+    write_file("data/{queue}/a", "12")
+    expect say("a", ack) == cancel
+    expect failures() == ["a file_changed"] and files_in(queue) == ["a=12"]
+  })
+}
+
 test "a confirmed file that can't be moved stays, and the batch goes on" {
   with_queue([("a", "1"), ("b", "2")], () => {
     since = checkpoint()
     accept_until_end("a", "a", "1")
-    TestHost { id: 0 }.edit_disk(disk => disk.denied.push("data/{queue}/a"))
+    main_host().edit_disk(disk => disk.denied.push("data/{queue}/a"))
     expect say("a", "{ack}C") == header("b", 1)
     for answer in ["{ack}C", ack, "{ack}C", ack] { _ = say("a", answer) }
 

@@ -1,5 +1,6 @@
 // Sends an instrument the outbox or its own queue, as one batch.
 import io
+import sha256 { Sha256 }
 import system
 import server/listener { Connection, EndReason }
 import ./folders { Folders, SentFile }
@@ -129,7 +130,7 @@ fn Batch.send_file(
   history.check = @sender.check
   @sender.await_invitation(edit connection, edit history, 1)
 
-  var offset: Size = 0, index: Size = 1
+  var offset: Size = 0, index: Size = 1, hash = Sha256()
   while offset < length {
     invariant index == Sender.deliver.calls.size and offset <= length
     invariant offset == length or @sender.accepted.size == offset
@@ -139,6 +140,7 @@ fn Batch.send_file(
 
     size = min(@pace.block_size(@sender.check, length - offset), length - offset)
     bytes = file.read_exact(offset, size) else fail Failure.file_changed
+    hash.add(bytes)
     data = wire.pad(bytes, wire.padding) else panic("it's no more than a long block")
     block = Block { number: u8.wrap(index), data }
     @pace.record(was_repeated: @sender.deliver(edit connection, edit history, index, :block(block)))
@@ -150,7 +152,7 @@ fn Batch.send_file(
   // Otherwise the instrument could keep a mix of two versions.
   if file.stat() != opened { fail Failure.file_changed }
   _ = @sender.deliver(edit connection, edit history, index, :end_of_file)
-  SentFile { name: history.name, file, opened }
+  SentFile { name: history.name, file, opened, digest: hash.digest() }
 }
 
 // The instrument has the file, so it hasn't failed even if its history can't be saved.
