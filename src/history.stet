@@ -29,6 +29,7 @@ pub type Failure =
   | disk_error
   | file_changed  // while it was being sent
   | unconfirmed   // its end was acknowledged, but the header after it wasn't
+  | superseded    // another connection asked for its queue
 
 // A longer history only counts its errors.
 const max_listed_errors = 1000

@@ -21,14 +21,17 @@ const kept_size = 2048
 pub data Burst { tail: List<u8> = [], size: Size = 0 } where tail.size <= size
 
 // Returns the next burst, which is empty if none begins within `timeout`. Given the bytes so far,
-// `gap_after` says how long a silence has to follow them to end it.
+// `gap_after` says how long a silence has to follow them to end it. It also ends once
+// `is_interrupted`, which is asked again whenever `wake` is woken.
 pub fn listen(
   edit connection: Connection,
   timeout: Duration,
   gap_after: fn([u8]) -> Duration,
+  wake: tasks.Notify = never_woken,
+  is_interrupted: concurrent nonblocking fn() -> Bool = never_interrupted,
 ) -> Burst {
   var burst = Burst {}
-  if not has_input_within(edit connection, timeout) { return burst }
+  if not has_input_within(edit connection, timeout, wake, is_interrupted) { return burst }
 
   cutoff = Clock.monotonic() + max_burst_time
   var longest_pause = 0s
@@ -45,15 +48,24 @@ pub fn listen(
     if gap == 0s or now >= cutoff { return burst }
 
     // What was said before a hang-up still counts. The next call reports the hang-up.
-    has_more = has_input_within(edit connection, gap) catch :closed { false }
+    has_more = has_input_within(edit connection, gap, wake, is_interrupted) catch :closed { false }
     if not has_more { return burst }
     longest_pause = max(longest_pause, Clock.monotonic() - now)
   }
 }
 
-fn has_input_within(edit connection: Connection, timeout: Duration) -> Bool {
-  connection.wait_for_input_or(tasks.Notify.new(), timeout, () => false) is :input
+fn has_input_within(
+  edit connection: Connection,
+  timeout: Duration,
+  wake: tasks.Notify,
+  is_interrupted: concurrent nonblocking fn() -> Bool,
+) -> Bool {
+  not is_interrupted() and connection.wait_for_input_or(wake, timeout, is_interrupted) is :input
 }
+
+pub const never_woken = tasks.Notify.new()
+
+pub fn never_interrupted() -> Bool { false }
 
 // Sends at once, since the other end is waiting.
 pub fn say(edit connection: Connection, bytes: [u8]) {

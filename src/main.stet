@@ -13,6 +13,7 @@ import ./folders { Draft, Folders }
 import ./instruments { Address, Instrument }
 import ./receiving
 import ./sending
+import ./turns { Turns }
 
 // Only these change the disk, and only `receive_file`, with its claims, publishes a file.
 claim never uses files except [
@@ -74,7 +75,9 @@ fn serve_folders(data: Folders, receive: Address?, send: Address?, is_short_only
       serve("receiving{whose}", address, peer => receiving.receive_batch(edit peer, data))
     },
     () => if send is some(address) {
-      serve("sending{whose}", address, peer => sending.send_batch(edit peer, data, is_short_only))
+      with Turns = turns.Line() {
+        serve("sending{whose}", address, peer => sending.send_batch(edit peer, data, is_short_only))
+      }
     },
   )
 }

@@ -4,6 +4,7 @@ import ./history { Failure, Fault, History }
 import ./line
 import ./reply { Reply }
 import ./transit { Speed }
+import ./turns { Turns }
 import ./wire { Block, Check }
 
 // This is longer than a receiver's usual 10 seconds, so that its NAK doesn't cross with a repeat.
@@ -31,17 +32,24 @@ pub type Sender {
   pub readonly accepted: ProofOnly<List<u8>> = proof_only([]),
 }
 
+fn gap_after(bytes: [u8]) -> Duration {
+  if reply.interpret(bytes) is :accepted(_) | :request(_) { 0s } else { line.quiet_gap }
+}
+
+// Fails if another connection is taking over the queue that this one is sending.
 fn hear(edit connection: Connection, timeout: Duration) -> Reply {
   // It's the whole burst that's judged, so an ACK among other bytes accepts nothing.
   claim if succeeds {
     last line.listen returned heard and result == reply.interpret(heard.tail)
   }
 
-  burst = line.listen(edit connection, timeout, bytes => {
-    if reply.interpret(bytes) is :accepted(_) | :request(_) { 0s } else { line.quiet_gap }
-  })
+  burst =
+    line.listen(edit connection, timeout, gap_after, turns.changed, () => Turns.is_superseded())
+  answer = reply.interpret(burst.tail)
 
-  reply.interpret(burst.tail)
+  // An ACK that came in time still counts, since it may confirm a file.
+  if answer is not :accepted(_) and Turns.is_superseded() { fail Failure.superseded }
+  answer
 }
 
 // Waits for a receiver to ask for a batch. Returns none if none does.
@@ -49,7 +57,8 @@ pub fn await_receiver(edit connection: Connection) -> Sender? {
   deadline = Clock.monotonic() + start_timeout
   while Clock.monotonic() < deadline {
     connection.mark_idle()
-    match hear(edit connection, deadline - Clock.monotonic()) {
+    burst = line.listen(edit connection, deadline - Clock.monotonic(), gap_after)
+    match reply.interpret(burst.tail) {
       :request(check) => return Sender { check }
       :cancel => return none
       :accepted(_) | :garbled | :silence => {}

@@ -2,6 +2,7 @@
 import io
 import sha256 { Sha256 }
 import system
+import tasks
 import server/listener { Connection, EndReason }
 import ./folders { Folders, SentFile }
 import ./header
@@ -10,6 +11,7 @@ import ./line
 import ./pace { Pace }
 import ./sender { Sender }
 import ./transfer { Transfer }
+import ./turns { Turns }
 import ./wire { Block }
 
 // A file whose end has been acknowledged.
@@ -32,6 +34,12 @@ pub fn send_batch(edit connection: Connection, data: Folders, is_short_only: Boo
     pace: Pace(is_short_only),
   }
 
+  if data.instrument is none { return batch.send_all(edit connection, data) }
+  has_had_turn = turns.run(() => batch.send_all(edit connection, data))
+  if not has_had_turn { line.say(edit connection, wire.cancel) }
+}
+
+fn Batch.send_all(edit self, edit connection: Connection, data: Folders) {
   names = data.outgoing_names() catch e {
     Log.line("can't list the files to send: {e}")
     return line.say(edit connection, wire.cancel)
@@ -41,8 +49,11 @@ pub fn send_batch(edit connection: Connection, data: Folders, is_short_only: Boo
     var next = Transfer(connection, data, :outgoing)
     next.history.name = name
     outcome = next.attempt(edit connection, data, (current, peer) => {
-      batch.send_named(edit peer, data, edit current) catch e {
-        batch.fail_unconfirmed(data)
+      @send_named(edit peer, data, edit current) catch e {
+        // A batch that's slow to give up its queue has its waits canceled.
+        was_forced_out = Turns.is_superseded() and tasks.is_canceled()
+        @fail_unconfirmed(data)
+        if was_forced_out { fail Failure.superseded }
         fail e
       }
     })
@@ -50,7 +61,7 @@ pub fn send_batch(edit connection: Connection, data: Folders, is_short_only: Boo
     if outcome is none { return }
   }
 
-  batch.end(edit connection, data)
+  @end(edit connection, data)
 }
 
 fn Batch.send_named(edit self, edit connection: Connection, data: Folders, edit current: Transfer) {
@@ -174,6 +185,7 @@ fn Batch.end(edit self, edit connection: Connection, data: Folders) {
   } catch e {
     @fail_unconfirmed(data)
     match e {
+      Failure(:superseded) => line.say(edit connection, wire.cancel)
       Failure(reason) =>
         Log.line("{unrecorded.peer} didn't confirm the end of its batch: {reason.name}")
       EndReason(reason) => fail reason
