@@ -2,21 +2,27 @@
 """Plays instruments against the built server, over real sockets and in real time.
 
 PROGRAM is the server, and PORT and the port after it are free. LARGE_SIZE is the size of the one
-large file that goes each way.
+large file that goes each way, and through a queue.
 """
 import binascii
 import glob
 import json
 import os
+import pathlib
 import random
 import socket
 import subprocess
+import time
 from concurrent.futures import ThreadPoolExecutor
 
 EOT, ACK, NAK = b"\x04", b"\x06", b"\x15"
 RECEIVE_PORT = int(os.environ["PORT"])
 SEND_PORT = RECEIVE_PORT + 1
 LARGE_SIZE = int(os.environ.get("LARGE_SIZE", 8 << 20))
+
+# The most instruments, with the longest names. The server says which ports they get.
+NAMES = [f"{n:032}" for n in range(32)]
+ports = {}
 
 
 def connect(port):
@@ -31,9 +37,9 @@ def frame(index, data, filler=b"\x1a"):
     return prefix + data + binascii.crc_hqx(data, 0).to_bytes(2, "big")
 
 
-def upload(name, contents, noisy_blocks=()):
+def upload(name, contents, noisy_blocks=(), port=RECEIVE_PORT):
     """Each noisy block loses its first byte, then follows garbage, and then is repeated."""
-    line, replies = connect(RECEIVE_PORT)
+    line, replies = connect(port)
 
     def exchange(packet, expected):
         line.sendall(packet)
@@ -54,9 +60,9 @@ def upload(name, contents, noisy_blocks=()):
         exchange(frame(0, b"", b"\0"), ACK)
 
 
-def download(garbled_blocks=()):
-    """Returns the outbox by name. The first ACK of each garbled block is damaged."""
-    line, packets = connect(SEND_PORT)
+def download(garbled_blocks=(), port=SEND_PORT):
+    """Returns the batch by name. The first ACK of each garbled block is damaged."""
+    line, packets = connect(port)
 
     def ask(request):
         line.sendall(request)
@@ -81,12 +87,13 @@ def download(garbled_blocks=()):
             header = ask(ACK + b"C")
 
         line.sendall(ACK)
+        assert packets.read() == b""
     return files
 
 
-def delivered(name):
+def delivered(name, folder="data"):
     """Returns a delivered file, and its history's counts of errors."""
-    [path] = glob.glob(f"data/inbox/*/{name}")
+    [path] = glob.glob(f"{folder}/inbox/*/{name}")
     with open(path, "rb") as file, open(f"{path}.history.json") as history:
         return file.read(), json.load(history)["error_counts"]
 
@@ -118,14 +125,84 @@ def check_large_file():
     assert download()["large.bin"] == contents
 
 
+def enqueue(instrument, name, contents):
+    queue = f"data/instruments/{instrument}/queue"
+    with open(f"{queue}/.new", "wb") as file:
+        file.write(contents)
+    os.rename(f"{queue}/.new", f"{queue}/{name}")
+
+
+def contents_of(instrument, pattern):
+    """Returns the contents of an instrument's files that match, oldest transfer first."""
+    paths = sorted(glob.glob(f"data/instruments/{instrument}/{pattern}"))
+    return [pathlib.Path(path).read_bytes() for path in paths]
+
+
+def check_own_folders(name):
+    upload("RESULT.DAT", name.encode(), port=ports["receiving", name])
+    assert delivered("RESULT.DAT", f"data/instruments/{name}") == (name.encode(), {})
+
+    method = random.randbytes(20_000)
+    enqueue(name, "method", method)
+    assert download((3,), ports["sending", name]) == {"method": method}
+    assert download(port=ports["sending", name]) == {}
+    assert contents_of(name, "sent/*/method") == [method] and contents_of(name, "queue/*") == []
+
+
+def check_large_takeover(name):
+    contents = os.urandom(LARGE_SIZE)
+    enqueue(name, "large.bin", contents)
+    dead, packets = connect(ports["sending", name])
+    with dead, packets, ThreadPoolExecutor(1) as pool:
+        dead.sendall(b"C")
+        assert packets.read(133)[3:12] == b"large.bin"
+        began = time.monotonic()
+        batch = pool.submit(download, port=ports["sending", name])
+        assert packets.read() == b"\x18" * 8 and time.monotonic() - began < 5
+        assert batch.result() == {"large.bin": contents}
+
+    assert contents_of(name, "sent/*/large.bin") == [contents]
+    failures = [json.loads(report)["failure"] for report in contents_of(name, "failed/*")]
+    assert failures == ["superseded"]
+
+
+def check_replacing_while_sending(name):
+    """Only versions that the instrument got may leave the queue, and the last one isn't lost."""
+    versions = [b"version %d" % n for n in range(1000)]
+
+    def replace_often():
+        for version in versions:
+            enqueue(name, "often", version)
+            time.sleep(random.uniform(0, 0.004))
+
+    received = []
+    with ThreadPoolExecutor(1) as pool:
+        writer = pool.submit(replace_often)
+        while not writer.done() or contents_of(name, "queue/*"):
+            received += download(port=ports["sending", name]).values()
+
+    writer.result()
+    moved = contents_of(name, "sent/*/often")
+    assert all(version in received for version in moved) and versions[-1] in moved
+
+
 def main():
+    pathlib.Path("list").write_text("".join(f"{name} 127.0.0.1:0 127.0.0.1:0\n" for name in NAMES))
     flags = ["--receive", f"127.0.0.1:{RECEIVE_PORT}", "--send", f"127.0.0.1:{SEND_PORT}"]
+    flags += ["--instruments", "list"]
     server = subprocess.Popen([os.environ["PROGRAM"], *flags], stdout=subprocess.PIPE)
     try:
-        for _ in range(2):
-            assert server.stdout.readline(), "the server didn't start"
+        for _ in range(2 + 2 * len(NAMES)):
+            words = server.stdout.readline().decode().split()
+            assert words, "the server didn't start"
+            if words[1] == "for":
+                ports[words[0], words[2]] = int(words[4].split(":")[1])
         check_many_noisy_instruments()
         check_large_file()
+        with ThreadPoolExecutor(len(NAMES)) as pool:
+            list(pool.map(check_own_folders, NAMES))
+        check_large_takeover(NAMES[0])
+        check_replacing_while_sending(NAMES[1])
         assert os.listdir("data/failed") == [] and os.listdir("data/partial") == []
         server.terminate()
         assert server.wait(10) == 0
