@@ -77,6 +77,16 @@ fn SentFile.has_same_contents(self) -> Bool {
 
 // Moves a file out of the queue. Returns false if its name no longer leads to what was sent.
 pub fn Folders.move_to_sent(self, id: Str, sent: SentFile) -> Bool {
+  // It can't lose a file, since it removes none, writes to none and renames over none.
+  claim never uses files except [
+    files.read,
+    io.make_folders,
+    io.remove_folder_if_empty,
+    io.rename_new,
+    io.sync,
+    io.File.sync,
+  ]
+
   folder: Path = "{@root}/sent/{id}"
   io.make_folders(folder)
   has_moved = move_if_unchanged(sent, @outgoing, folder) catch e {
@@ -89,6 +99,17 @@ pub fn Folders.move_to_sent(self, id: Str, sent: SentFile) -> Bool {
 }
 
 fn move_if_unchanged(sent: SentFile, queue: Path, folder: Path) -> Bool {
+  // The file is synced, and found to be the one that was sent, before it's moved.
+  claim before rename_only(expected, from, _) {
+    expected == sent.opened
+      and io.File.sync returned _
+      and last SentFile.has_same_contents returned true
+      and last io.stat_no_follow(from) returned some(found)
+      and found == sent.opened
+  }
+
+  claim never uses io.rename_new except [rename_only]
+
   source: Path = "{queue}/{sent.name}"
   target: Path = "{folder}/{sent.name}"
 

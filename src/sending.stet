@@ -20,9 +20,34 @@ type Ended { transfer: Transfer, sent: SentFile }
 // One ACK can be noise, so a queued file is `unconfirmed` until the next header is accepted too.
 type Batch { sender: Sender, pace: Pace, unconfirmed: Ended? = none }
 
+// Whether a file's end has been accepted, and the last packet to go was a header that was too.
+spec fn is_confirming() -> Bool {
+  Batch.send_file returned _
+    and last Sender.deliver(index: index, packet: packet) returned _
+    and index == 0
+    and packet is :block(_)
+}
+
+spec fn was_sent_whole(sent: SentFile) -> Bool {
+  any Batch.send_file(_, _, _, _, _) returned ended {
+    ended.name == sent.name and ended.opened == sent.opened and ended.digest == sent.digest
+  }
+}
+
 pub fn send_batch(edit connection: Connection, data: Folders, is_short_only: Bool) {
-  // A file is recorded as sent only if its end was accepted.
-  claim before Folders.record_sent(_, _, _) { last Batch.send_file returned _ }
+  // A file is recorded as sent only if its end was accepted, and a queued one only once it's
+  // confirmed too.
+  claim before record_sent(_, _) {
+    if data.instrument is none { last Batch.send_file returned _ } else { is_confirming() }
+  }
+
+  // Only a queue's file is moved, and only one that was sent to its end, and confirmed.
+  claim before leave_queue(_, _, sent) {
+    data.instrument is not none and is_confirming() and was_sent_whole(sent)
+  }
+
+  claim never uses Folders.record_sent except [record_sent]
+  claim never uses Folders.move_to_sent except [leave_queue]
 
   // With `is_short_only`, no block but a header has more than 128 bytes.
   claim before Sender.deliver(_, _, _, index, packet) {
@@ -40,12 +65,18 @@ pub fn send_batch(edit connection: Connection, data: Folders, is_short_only: Boo
 }
 
 fn Batch.send_all(edit self, edit connection: Connection, data: Folders) {
+  require @unconfirmed is none
+
   names = data.outgoing_names() catch e {
     Log.line("can't list the files to send: {e}")
     return line.say(edit connection, wire.cancel)
   }
 
   for name in names {
+    invariant if @unconfirmed is some(ended) {
+      data.instrument is not none and was_sent_whole(ended.sent)
+    }
+
     var next = Transfer(connection, data, :outgoing)
     next.history.name = name
     outcome = next.attempt(edit connection, data, (current, peer) => {
@@ -122,6 +153,9 @@ fn Batch.send_file(
 
   claim never uses files except [files.read, Batch.confirm_last]
 
+  // The file before it isn't left waiting to be confirmed.
+  claim if succeeds { @unconfirmed is none }
+
   // A block is long only if the rule for sizes says so.
   claim before Sender.deliver(_, _, _, index, packet) {
     if index > 0 and packet is :block(block) {
@@ -197,12 +231,17 @@ fn Batch.end(edit self, edit connection: Connection, data: Folders) {
 fn Batch.confirm_last(edit self, data: Folders) {
   Ended { transfer, sent } = @unconfirmed.take() else return
   record_sent(data, transfer)
-  has_moved = as_cleanup(() => data.move_to_sent(transfer.id, sent)) catch e {
-    return Log.line("transfer {transfer.id} of {sent.name} couldn't be moved to sent/: {e}")
+  leave_queue(data, transfer.id, sent)
+}
+
+// A file that stays only goes again, so the batch goes on.
+fn leave_queue(data: Folders, id: Str, sent: SentFile) {
+  has_moved = as_cleanup(() => data.move_to_sent(id, sent)) catch e {
+    return Log.line("transfer {id} of {sent.name} couldn't be moved safely: {e}")
   }
 
   if not has_moved {
-    Log.line("transfer {transfer.id} of {sent.name} has changed in the queue")
+    Log.line("transfer {id} of {sent.name} has changed in the queue")
   }
 }
 

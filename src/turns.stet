@@ -30,6 +30,10 @@ fn Line.is_latest(self, number: Int) -> Bool { number == @latest }
 fn Line.is_free(self) -> Bool { @holder is none }
 
 fn Line.begin(edit self, number: Int) -> Bool {
+  // Only the latest to ask gets the queue, and never while another has it.
+  claim result == ((old @holder) is none and number == @latest)
+  claim @holder == if result { some(number) } else { old @holder }
+
   if not @is_free() or not @is_latest(number) { return false }
   @holder = number
   true
@@ -39,6 +43,9 @@ fn Line.begin(edit self, number: Int) -> Bool {
 fn Line.is_superseded(self) -> Bool { @holder is some(number) and number != @latest }
 
 fn Line.leave(edit self, number: Int) {
+  // One that gives up waiting doesn't free the queue.
+  claim @holder == if old @holder == number { none } else { old @holder }
+
   if @holder == number {
     @holder = none
     changed.wake_all()
