@@ -75,7 +75,7 @@ fn serve_folders(data: Folders, receive: Address?, send: Address?, is_short_only
       serve("receiving{whose}", address, peer => receiving.receive_batch(edit peer, data))
     },
     () => if send is some(address) {
-      with Turns = turns.Line() {
+      with Turns = turns.Waitlist() {
         serve("sending{whose}", address, peer => sending.send_batch(edit peer, data, is_short_only))
       }
     },

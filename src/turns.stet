@@ -3,12 +3,12 @@
 import tasks
 
 // Each queue has its own.
-pub shared port Turns = Line { ask, is_latest, is_free, begin, is_superseded, leave }
+pub shared port Turns = Waitlist { ask, is_latest, is_free, begin, is_superseded, leave }
 
 // Connections are numbered in the order that they ask.
-pub type Line { latest: Int = 0, holder: Int? = none }
+pub type Waitlist { latest: Int = 0, holder: Int? = none }
 
-pub fn Line.new() -> Line { Line {} }
+pub fn Waitlist.new() -> Waitlist { Waitlist {} }
 
 pub const changed = tasks.Notify.new()
 
@@ -19,17 +19,17 @@ const time_to_stop = 2s
 // It's given up however its connection ends, even by a panic.
 unique type Turn { number: Int } cleanup Turns.leave(number)
 
-fn Line.ask(edit self) -> Turn {
+fn Waitlist.ask(edit self) -> Turn {
   @latest += 1
   changed.wake_all()
   Turn { number: @latest }
 }
 
-fn Line.is_latest(self, number: Int) -> Bool { number == @latest }
+fn Waitlist.is_latest(self, number: Int) -> Bool { number == @latest }
 
-fn Line.is_free(self) -> Bool { @holder is none }
+fn Waitlist.is_free(self) -> Bool { @holder is none }
 
-fn Line.begin(edit self, number: Int) -> Bool {
+fn Waitlist.begin(edit self, number: Int) -> Bool {
   // Only the latest to ask gets the queue, and never while another has it.
   claim result == ((old @holder) is none and number == @latest)
   claim @holder == if result { some(number) } else { old @holder }
@@ -40,9 +40,9 @@ fn Line.begin(edit self, number: Int) -> Bool {
 }
 
 // Whether the connection that has the queue has to give it up.
-fn Line.is_superseded(self) -> Bool { @holder is some(number) and number != @latest }
+fn Waitlist.is_superseded(self) -> Bool { @holder is some(number) and number != @latest }
 
-fn Line.leave(edit self, number: Int) {
+fn Waitlist.leave(edit self, number: Int) {
   // One that gives up waiting doesn't free the queue.
   claim @holder == if old @holder == number { none } else { old @holder }
 
