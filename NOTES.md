@@ -63,7 +63,7 @@
 - If the batch stops between those two, for any reason but a crash, the file fails as `unconfirmed`. If another file was being offered, that fails too, for the reason that the batch stopped. A file that fails stays in the queue, and has no history in `sent/`.
 - If a confirmed file has been replaced, changed or removed since it was opened, only its history goes to `sent/`, and whatever has its name stays. A new modification time counts as a change, and so do other contents under the old time.
 - If a confirmed file can't be moved, it stays, its history still goes to `sent/`, the log says so, and the batch goes on. One whose history can't be saved is still moved.
-- A queue goes to one connection at a time. Another that asks for it takes over within 5 seconds, unless the disk needs longer to record the older batch's files. That batch is canceled and its connection closed, and the file that it was sending fails as `superseded`. A connection that hasn't asked disturbs nothing.
+- A queue goes to one connection at a time. Another that asks for it takes over within 5 seconds, unless the disk needs longer to record, check and move the older batch's files. That batch is canceled and its connection closed, and the file that it was sending fails as `superseded`. One that has stopped reading may miss the CANs. A connection that's overtaken while it waits for the queue is canceled too, and no file fails. A connection that hasn't asked disturbs nothing.
 
 ### Both directions
 - The protocol can't skip one file, so a failed file ends its batch. Earlier files stay delivered.

@@ -19,6 +19,50 @@ On a clean line the server moves on from blocks of 128 bytes to blocks of 1,024,
 
 NOTES.md has the rules, the timeouts and the limits.
 
+## Giving each instrument its own ports
+List the instruments in a file outside the data folder. Each line has a name, an address to receive on, and optionally one to send on:
+
+    # name  receives on     sends on
+    gc1     127.0.0.1:9010  127.0.0.1:9011
+    gc2     127.0.0.1:9020  127.0.0.1:9021
+    scale   127.0.0.1:9030
+
+Start the server with it, and point each of an adapter's serial ports at its own instrument's addresses. `--receive` and `--send` are optional now, and work as above. The list is read once, so restart after you change it.
+
+    tmp/main --instruments instruments.txt --data data
+
+To send gc1 a file, write it under a hidden name and rename it, so that it's never sent half written:
+
+    cp METHOD.M data/instruments/gc1/queue/.new
+    mv data/instruments/gc1/queue/.new data/instruments/gc1/queue/METHOD.M
+
+| In `instruments/NAME/` | What it is |
+|-|-|
+| `inbox/`, `failed/` | As above, for this instrument alone. Its histories have `"instrument": "NAME"`. |
+| `queue/FILE` | A file for it to get. It stays until it's confirmed. |
+| `sent/ID/FILE` | A file that it confirmed |
+| `sent/ID.history.json` | That file's history. It's alone if the file had changed by then, or couldn't be moved. |
+
+A file is confirmed when its end has been acknowledged, and the instrument then accepts the next header, or the empty one that ends the batch. So a failed batch resumes at the first unconfirmed file. A new connection that asks for the queue takes over from an older one, whose file fails as `superseded`.
+
+All the ports share the process's file descriptors. With 32 instruments, let `ulimit -Hn` be 4096 or more, since 1024 leaves each port only two connections.
+
+### When a file can go twice
+- The instrument has it, but the batch stops before the next header is accepted, or that ACK never arrives. It fails as `unconfirmed`, or for the batch's own reason if even its end's ACK was lost. If the next file can't be opened, that happens on every connection until you mend it.
+- The server crashes, or the power fails, before the file's move is on the disk. It may then have two histories in `sent/`.
+- It was confirmed but couldn't be moved, which the log says.
+- It was touched, or replaced by a copy of itself, while it was going.
+
+### When a file can be confirmed wrongly
+- Noise passes for two ACKs: that of its end, and that of the next header.
+- Noise passes for its end's ACK, and the instrument, which is still waiting for that end, acknowledges the header as a repeat. It may if the file is empty, or if its last block is the 256th, the 512th and so on, since those have a header's number.
+- The instrument accepts a file that's damaged or lacks a block (see "What the protocol can't rule out"), or doesn't keep one that it accepted, and goes on to the next header.
+- Something else connects to the instrument's sending port. The server knows an instrument only by its port.
+
+The file is then still whole in `sent/ID/`, so copy it back to send it again.
+
+No disk can check a file and move it in one step. If you replace one in the instant between the two, the server finds that it moved the wrong one and puts it back. That file stays in `sent/ID/`, unsent, if the server crashes just then, or if the name has been taken yet again.
+
 ## What's proved
 The proofs start from what was heard between two silences, and stop at the calls that write to the connection or the disk.
 
@@ -38,12 +82,21 @@ Receiving:
 
 Sending:
 - Blocks are numbered in order from the header's 0, and wrap around after 255. Each is laid out as its start, its number, the complement, its data and a checksum.
-- A file's end goes only once the accepted blocks are exactly the file, up to the size that it had when it was opened, and less than 128 bytes of padding. That assumes that nothing changes the file meanwhile. It's recorded as sent only after that end is accepted.
+- A file's end goes only once the accepted blocks are exactly the file, up to the size that it had when it was opened, and less than 128 bytes of padding. That assumes that nothing changes the file meanwhile. An outbox file is recorded as sent only after that end is accepted.
 - The server repeats a block with the same number and data, and doesn't go on until it has heard an ACK. A block of data has the size that the rule for sizes gave, and that allows a long one only after 32 clean ones in a row.
 - When it's told to send only short blocks, no block but a header has more than 128 bytes. That `--short-blocks` tells it so is only tested.
 - After a packet has gone more than once, the next one waits for late replies, and nothing but a cancel or a hang-up cuts that wait short. Given a limit on the time that one copy takes, the server can work out a time by which all are answered. Measuring that limit, and waiting for that time, are only tested.
 
+Instruments and queues:
+- The server sets out to move a file only from a queue, only after that file's end was accepted, and only when the last packet that it sent was a header that was accepted too. A queue's history goes to `sent/` only after an accepted end and such a header. That it's the right history, and that a confirmed file does move, are only tested.
+- Before the move, the file has been synced, its contents have been checked again, and its name still leads to a file with the identity, size and time that were noted for it. Noting those, and comparing the contents by their SHA-256, are only tested.
+- Moving a file removes no file, writes to none and renames over none.
+- A queue's turn is given only to the latest connection to ask, and only while no other has it. That a batch keeps its turn until it ends is only tested.
+
 ## What's only tested
+- Reading the list of instruments, and that each port uses only its own instrument's folders.
+- That a queued file is whole in `queue/` or `sent/` after a crash, a power failure or a failing disk, and that one which is moved by mistake is put back.
+- Which files fail as `unconfirmed` or `superseded`, and that a takeover needs under 5 seconds, even from a connection that babbles or has stopped reading.
 - Where one burst ends and the next begins, all timeouts, the two checksums' arithmetic, reading and writing headers, and choosing a checksum.
 - That a canceled file is recorded so and gets no CANs, and that the batch after it has its own checksum and histories.
 - What happens between files, and that the receiving loop sends every reply that was decided, once.
@@ -53,7 +106,7 @@ Sending:
 - That a file fails if the server missed a long block's short repeat, apart from the case below, and that an instrument which repeats a packet and goes on within a second gets only one ACK for it.
 - That the server doesn't take a late ACK for the next packet's, on simulated lines from 110 to 115,200 baud. That it counts clean blocks, and notices a file that changes.
 - Generated batches in each direction, with glitches, either checksum and numbers that wrap around, and incoming ones with skips.
-- 40 noisy instruments at once, and a file of 1 GiB (slow/largest.sh). It hasn't been tried with real equipment, or with another YMODEM program.
+- 40 noisy instruments at once, 32 named ones, and a file of 1 GiB each way and through a queue (slow/largest.sh). It hasn't been tried with real equipment, or with another YMODEM program.
 
 ## What the protocol can't rule out
 - Damage can happen to keep the checksum right, which for the 8-bit sum is about 1 time in 256.
@@ -70,4 +123,5 @@ Sending:
 | line | Reads a connection as bursts between silences |
 | message, assembly, receiver, receiving | Receiving: what a burst means, the file so far, the answer, and the connection's loop |
 | reply, pace, transit, sender, sending | Sending: what a reply means, the block size, the line's speed, one block's tries, and the connection's loop |
+| instruments, turns | The list of instruments, and which connection has a queue |
 | transfer, history, folders | How a transfer ends, its record, and the data folder |
