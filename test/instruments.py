@@ -5,6 +5,7 @@ PROGRAM is the server, and PORT and the port after it are free. LARGE_SIZE is th
 large file that goes each way, and through a queue.
 """
 import binascii
+import contextlib
 import glob
 import json
 import os
@@ -186,28 +187,35 @@ def check_replacing_while_sending(name):
     assert all(version in received for version in moved) and versions[-1] in moved
 
 
-def main():
-    pathlib.Path("list").write_text("".join(f"{name} 127.0.0.1:0 127.0.0.1:0\n" for name in NAMES))
-    flags = ["--receive", f"127.0.0.1:{RECEIVE_PORT}", "--send", f"127.0.0.1:{SEND_PORT}"]
-    flags += ["--instruments", "list"]
+@contextlib.contextmanager
+def running_server(flags, port_count):
     server = subprocess.Popen([os.environ["PROGRAM"], *flags], stdout=subprocess.PIPE)
     try:
-        for _ in range(2 + 2 * len(NAMES)):
+        for _ in range(port_count):
             words = server.stdout.readline().decode().split()
             assert words, "the server didn't start"
             if words[1] == "for":
                 ports[words[0], words[2]] = int(words[4].split(":")[1])
-        check_many_noisy_instruments()
-        check_large_file()
-        with ThreadPoolExecutor(len(NAMES)) as pool:
-            list(pool.map(check_own_folders, NAMES))
-        check_large_takeover(NAMES[0])
-        check_replacing_while_sending(NAMES[1])
+        yield
         assert os.listdir("data/failed") == [] and os.listdir("data/partial") == []
         server.terminate()
         assert server.wait(10) == 0
     finally:
         server.kill()
+
+
+def main():
+    flags = ["--receive", f"127.0.0.1:{RECEIVE_PORT}", "--send", f"127.0.0.1:{SEND_PORT}"]
+    with running_server(flags, 2):
+        check_many_noisy_instruments()
+        check_large_file()
+
+    pathlib.Path("list").write_text("".join(f"{name} 127.0.0.1:0 127.0.0.1:0\n" for name in NAMES))
+    with running_server(["--instruments", "list"], 2 * len(NAMES)):
+        with ThreadPoolExecutor(len(NAMES)) as pool:
+            list(pool.map(check_own_folders, NAMES))
+        check_large_takeover(NAMES[0])
+        check_replacing_while_sending(NAMES[1])
 
 
 main()
