@@ -1,7 +1,7 @@
 # Notes
 
 ## Open questions
-- **May the list of instruments be kept inside the data folder?** It may not. The list decides which ports the server may open, so the server refuses one that it could itself change, and exits with 1, as for an unreadable list.
+- **What's a file called in a flat inbox if its name is taken in that second?** The ticket doesn't say, and rule 5 forbids overwriting. It waits for a later second, so that its name has the ticket's form. But an instrument waits only about 10 seconds for its ACK, so after 5 the file gets a longer name, as below. An importer that insists on `_` straight after the time would miss that one.
 
 ## Rules that must always hold
 1. A delivered file is what the instrument sent, trimmed to the length that it declared.
@@ -16,6 +16,7 @@
 10. No instrument is sent another's file, and no file or history lands in another's folder.
 11. A file leaves its queue only after those very contents were confirmed.
 12. The server never loses a queued file. Even after a crash, it's whole in `queue/` or in `sent/`.
+13. An importer never sees a file in the inbox half written, or before its history is there.
 
 ## Other rules
 ### Receiving
@@ -39,8 +40,13 @@
 - Between files, a header has ten tries of its own, counted from the last ACK of the end before it. The tenth repeat of that end closes the connection.
 - A file may have up to 1 GiB. The inbox has no quota, and a full disk cancels the transfer.
 - A name loses its folders and drive, and is cut to 200 bytes. A leading dot, and each byte that isn't printable ASCII, becomes `_`. The history has the name as it was sent, with U+FFFD for what isn't UTF-8.
-- A file that's sent twice is delivered twice, under two ids.
+- A file that's sent twice is delivered twice, under two ids, or in a flat inbox under two names.
 - The connection closes 15 seconds after a batch's end, in case its last reply was lost.
+
+### A flat inbox
+- With `--flat-inbox`, a file goes straight into its inbox, whether that of `--receive` or a named instrument's, as `YYYYMMDD-HHMMSS_NAME`. That's the time of its delivery in UTC, and its safe name. Its history has that whole name with `.history.json` added.
+- If either name is taken, the file and its ACK wait for the next second in which both are free. After 5 seconds of that, it's delivered as `YYYYMMDD-HHMMSS-XXXXXXXX_NAME`, with the last 8 digits of its transfer's id. A shutdown that cuts the wait short fails it as `shutdown`.
+- The history appears just before its file. If the file then fails, the history is taken back. After a crash the next start does that, with or without the option. Nothing else in an inbox is ever moved or removed, not even a history whose file an importer took.
 
 ### Sending
 - A receiver has a minute to ask for the batch. Every receiver gets all the outbox's regular files in the order of their names, apart from hidden ones, and they stay there. A name goes as the bytes that it has on the disk.
@@ -54,6 +60,7 @@
 
 ### Named instruments
 - The list is read once, at the start. It has 1 to 32 instruments, each with a name of 1 to 32 lowercase letters, digits or hyphens, an address to receive on, and perhaps one to send on. Blank lines are skipped, and so are those whose very first character is `#`.
+- The list can't be inside the data folder, since it decides which ports the server may open. One that the server could itself change is refused, with exit code 1.
 - A bad list exits with 2, and gives its first bad line's number, before the data folder is touched. An unreadable list, or a port that can't be opened, exits with 1.
 - A repeated name or address is bad, counting those of `--receive` and `--send`, however an IP address or a port is spelled. Port 0 means any free port, so it may repeat. Host names aren't looked up, so addresses that only overlap, such as `localhost:9010` and `127.0.0.1:9010`, exit with 1.
 - Each instrument's files and histories go in `instruments/NAME/`, which is made at the start and never removed, and its histories name it. The other rules hold on its ports, with its queue for the outbox, except as follows.
