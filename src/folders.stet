@@ -1,6 +1,7 @@
 // The data folder. Each transfer of a file gets an id that sorts by time.
 //
 //   inbox/ID/NAME, inbox/ID/NAME.history.json   a delivered file
+//   inbox/TIME_NAME, and its .history.json      the same, if the inbox is flat
 //   outbox/NAME                                 a file to send
 //   sent/ID.history.json                        a file that an instrument accepted
 //   failed/ID.history.json                      a transfer that failed
@@ -8,9 +9,12 @@
 //
 // Each named instrument has its own inbox/, sent/ and failed/ in instruments/NAME/, and a queue/ in
 // place of the outbox. A file moves from there to sent/ID/NAME. They all share partial/.
+part flat_inbox
+
 import io
 import sha256 { Sha256 }
 import tasks
+import time
 import uuid
 import ./header
 import ./instruments
@@ -21,22 +25,35 @@ pub type Folders {
   root: Path,
   outgoing: Path,
   partial: Path,
+  has_flat_inbox: Bool,
   _lock: io.Lock? = none,
 }
 
 // Fails if another server has the folder, since this removes the files that are still arriving.
-pub fn open(root: Path) -> Folders {
+pub fn open(root: Path, has_flat_inbox: Bool = false) -> Folders {
   io.make_folders(root)
   lock = io.lock("{root}/", 0s)
   io.remove_tree("{root}/partial")
   for name in ["inbox", "outbox", "sent", "failed", "partial"] { io.make_folders("{root}/{name}") }
-  Folders { root, outgoing: "{root}/outbox", partial: "{root}/partial", _lock: lock }
+  Folders {
+    root,
+    outgoing: "{root}/outbox",
+    partial: "{root}/partial",
+    has_flat_inbox,
+    _lock: lock,
+  }
 }
 
 pub fn Folders.open_instrument(self, name: instruments.Name) -> Folders {
   root: Path = "{@root}/instruments/{name}"
   for folder in ["inbox", "queue", "sent", "failed"] { io.make_folders("{root}/{folder}") }
-  Folders { instrument: name, root, outgoing: "{root}/queue", partial: @partial }
+  Folders {
+    instrument: name,
+    root,
+    outgoing: "{root}/queue",
+    partial: @partial,
+    has_flat_inbox: @has_flat_inbox,
+  }
 }
 
 pub fn new_id() -> Text { "{uuid.v7(Clock.now(), Random.bytes(16))}" }
@@ -131,13 +148,15 @@ fn rename_only(expected: io.Stat, source: Path, target: Path) -> Bool {
   false
 }
 
+type Destination = own_folder(Path) | flat_inbox(Path)
+
 // A file that's still arriving. It has a folder of its own, so that one rename publishes it and its
-// history together.
+// history together, unless the inbox is flat.
 pub type Draft {
   file: io.File,
   name: Text,
   folder: Path,
-  destination: Path,
+  destination: Destination,
   pub readonly written: ProofOnly<List<u8>> = proof_only([]),  // all that's been added to the file
 }
 
@@ -148,7 +167,13 @@ pub fn Folders.begin_draft(self, id: Str, declared_name: [u8]) -> Draft {
   folder: Path = "{@partial}/{id}"
   io.make_folders(folder, durable: false)
   file = io.create_new("{folder}/{name}", replacing: none)
-  Draft { file, name, folder, destination: "{@root}/inbox/{id}" }
+  destination: Destination = if @has_flat_inbox {
+    :flat_inbox("{@root}/inbox")
+  } else {
+    :own_folder("{@root}/inbox/{id}")
+  }
+
+  Draft { file, name, folder, destination }
 }
 
 pub fn Draft.add(edit self, bytes: [u8]) {
@@ -165,19 +190,21 @@ pub fn Draft.add(edit self, bytes: [u8]) {
 pub fn Draft.publish(self, report: Str) {
   // The file and its history are synced before they appear, by a rename that replaces nothing.
   claim before io.rename_new(source, target, is_durable) {
-    source == @folder
-      and target == @destination
+    (if @destination is :own_folder(folder) { source == @folder and target == folder })
       and is_durable
       and io.File.sync returned _
       and any io.save(_, saved, was_synced) returned _ { saved == report.bytes and was_synced }
   }
 
   claim if succeeds { io.rename_new returned _ }
-  claim never uses files except [io.File.sync, io.save, io.rename_new]
+  claim never uses files except [io.File.sync, io.save, io.rename_new, Draft.move_into]
 
   @file.sync()
   io.save("{@folder}/{@name}.history.json", report)  // This syncs the file's name too.
-  io.rename_new(@folder, @destination)
+  match @destination {
+    :own_folder(folder) => io.rename_new(@folder, folder)
+    :flat_inbox(inbox) => @move_into(inbox)
+  }
 }
 
 // A `publish` that fails may have moved the file all the same.

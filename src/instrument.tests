@@ -58,6 +58,19 @@ pub fn end_file(connection: Str) {
   expect say(connection, eot) == "{ack}C"
 }
 
+// Sends a file over a clean line, and returns whether its end was acknowledged.
+pub fn send_file(connection: Str, name: Str, contents: Str) -> Bool {
+  if say(connection, "") != "C" or say(connection, header(name, contents.size)) != "{ack}C" {
+    return false
+  }
+
+  for index, data in contents.bytes.chunks(128).list() {
+    if say(connection, block(index + 1, data)) != ack { return false }
+  }
+
+  say(connection, eot) == nak and say(connection, eot).starts_with(ack)
+}
+
 // Returns the paths of all the files below one of the server's folders, oldest transfer first.
 pub fn paths_in(folder: Str) -> List<Text> {
   all = TestHost { id: 0 }.edit_disk(disk => disk.files.keys())

@@ -1,5 +1,5 @@
 // lockstep [--instruments FILE] [--receive HOST:PORT] [--send HOST:PORT] [--data FOLDER]
-//          [--short-blocks]
+//          [--short-blocks] [--flat-inbox]
 //
 // Exchanges batches of files with old instruments, by YMODEM over TCP.
 
@@ -37,6 +37,7 @@ data Options is cli.Cli {
   send: net.Address?,      // where instruments connect to get the outbox
   data: cli.File?,         // the folder for files and their histories (data by default)
   short_blocks: Bool,      // send data only in blocks of 128 bytes
+  flat_inbox: Bool,        // deliver files straight into the inbox, named by their time
 } where receive is not none or instruments is not none, "--receive or --instruments is needed"
 
 const listener_options: listener.Options = listener.Options {
@@ -106,7 +107,7 @@ fn main() {
   system.private_file_modes()  // so that this machine's other users can't read what it saves
   options = cli.read<Options>("lockstep")
   named = read_instruments()
-  data = folders.open(options.data?.path() else "data")
+  data = folders.open(options.data?.path() else "data", options.flat_inbox)
   own_folders = named.map(instrument => data.open_instrument(instrument.name))
   (receive, send) = (options.receive.map(Address.of), options.send.map(Address.of))
   _ = tasks.all(

@@ -6,7 +6,7 @@ import server/scenarios {
 
 import ./instrument {
   ack, begin_file, block, cancel, delivered, end_file, eot, nak, header, histories, last_header,
-  paths_in, say,
+  paths_in, say, send_file,
 }
 
 with scenarios
@@ -97,19 +97,6 @@ test "a full disk cancels the file, and the next one arrives once there's room" 
     expect send_file("b", "run", "hi")
     expect delivered("run") == [['h', 'i']]
   })
-}
-
-// Sends a file over a clean line, and returns whether its end was acknowledged.
-fn send_file(connection: Str, name: Str, contents: Str) -> Bool {
-  if say(connection, "") != "C" or say(connection, header(name, contents.size)) != "{ack}C" {
-    return false
-  }
-
-  for index, data in contents.bytes.chunks(128).list() {
-    if say(connection, block(index + 1, data)) != ack { return false }
-  }
-
-  say(connection, eot) == nak and say(connection, eot).starts_with(ack)
 }
 
 test "instruments that send the same name at once each have their file delivered" {
