@@ -1,7 +1,7 @@
 // Scenes in which the server has `--flat-inbox`.
 import json
 import time
-import server/scenarios { close, connect_to, read_file, wait }
+import server/scenarios { close, connect_to, power_loss, read_file, start, wait }
 import ./history { History }
 import ./instrument {
   ack, begin_file, block, end_file, errors_in, header, histories, last_header, paths_in, say,
@@ -141,5 +141,27 @@ test "what's in an inbox stays where it is when the option comes and goes" {
     [a, a_history, c, c_history, b, b_history] = paths[..] else panic("there aren't six files")
     expect a[36..] == "/a" and c[36..] == "/c" and time_in(b) is not none and b[15..] == "_b"
     expect [a_history, b_history, c_history] == [a, b, c].map(path => "{path}.history.json")
+  })
+}
+
+// This runs many times, with a crash, a power failure, a full disk or a failed sync at each step.
+test "whatever fails, a file and its history are delivered both or neither" {
+  with_lab(["--flat-inbox"], [], () => {
+    connect_to("named", 8090)
+    was_acknowledged = simulate(() => send_file("named", "run", "hi"))
+    if each(false, true) { power_loss() } else { scenarios.kill() }
+
+    // An importer may look before the server is back.
+    for path in paths_in("{gc1}/inbox").filter(path => path.ends_with("_run")) {
+      expect contents_of(path) == "hi"
+      expect json.decode<History>(contents_of("{path}.history.json")).name == "run"
+    }
+
+    start([])
+    if was_acknowledged or not paths_in("{gc1}/inbox").is_empty() {
+      expect names_in("{gc1}/inbox") == ["_run"] and histories("{gc1}/failed").is_empty()
+    }
+
+    expect paths_in("partial").is_empty()
   })
 }

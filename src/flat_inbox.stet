@@ -14,11 +14,79 @@ expect time_stamp(Moment.from_ms(0)) == "19700101-000000"
 expect time_stamp(Moment.from_ms(1_799_308_244_999)) == "20270107-075044"
 expect time_stamp(Moment.from_ms(1_830_297_599_000)) == "20271231-235959"
 
-fn Draft.move_into(self, inbox: Path) {
-  delivered_as = "{time_stamp(Clock.now())}_{@name}"
-  io.rename_new("{@folder}/{@name}.history.json", "{inbox}/{delivered_as}.history.json")
-  io.rename_new("{@folder}/{@name}", "{inbox}/{delivered_as}")
+// Where a draft is going. It's saved in the draft's folder before anything moves, since a history
+// that's alone in an inbox may just as well be one whose file an importer has taken.
+data Plan is Json { instrument: instruments.Name?, name: Text, delivered_as: Text }
+
+// A safe name doesn't begin with a dot, so this is never the file's.
+fn plan_path(draft: Path) -> Path { "{draft}/.plan.json" }
+
+fn read_plan(draft: Path) -> Plan? {
+  if not io.exists(plan_path(draft)) { return none }
+  json.decode<Plan>(io.read(plan_path(draft))) catch json.Error(e) {
+    Log.line("a draft's plan is damaged, so its history may stay in the inbox: {e}")
+    return none
+  }
+}
+
+data Move { from: Path, to: Path }
+
+fn Plan.file_move(self, draft: Path, inbox: Path) -> Move {
+  Move { from: "{draft}/{@name}", to: "{inbox}/{@delivered_as}" }
+}
+
+fn Plan.history_move(self, draft: Path, inbox: Path) -> Move {
+  Move { from: "{draft}/{@name}.history.json", to: "{inbox}/{@delivered_as}.history.json" }
+}
+
+// A rename that's interrupted can leave both names.
+fn Move.has_both_names(self) -> Bool { io.is_same_file(@from, @to) }
+
+// That stays true once an importer has taken the file.
+fn Move.has_happened(self) -> Bool { not io.exists(@from) or @has_both_names() }
+
+// Whatever else has the name `to` is left alone.
+fn Move.undo(self) {
+  if @has_both_names() {
+    io.remove(@to)
+  } else if not io.exists(@from) and io.exists(@to) {
+    io.rename_new(@to, @from)
+  }
+}
+
+fn Draft.move_into(self, inbox: Path, instrument: instruments.Name?) {
+  io.sync_parent(@folder)  // so that the plan outlasts a power failure
+  plan = Plan { instrument, name: @name, delivered_as: "{time_stamp(Clock.now())}_{@name}" }
+  io.save(plan_path(@folder), json.encode(plan))
+  history = plan.history_move(@folder, inbox)
+  file = plan.file_move(@folder, inbox)
+  io.rename_new(history.from, history.to)
+  io.rename_new(file.from, file.to)
 
   // The file has arrived whatever happens here, and the next start removes what's left.
   io.remove_tree(@folder, durable: false) catch e { Log.line("a draft wasn't removed: {e}") }
+}
+
+fn has_reached(draft: Path, inbox: Path) -> Bool {
+  read_plan(draft) is some(plan) and plan.file_move(draft, inbox).has_happened()
+}
+
+// Takes the draft's history out of the inbox again, unless its file got there too.
+fn Plan.take_back(self, draft: Path, inbox: Path) {
+  if not @file_move(draft, inbox).has_happened() { @history_move(draft, inbox).undo() }
+  io.sync(inbox)  // A crash may have left the last rename unsynced.
+
+  // Beside a draft that's half removed, the plan would point to another file's history.
+  io.remove(plan_path(draft))
+}
+
+// Takes back the histories that a crash left without their files, in every inbox.
+fn take_back_unfinished(root: Path) {
+  if io.stat("{root}/partial")?.kind != :folder { return }
+  for id in io.list_names("{root}/partial") {
+    draft: Path = "{root}/partial/{id}"
+    plan = read_plan(draft) else continue
+    owner = if plan.instrument is some(name) { instrument_root(root, name) } else { root }
+    plan.take_back(draft, "{owner}/inbox")
+  }
 }

@@ -12,6 +12,7 @@
 part flat_inbox
 
 import io
+import json { Json }
 import sha256 { Sha256 }
 import tasks
 import time
@@ -33,6 +34,7 @@ pub type Folders {
 pub fn open(root: Path, has_flat_inbox: Bool = false) -> Folders {
   io.make_folders(root)
   lock = io.lock("{root}/", 0s)
+  take_back_unfinished(root)
   io.remove_tree("{root}/partial")
   for name in ["inbox", "outbox", "sent", "failed", "partial"] { io.make_folders("{root}/{name}") }
   Folders {
@@ -44,8 +46,10 @@ pub fn open(root: Path, has_flat_inbox: Bool = false) -> Folders {
   }
 }
 
+fn instrument_root(root: Path, name: instruments.Name) -> Path { "{root}/instruments/{name}" }
+
 pub fn Folders.open_instrument(self, name: instruments.Name) -> Folders {
-  root: Path = "{@root}/instruments/{name}"
+  root = instrument_root(@root, name)
   for folder in ["inbox", "queue", "sent", "failed"] { io.make_folders("{root}/{folder}") }
   Folders {
     instrument: name,
@@ -148,7 +152,7 @@ fn rename_only(expected: io.Stat, source: Path, target: Path) -> Bool {
   false
 }
 
-type Destination = own_folder(Path) | flat_inbox(Path)
+type Destination = own_folder(Path) | flat_inbox(Path, instruments.Name?)
 
 // A file that's still arriving. It has a folder of its own, so that one rename publishes it and its
 // history together, unless the inbox is flat.
@@ -168,7 +172,7 @@ pub fn Folders.begin_draft(self, id: Str, declared_name: [u8]) -> Draft {
   io.make_folders(folder, durable: false)
   file = io.create_new("{folder}/{name}", replacing: none)
   destination: Destination = if @has_flat_inbox {
-    :flat_inbox("{@root}/inbox")
+    :flat_inbox("{@root}/inbox", @instrument)
   } else {
     :own_folder("{@root}/inbox/{id}")
   }
@@ -203,11 +207,18 @@ pub fn Draft.publish(self, report: Str) {
   io.save("{@folder}/{@name}.history.json", report)  // This syncs the file's name too.
   match @destination {
     :own_folder(folder) => io.rename_new(@folder, folder)
-    :flat_inbox(inbox) => @move_into(inbox)
+    :flat_inbox(inbox, instrument) => @move_into(inbox, instrument)
   }
 }
 
 // A `publish` that fails may have moved the file all the same.
-pub fn Folders.is_published(self, id: Str) -> Bool { io.exists("{@root}/inbox/{id}") }
+pub fn Folders.is_published(self, id: Str) -> Bool {
+  if @has_flat_inbox { return has_reached("{@partial}/{id}", "{@root}/inbox") }
+  io.exists("{@root}/inbox/{id}")
+}
 
-pub fn Folders.discard(self, id: Str) { io.remove_tree("{@partial}/{id}", durable: false) }
+pub fn Folders.discard(self, id: Str) {
+  draft: Path = "{@partial}/{id}"
+  if read_plan(draft) is some(plan) { plan.take_back(draft, "{@root}/inbox") }
+  io.remove_tree(draft, durable: false)
+}

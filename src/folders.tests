@@ -76,3 +76,45 @@ test "a file that's replaced just before it's moved is put back" {
   expect not rename_only(file.stat(), "queued", "sent")
   expect io.read_text("queued") == "new" and not io.exists("sent")
 }
+
+// Leaves a flat delivery of "run" as a crash would, after its first `moves` renames.
+fn leave_delivery(moves: Int) {
+  folders = open("data", has_flat_inbox: true)
+  _ = folders.begin_draft("1", "run")
+  io.save("data/partial/1/run.history.json", "mine")
+  plan = Plan { instrument: none, name: "run", delivered_as: "T_run" }
+  io.save(plan_path("data/partial/1"), json.encode(plan))
+  if moves >= 1 {
+    io.rename_new("data/partial/1/run.history.json", "data/inbox/T_run.history.json")
+  }
+
+  if moves >= 2 { io.rename_new("data/partial/1/run", "data/inbox/T_run") }
+}
+
+test "the next start takes back a history whose file didn't follow, with or without the option" {
+  leave_delivery(moves: 1)
+  io.save("data/inbox/S_imported.history.json", "its file was taken")
+  _ = open("data", has_flat_inbox: each(false, true))
+  expect Fs.files.keys() == ["data/inbox/S_imported.history.json"]
+}
+
+test "a history stays if its file was delivered, even once an importer has taken that" {
+  leave_delivery(moves: 2)
+  if each(false, true) { io.remove("data/inbox/T_run") }
+  _ = open("data")
+  expect io.read_text("data/inbox/T_run.history.json") == "mine"
+}
+
+test "a history stays if it's that of another file, which got the name first" {
+  leave_delivery(moves: 0)
+  io.save("data/inbox/T_run.history.json", "theirs")
+  _ = open("data")
+  expect io.read_text("data/inbox/T_run.history.json") == "theirs"
+}
+
+test "a damaged plan doesn't keep the server from starting" {
+  leave_delivery(moves: 0)
+  io.save(plan_path("data/partial/1"), "")
+  _ = open("data")
+  expect Fs.files.is_empty()
+}
