@@ -1,11 +1,14 @@
 // Scenes in which the server has `--flat-inbox`.
 import json
+import tasks
 import time
-import server/scenarios { close, connect_to, power_loss, read_file, start, wait }
+import server/scenarios {
+  close, connect_to, kill, move_clock, power_loss, read_file, send_sigterm, start, wait, write_file,
+}
 import ./history { History }
 import ./instrument {
-  ack, begin_file, block, end_file, errors_in, header, histories, last_header, paths_in, say,
-  send_file,
+  ack, begin_file, block, cancel, end_file, eot, errors_in, header, histories, last_header, nak,
+  paths_in, say, send_file,
 }
 import ./lab { expect_batch, files_in, gc1, history_names, with_lab }
 import ./main
@@ -51,7 +54,7 @@ test "a file is named by the time of its delivery, and has its history beside it
     contents = "0123456789".repeat(30)
     begin_file("a", "RESULT.DAT", 300)
     expect say("a", block(1, contents[..128])) == ack
-    expect say("a", block(2, contents[128..256])[..70]) == instrument.nak
+    expect say("a", block(2, contents[128..256])[..70]) == nak
     expect say("a", block(2, contents[128..256])) == ack
     expect say("a", block(3, contents[256..])) == ack
     wait(5s)
@@ -149,7 +152,7 @@ test "whatever fails, a file and its history are delivered both or neither" {
   with_lab(["--flat-inbox"], [], () => {
     connect_to("named", 8090)
     was_acknowledged = simulate(() => send_file("named", "run", "hi"))
-    if each(false, true) { power_loss() } else { scenarios.kill() }
+    if each(false, true) { power_loss() } else { kill() }
 
     // An importer may look before the server is back.
     for path in paths_in("{gc1}/inbox").filter(path => path.ends_with("_run")) {
@@ -163,5 +166,145 @@ test "whatever fails, a file and its history are delivered both or neither" {
     }
 
     expect paths_in("partial").is_empty()
+  })
+}
+
+// Sends a file of one block, all but its second end.
+fn send_until_end(connection: Str, name: Str, contents: Str) {
+  begin_file(connection, name, contents.size)
+  expect say(connection, block(1, contents)) == ack
+  expect say(connection, eot) == nak
+}
+
+// An instrument sends its end again after 10 seconds, and an ACK should come well before that.
+fn is_end_acknowledged(connection: Str) -> Bool { say(connection, eot, 7s).starts_with(ack) }
+
+test "a name that comes several times in a second is delivered each time, in order" {
+  with_server(() => {
+    contents = ["1", "22", "333", "4444"]
+    expect say("a", "") == "C"
+    for text in contents {
+      expect say("a", header("R", text.size)) == "{ack}C"
+      expect say("a", block(1, text)) == ack
+      end_file("a")
+      expect arrivals().last()?.at.seconds() == Clock.now().seconds()
+    }
+
+    expect names_in() == ["_R", "_R", "_R", "_R"]
+    expect arrivals().all(file => file.history.length == file.contents.size)
+    expect arrivals().map(file => file.contents) == ["1", "22", "333", "4444"]
+  })
+}
+
+test "40 instruments that end one name at once are all acknowledged in time, and lose nothing" {
+  with_server(() => {
+    contents = List.filled_by(40, i => "x".repeat(i + 1))
+    tasks.each_index(40, i => send_until_end("{i}", "R", contents[i]))
+    expect tasks.map_index(40, i => is_end_acknowledged("{i}")).all(is_done => is_done)
+
+    files = arrivals()
+    expect files.map(file => file.contents).sorted() == contents
+    expect files.all(file => file.history.length == file.contents.size)
+    expect files.count(file => file.name == "_R") >= 5
+    for file in files.filter(file => file.name != "_R") {
+      expect file.name[0] == '-' and file.name[1..9].parse_digits(16) is not none
+      expect file.name[9..] == "_R"
+    }
+  })
+}
+
+test "a file is never overwritten after the clock is set back" {
+  with_server(() => {
+    began = Clock.now()
+    expect send_file("a", "R", "first")
+    wait(10s)
+    move_clock(began - Clock.now())
+    expect send_file("b", "R", "second")
+    expect arrivals().map(file => file.contents) == ["first", "second"]
+  })
+}
+
+// Ends these files at the same moment, and returns which were acknowledged.
+fn end_together(names: [Str]) -> List<Bool> {
+  tasks.map_index(names.size, i => is_end_acknowledged("{i}"))
+}
+
+// Each file has its own length, which shows whose a history is. A name may look like a history's.
+fn expect_own_histories(names: [Str], acknowledged: [Bool]) {
+  paths = paths_in("inbox")
+  var count = 0
+  for i, name in names {
+    copies = paths.filter(path => contents_of(path) == "x".repeat(i + 1))
+    expect copies.size == 1 or (copies.is_empty() and not acknowledged[i])
+    for path in copies {
+      expect path.ends_with("_{name}")
+      expect json.decode<History>(contents_of("{path}.history.json")).length == i + 1
+      count += 2
+    }
+  }
+
+  expect paths.size == count and paths_in("partial").is_empty()
+}
+
+test "whatever fails, files that race for a name each keep their own history" {
+  with_server(() => {
+    names: [Str; 2] = each(["R", "R"], ["R", "R.history.json"], ["R.history.json", "R"])
+    for i, name in names { send_until_end("{i}", name, "x".repeat(i + 1)) }
+    acknowledged = simulate(() => end_together(names))
+    power_loss()
+    start([])
+    expect_own_histories(names, acknowledged)
+  })
+}
+
+test "a file that's named like another's history is delivered as well, whichever comes first" {
+  with_server(() => {
+    names: [Str; 2] = each(["R", "R.history.json"], ["R.history.json", "R"])
+    for i, name in names { send_until_end("{i}", name, "x".repeat(i + 1)) }
+    acknowledged = if each(true, false) {
+      simulate(only: [], () => end_together(names))
+    } else {
+      [is_end_acknowledged("0"), is_end_acknowledged("1")]
+    }
+
+    expect acknowledged == [true, true]
+    expect_own_histories(names, acknowledged)
+  })
+}
+
+// Fills the inbox with a file for each of the next seconds, as if the clock had been set back.
+fn take_names(suffix: Str, seconds: Int) {
+  for second in 0..seconds {
+    digits = time.format(Clock.now() + 1s * second)[..19].replace("-", "").replace(":", "")
+    write_file("data/inbox/{digits.replace("T", "-")}_{suffix}", "old")
+  }
+}
+
+test "a file or a history that an importer has left alone keeps its name to itself" {
+  with_server(() => {
+    send_until_end("a", "R", "new")
+    take_names(each("R", "R.history.json"), seconds: 3)
+    expect is_end_acknowledged("a")
+    [old_1, old_2, old_3, file, report] = paths_in("inbox")[..] else panic("there aren't five")
+    expect [old_1, old_2, old_3].all(path => contents_of(path) == "old")
+    expect contents_of(file) == "new" and report == "{file}.history.json"
+  })
+}
+
+test "a shutdown cancels a file that's waiting for a name" {
+  with_server(() => {
+    send_until_end("a", "R", "new")
+    take_names("R", seconds: 10)
+    (farewell, _) = tasks.all(
+      () => say("a", eot, 7s),
+      () => {
+        wait(500ms)
+        send_sigterm()
+      },
+    )
+
+    expect farewell == cancel
+    expect histories("failed").map(history => history.failure) == [:shutdown]
+    expect paths_in("inbox").size == 10 and paths_in("partial").is_empty()
   })
 }

@@ -54,17 +54,43 @@ fn Move.undo(self) {
   }
 }
 
+// An instrument waits about 10 seconds for its ACK, and the disk needs some of those.
+const longest_wait_for_name = 5s
+
+// If the file's name is taken in this second, it's delivered in a later one.
 fn Draft.move_into(self, inbox: Path, instrument: instruments.Name?) {
-  io.sync_parent(@folder)  // so that the plan outlasts a power failure
-  plan = Plan { instrument, name: @name, delivered_as: "{time_stamp(Clock.now())}_{@name}" }
-  io.save(plan_path(@folder), json.encode(plan))
-  history = plan.history_move(@folder, inbox)
-  file = plan.file_move(@folder, inbox)
-  io.rename_new(history.from, history.to)
-  io.rename_new(file.from, file.to)
+  io.sync_parent(@folder)  // so that a plan outlasts a power failure
+  deadline = Clock.monotonic() + longest_wait_for_name
+  loop {
+    now = Clock.now()
+    mark = if Clock.monotonic() < deadline { "" } else { "-{@id.last_bytes(8)}" }
+    plan = Plan { instrument, name: @name, delivered_as: "{time_stamp(now)}{mark}_{@name}" }
+    if plan.carry_out(@folder, inbox) { break }
+
+    next_second = Moment.from_seconds(now.seconds() + 1)
+    if tasks.sleep(next_second - Clock.now()) is not :woke { fail Failure.shutdown }
+  }
 
   // The file has arrived whatever happens here, and the next start removes what's left.
   io.remove_tree(@folder, durable: false) catch e { Log.line("a draft wasn't removed: {e}") }
+}
+
+// Returns false, with the draft as it was, if the file's name or its history's is taken.
+fn Plan.carry_out(self, draft: Path, inbox: Path) -> Bool {
+  report = @history_move(draft, inbox)
+  file = @file_move(draft, inbox)
+  if io.exists(report.to) or io.exists(file.to) { return false }
+
+  io.save(plan_path(draft), json.encode(self))
+  {
+    io.rename_new(report.from, report.to)
+    io.rename_new(file.from, file.to)
+  } catch io.Error { reason: :exists, .. } {
+    @take_back(draft, inbox)
+    return false
+  }
+
+  true
 }
 
 fn has_reached(draft: Path, inbox: Path) -> Bool {

@@ -18,6 +18,7 @@ import tasks
 import time
 import uuid
 import ./header
+import ./history { Failure }
 import ./instruments
 
 // The folders of one named instrument, or else those of `--receive` and `--send`.
@@ -157,6 +158,7 @@ type Destination = own_folder(Path) | flat_inbox(Path, instruments.Name?)
 // A file that's still arriving. It has a folder of its own, so that one rename publishes it and its
 // history together, unless the inbox is flat.
 pub type Draft {
+  id: Text,
   file: io.File,
   name: Text,
   folder: Path,
@@ -177,7 +179,7 @@ pub fn Folders.begin_draft(self, id: Str, declared_name: [u8]) -> Draft {
     :own_folder("{@root}/inbox/{id}")
   }
 
-  Draft { file, name, folder, destination }
+  Draft { id, file, name, folder, destination }
 }
 
 pub fn Draft.add(edit self, bytes: [u8]) {
