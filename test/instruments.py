@@ -2,15 +2,17 @@
 """Plays instruments against the built server, over real sockets and in real time.
 
 PROGRAM is the server, and PORT and the port after it are free. LARGE_SIZE is the size of the one
-large file that goes each way, and through a queue.
+large file that goes each way, through a queue, and into a flat inbox.
 """
 import binascii
+import calendar
 import contextlib
 import glob
 import json
 import os
 import pathlib
 import random
+import shutil
 import socket
 import subprocess
 import time
@@ -187,6 +189,35 @@ def check_replacing_while_sending(name):
     assert all(version in received for version in moved) and versions[-1] in moved
 
 
+def check_flat_inbox():
+    """An importer takes each file as soon as it shows, while 40 come under one name."""
+    sent = [("RESULT.DAT", random.randbytes(50_000 + n)) for n in range(40)]
+    sent.append(("large.bin", os.urandom(LARGE_SIZE)))
+    imported = []
+    began = int(time.time())
+    with ThreadPoolExecutor(len(sent)) as pool:
+        uploads = [pool.submit(upload, name, contents) for name, contents in sent]
+        while True:
+            is_last_look = all(each.done() for each in uploads)
+            for path in pathlib.Path("data/inbox").iterdir():
+                if not path.name.endswith(".history.json"):
+                    history = json.loads(pathlib.Path(f"{path}.history.json").read_text())
+                    contents = path.read_bytes()
+                    stamp, name = path.name.split("_", 1)
+                    assert (history["name"], history["length"]) == (name, len(contents))
+                    at = calendar.timegm(time.strptime(stamp[:15], "%Y%m%d-%H%M%S"))
+                    assert began <= at <= time.time()
+                    imported.append((name, contents))
+                    path.unlink()
+            if is_last_look:
+                break
+            time.sleep(0.001)
+
+    for each in uploads:
+        each.result()
+    assert sorted(imported) == sorted(sent) and len(os.listdir("data/inbox")) == len(sent)
+
+
 @contextlib.contextmanager
 def running_server(flags, port_count):
     server = subprocess.Popen([os.environ["PROGRAM"], *flags], stdout=subprocess.PIPE)
@@ -216,6 +247,11 @@ def main():
             list(pool.map(check_own_folders, NAMES))
         check_large_takeover(NAMES[0])
         check_replacing_while_sending(NAMES[1])
+
+    shutil.rmtree("data")
+    os.environ["TZ"] = "Asia/Tokyo"  # Names are in UTC all the same.
+    with running_server(["--receive", f"127.0.0.1:{RECEIVE_PORT}", "--flat-inbox"], 1):
+        check_flat_inbox()
 
 
 main()
