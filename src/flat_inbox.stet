@@ -39,6 +39,15 @@ fn Plan.history_move(self, draft: Path, inbox: Path) -> Move {
   Move { from: "{draft}/{@name}.history.json", to: "{inbox}/{@delivered_as}.history.json" }
 }
 
+fn Move.make(self) {
+  // It's one durable rename, which replaces nothing.
+  claim before io.rename_new(from, to, is_durable) { from == @from and to == @to and is_durable }
+  claim if succeeds { io.rename_new returned _ }
+  claim never uses files except [io.rename_new]
+
+  io.rename_new(@from, @to)
+}
+
 // A rename that's interrupted can leave both names.
 fn Move.has_both_names(self) -> Bool { io.is_same_file(@from, @to) }
 
@@ -59,6 +68,13 @@ const longest_wait_for_name = 5s
 
 // If the file's name is taken in this second, it's delivered in a later one.
 fn Draft.move_into(self, inbox: Path, instrument: instruments.Name?) {
+  claim if succeeds {
+    io.rename_new returned _ and last Plan.carry_out returned true
+  }
+
+  claim before io.remove_tree(path, _) { path == @folder and last Plan.carry_out returned true }
+  claim never uses files except [io.sync_parent, Plan.carry_out, io.remove_tree]
+
   io.sync_parent(@folder)  // so that a plan outlasts a power failure
   deadline = Clock.monotonic() + longest_wait_for_name
   loop {
@@ -77,14 +93,30 @@ fn Draft.move_into(self, inbox: Path, instrument: instruments.Name?) {
 
 // Returns false, with the draft as it was, if the file's name or its history's is taken.
 fn Plan.carry_out(self, draft: Path, inbox: Path) -> Bool {
+  // The plan is saved first, the history goes second, and the file last.
+  claim before Move.make(move) {
+    io.save returned _
+      and (move == @history_move(draft, inbox)
+        or (move == @file_move(draft, inbox) and Move.make(@history_move(draft, inbox)) returned _))
+  }
+
+  claim if succeeds and result {
+    Move.make(@file_move(draft, inbox)) returned _
+      and io.rename_new returned _
+      and Plan.take_back never called
+  }
+
+  claim before io.save(path, _, is_durable) { path == plan_path(draft) and is_durable }
+  claim never uses files except [files.read, io.save, Move.make, Plan.take_back]
+
   report = @history_move(draft, inbox)
   file = @file_move(draft, inbox)
   if io.exists(report.to) or io.exists(file.to) { return false }
 
   io.save(plan_path(draft), json.encode(self))
   {
-    io.rename_new(report.from, report.to)
-    io.rename_new(file.from, file.to)
+    report.make()
+    file.make()
   } catch io.Error { reason: :exists, .. } {
     @take_back(draft, inbox)
     return false
@@ -99,6 +131,11 @@ fn has_reached(draft: Path, inbox: Path) -> Bool {
 
 // Takes the draft's history out of the inbox again, unless its file got there too.
 fn Plan.take_back(self, draft: Path, inbox: Path) {
+  claim before Move.undo(move) {
+    move == @history_move(draft, inbox)
+      and Move.has_happened(@file_move(draft, inbox)) returned false
+  }
+
   if not @file_move(draft, inbox).has_happened() { @history_move(draft, inbox).undo() }
   io.sync(inbox)  // A crash may have left the last rename unsynced.
 

@@ -203,6 +203,8 @@ pub fn Draft.publish(self, report: Str) {
   }
 
   claim if succeeds { io.rename_new returned _ }
+  claim if succeeds and @destination is :flat_inbox(_, _) { last Plan.carry_out returned true }
+  claim if @destination is :own_folder(_) { Draft.move_into never called }
   claim never uses files except [io.File.sync, io.save, io.rename_new, Draft.move_into]
 
   @file.sync()
