@@ -3,7 +3,8 @@ import json
 import tasks
 import time
 import server/scenarios {
-  close, connect_to, kill, move_clock, power_loss, read_file, send_sigterm, start, wait, write_file,
+  close, connect_to, kill, move_clock, power_loss, read_file, send_sigterm, set_disk_fault, start,
+  wait, write_file,
 }
 import ./history { History }
 import ./instrument {
@@ -288,6 +289,25 @@ test "a file or a history that an importer has left alone keeps its name to itse
     [old_1, old_2, old_3, file, report] = paths_in("inbox")[..] else panic("there aren't five")
     expect [old_1, old_2, old_3].all(path => contents_of(path) == "old")
     expect contents_of(file) == "new" and report == "{file}.history.json"
+  })
+}
+
+test "a race for a name on a slow disk ends soon, even if the clock is set back during it" {
+  with_server(() => {
+    names: [Str; 2] = ["R", "R"]
+    for i, name in names { send_until_end("{i}", name, "x".repeat(i + 1)) }
+    set_disk_fault(:slow(200ms))
+    (delay, shift) = (each(500ms, 1s, 1500ms, 2s), each(0s, -1h))
+    (acknowledged, _) = tasks.all(
+      () => end_together(names),
+      () => {
+        wait(delay)
+        move_clock(shift)
+      },
+    )
+
+    expect acknowledged == [true, true]
+    expect_own_histories(names, acknowledged)
   })
 }
 

@@ -83,8 +83,9 @@ fn Draft.move_into(self, inbox: Path, instrument: instruments.Name?) {
     plan = Plan { instrument, name: @name, delivered_as: "{time_stamp(now)}{mark}_{@name}" }
     if plan.carry_out(@folder, inbox) { break }
 
-    next_second = Moment.from_seconds(now.seconds() + 1)
-    if tasks.sleep(next_second - Clock.now()) is not :woke { fail Failure.shutdown }
+    // It's never more than a second away, unless the clock has just been set back.
+    to_next_second = Moment.from_seconds(now.seconds() + 1) - Clock.now()
+    if tasks.sleep(min(to_next_second, 1s)) is not :woke { fail Failure.shutdown }
   }
 
   // The file has arrived whatever happens here, and the next start removes what's left.
