@@ -46,7 +46,7 @@
 ### A flat inbox
 - With `--flat-inbox`, a file goes straight into its inbox, whether that of `--receive` or a named instrument's, as `YYYYMMDD-HHMMSS_NAME`. That's the time of its delivery in UTC, and its safe name. Its history has that whole name with `.history.json` added.
 - If either name is taken, the file and its ACK wait for the next second in which both are free. After 5 seconds of that, it's delivered as `YYYYMMDD-HHMMSS-XXXXXXXX_NAME`, with the last 8 digits of its transfer's id. A shutdown that cuts the wait short fails it as `shutdown`.
-- The history appears just before its file. If the file then fails, the history is taken back. After a crash the next start does that, with or without the option. Nothing else in an inbox is ever moved or removed, not even a history whose file an importer took.
+- The history appears just before its file. If the file then fails, the history is taken back. After a crash, or if the disk won't allow it, the next start does that, with or without the option. Nothing else in an inbox is ever moved or removed, not even a history whose file an importer took.
 
 ### Sending
 - A receiver has a minute to ask for the batch. Every receiver gets all the outbox's regular files in the order of their names, apart from hidden ones, and they stay there. A name goes as the bytes that it has on the disk.

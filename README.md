@@ -11,13 +11,29 @@ On a clean line the server moves on from blocks of 128 bytes to blocks of 1,024,
 
 | In the data folder | What it is |
 |-|-|
-| `inbox/ID/NAME` | A delivered file. Its folder appears whole, and ids sort by time. |
+| `inbox/ID/NAME` | A delivered file. Its folder appears whole, and ids sort by time. `--flat-inbox` changes this, as below. |
 | `inbox/ID/NAME.history.json` | Its sender, its checksum, and the errors that it met, by time and block |
 | `outbox/NAME` | A file for instruments to get. Put yours here. |
 | `sent/ID.history.json` | The history of a file that an instrument accepted |
 | `failed/ID.history.json` | The history of a transfer that failed, with the reason |
 
 NOTES.md has the rules, the timeouts and the limits.
+
+## Delivering straight into the inbox
+If the program that imports results watches just one folder, add `--flat-inbox`:
+
+    tmp/main --receive 127.0.0.1:9000 --data data --flat-inbox
+
+A file then has no folder of its own. It's named by the time of its delivery, in UTC, and then its own name:
+
+    inbox/20270107-075044_RESULT.DAT
+    inbox/20270107-075044_RESULT.DAT.history.json
+
+That holds for each named instrument's inbox too. The other folders are the same either way, and what's already in an inbox stays where it is, so you can add or drop the option at any restart.
+
+- A file appears whole, just after its history. So have the importer skip names that end in `.history.json`, and leave a history alone until it has seen the file. If a crash comes between the two, the next start removes that history. A file whose own name ends in `.history.json` is delivered like any other, and such an importer would skip it.
+- Nothing is overwritten. If a name is taken in this second, the file waits for the next, and so does its instrument. After 5 seconds of that, as when seven or more end under one name at once, it gets part of its transfer's id after the time, as in `20270107-075049-699ce156_RESULT.DAT`. Its own name is always what follows the first `_`.
+- A name is free again once the importer has removed both the file and its history. If it does that within the second, it may see the same name again for a new file.
 
 ## Giving each instrument its own ports
 List the instruments in a file outside the data folder. Each line has a name, an address to receive on, and optionally one to send on:
@@ -76,8 +92,9 @@ Receiving:
 - After an error or an end, a block with the number 0 that's recognized as a header is never added to a file. Recognizing one is only tested.
 - A file is published only once its declared length has arrived, and exactly its blocks' data, cut to that length, has been written.
 - A file is never published if a long block began with the last 896 bytes of the long block before it, and a whole block lies past its length. Any other whole file's second end is never refused if its blocks run less than 896 bytes past that length.
-- The file is synced and its history saved before the rename that publishes them, which is durable and replaces nothing. No other code publishes a file.
-- A file's end is acknowledged only after that has succeeded.
+- The file is synced and its history saved before any rename that publishes them, which is durable and replaces nothing. No other code publishes a file.
+- A flat inbox needs a rename for each, and the file's comes only after its history's has succeeded. The server sets out to take a history back only after it has found that the file didn't move. Finding that, and telling its own history from another's, are only tested.
+- A file's end is acknowledged only after publishing it has succeeded.
 - A name that's been made safe has no slash, and doesn't begin with a dot.
 
 Sending:
@@ -102,11 +119,12 @@ Instruments and queues:
 - What happens between files, and that the receiving loop sends every reply that was decided, once.
 - The paths that files are given, and so that no name leaves the inbox. What a history says.
 - That a file and its history survive a crash or a power failure, and that a failed file leaves nothing in the inbox.
+- The names in a flat inbox, and that files which race for one each keep their own history, whatever fails.
 - That a skip which the numbers don't show, at a file's end or of 256 blocks, fails the file by its length.
 - That a file fails if the server missed a long block's short repeat, apart from the case below, and that an instrument which repeats a packet and goes on within a second gets only one ACK for it.
 - That the server doesn't take a late ACK for the next packet's, on simulated lines from 110 to 115,200 baud. That it counts clean blocks, and notices a file that changes.
 - Generated batches in each direction, with glitches, either checksum and numbers that wrap around, and incoming ones with skips.
-- 40 noisy instruments at once, 32 named ones, and a file of 1 GiB each way and through a queue (slow/largest.sh). It hasn't been tried with real equipment, or with another YMODEM program.
+- 40 noisy instruments at once, 32 named ones, and a file of 1 GiB each way, through a queue and into a flat inbox (slow/largest.sh). It hasn't been tried with real equipment, or with another YMODEM program.
 
 ## What the protocol can't rule out
 - Damage can happen to keep the checksum right, which for the 8-bit sum is about 1 time in 256.
@@ -124,4 +142,4 @@ Instruments and queues:
 | message, assembly, receiver, receiving | Receiving: what a burst means, the file so far, the answer, and the connection's loop |
 | reply, pace, transit, sender, sending | Sending: what a reply means, the block size, the line's speed, one block's tries, and the connection's loop |
 | instruments, turns | The list of instruments, and which connection has a queue |
-| transfer, history, folders | How a transfer ends, its record, and the data folder |
+| transfer, history, folders, flat_inbox | How a transfer ends, its record, the data folder, and delivery with `--flat-inbox` |
