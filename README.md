@@ -80,20 +80,21 @@ The file is then still whole in `sent/ID/`, so copy it back to send it again.
 No disk can check a file and move it in one step. If you replace one in the instant between the two, the server finds that it moved the wrong one and puts it back. That file stays in `sent/ID/`, unsent, if the server crashes just then, or if the name has been taken yet again.
 
 ## What's proved
-The proofs start from what was heard between two silences, and stop at the calls that write to the connection or the disk.
+The proofs start from what was heard between two silences, and stop at the calls that write to the connection or the disk. These jobs, which several rules below depend on, are only tested: recognizing a header or a repeat, counting errors and clean blocks, replying or failing a file as was decided, and choosing the paths that are written to.
 
 Receiving:
-- A block is accepted only if its size, its number's complement and its checksum are right. A whole block is heard as that block whatever its data. Garbage before it doesn't hide it, unless it's a short block and a long one begins in that garbage. Then it's never accepted.
+- A block is accepted only if its size, its number's complement and its checksum are right. A whole block is heard as that block whatever its data. Garbage before it doesn't hide it, with one exception: a short block isn't accepted if a long one begins in that garbage.
 - A short block that follows other garbage changes the file only once it has been heard twice, or if it's due and no more than 1,024 bytes are left.
-- Only the block that's due adds to a file. Repeating it changes nothing, however often the numbers have wrapped around.
-- A block that arrives by itself, and has neither the next number nor the last one, fails the file as skipped, unless it begins a new batch.
-- A file gives way to a new batch exactly when a header, with either checksum, arrives by itself after a cancel with no good block since, and can't be that file's next block or a repeat of its last. The old file is then never published. Recognizing a header or a repeat is only tested.
-- Until the tenth error in a row, no garbage, control bytes or silence fail a file. It's taken as canceled only after a burst of nothing but CANs and backspaces, and then a new batch's header, or no good block and silence at its last try (or a hang-up, which is only tested).
-- After an error or an end, a block with the number 0 that's recognized as a header is never added to a file. Recognizing one is only tested.
+- Only the block that's due adds to a file. Sending the same block again leaves the file's data as it was, however often the numbers have wrapped around.
+- A block that arrives by itself with the file's kind of checksum, and has neither the next number nor the last one, fails the file as skipped, unless it begins a new batch.
+- A file gives way to a new batch exactly when a cancel is followed by a header, with no good block between them. The header may have either checksum. It has to arrive by itself, and doesn't count if it could be the file's next block or a repeat of its last. The old file is then never published.
+- Until the tenth error in a row, no garbage, control bytes or silence fail a file.
+- A cancel is nothing but CANs and backspaces, and isn't enough by itself. It takes effect only if a new batch's header follows, or if no good block does and the last try meets silence. A hang-up makes it take effect too, which is only tested.
+- After an error or an end, a block with the number 0 that holds nothing but a header is never added to a file.
 - A file is published only once its declared length has arrived, and exactly its blocks' data, cut to that length, has been written.
-- A file is never published if a long block began with the last 896 bytes of the long block before it, and a whole block lies past its length. Any other whole file's second end is never refused if its blocks run less than 896 bytes past that length.
-- The file is synced and its history saved before any rename that publishes them, which is durable and replaces nothing. No other code publishes a file.
-- A flat inbox needs a rename for each, and the file's comes only after its history's has succeeded. The server sets out to take a history back only after it has found that the file didn't move. Finding that, and telling its own history from another's, are only tested.
+- A file is never published if it has both these marks of doubled data: a long block began with the last 896 bytes of the long block before it, and a whole block lies past its length. Any other whole file is accepted at its second end, if it has less than 896 bytes of padding. Doubled data can still get through, as "What the protocol can't rule out" says.
+- The file is synced and its history saved before any rename that publishes them, which is durable and replaces nothing. That the server's other writes, such as its cleaning up, leave delivered files alone is only tested.
+- A flat inbox needs a rename for each, and the file's comes only after its history's has succeeded. The step that takes a history back acts only after a check has said that the file didn't move. That check, and telling its own history from another's, are only tested.
 - A file's end is acknowledged only after publishing it has succeeded.
 - A name that's been made safe has no slash, and doesn't begin with a dot.
 
@@ -102,13 +103,13 @@ Sending:
 - A file's end goes only once the accepted blocks are exactly the file, up to the size that it had when it was opened, and less than 128 bytes of padding. That assumes that nothing changes the file meanwhile. An outbox file is recorded as sent only after that end is accepted.
 - The server repeats a block with the same number and data, and doesn't go on until it has heard an ACK. A block of data has the size that the rule for sizes gave, and that allows a long one only after 32 clean ones in a row.
 - When it's told to send only short blocks, no block but a header has more than 128 bytes. That `--short-blocks` tells it so is only tested.
-- After a packet has gone more than once, the next one waits for late replies, and nothing but a cancel or a hang-up cuts that wait short. Given a limit on the time that one copy takes, the server can work out a time by which all are answered. Measuring that limit, and waiting for that time, are only tested.
+- After a packet has gone more than once, the next one waits for late replies, and nothing that's heard makes it go sooner. The formula for that wait covers every copy, given a limit on the time that one takes. That the real wait is long enough is only tested.
 
 Instruments and queues:
 - The server sets out to move a file only from a queue, only after that file's end was accepted, and only when the last packet that it sent was a header that was accepted too. A queue's history goes to `sent/` only after an accepted end and such a header. That it's the right history, and that a confirmed file does move, are only tested.
 - Before the move, the file has been synced, its contents have been checked again, and its name still leads to a file with the identity, size and time that were noted for it. Noting those, and comparing the contents by their SHA-256, are only tested.
 - Moving a file removes no file, writes to none and renames over none.
-- A queue's turn is given only to the latest connection to ask, and only while no other has it. That a batch keeps its turn until it ends is only tested.
+- A queue's turn is given only to the latest connection to ask, and only while no other has it. That a batch waits for its turn, and keeps it until it ends, is only tested.
 
 ## What's only tested
 - Reading the list of instruments, and that each port uses only its own instrument's folders.
