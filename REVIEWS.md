@@ -36,3 +36,37 @@ README.md or NOTES.md names each of these, apart from the last two. I saw them a
 7. **A long block that's refused is never shortened.** It went ten times, and the file failed. `--short-blocks` avoids that.
 8. **An instrument that restarts without canceling, and takes the NAK as an offer of sums,** has its header refused eight times before it's canceled. The old file fails as `too_many_errors`, where NOTES.md says skipped.
 9. **An inbox can't be a link to a folder outside the data folder,** such as one that an importer already watches. The server refuses to start, and says why, but README.md doesn't warn of it.
+
+## 2027-01-07, second review, of 5e72442
+The code is the same as above, so those findings stand. I looked at instruments that restart, cancel or print text, at the start and end of a batch, and at the server's surroundings. I ran the built server over real sockets, against instruments that I scripted, and found four more bugs. The first delivers wrong data without warning.
+
+Tried, and found right:
+- 200 instruments that share no code with the server, at 2,400 to 38,400 baud, with either checksum and bytes flipped, lost and added both ways. All 400 files in each direction arrived exactly.
+- A queue of 5,000 files, the start of a batch from an outbox of 200,000, and 3,000 hang-ups partway through a file, which leaked no memory or descriptors.
+- A limit on file size, a limit of 128 descriptors, and lengths that are huge, signed or oddly written.
+- `inbox/`, `failed/`, `sent/`, `queue/` or `partial/` removed while running, and a start with stray files or a removed instrument's draft in `partial/`.
+- A queued file that's read, linked or given a new mode as it goes, or swapped before its turn for a pipe, a folder or a link into another queue.
+- Lists with a byte order mark, odd line ends, and one address spelled two ways.
+
+### Bugs, worst first
+1. **An abandoned file is delivered, finished with the next file's bytes.** This needs a restart just after block 255, and a header that isn't filled with zeros.
+   - Input: an instrument uses 8-bit sums, and fills its header with `0x1A` or spaces after `NAME\0LENGTH\0`, which the server accepts. It sends 255 short blocks of `A.DAT`, of 40,000 bytes, and restarts without canceling. At the next NAK it sends the header of `B.DAT`, of 10,000 bytes, and at the NAK after that, B's blocks and its end.
+   - Right answer: `A.DAT` fails as `skipped_block`, as it does with a filler of zeros, or after 254 blocks. Rule 8 in NOTES.md says that no byte of an abandoned file is published, and "What the protocol can't rule out" doesn't list this case.
+   - What it did: it acknowledged everything, and delivered `A.DAT` with 32,640 bytes of A, then B's header, then 7,232 bytes of B. Its history had two timeouts and no failure. `B.DAT` was neither delivered nor recorded as failed.
+2. **A file that the instrument canceled can leave its queue as confirmed.**
+   - Input: queue `M` for gc1. Answer its EOT with eight CANs, and within a second print `Disk full\r\n`, or ask for a new batch with `C`. In the new batch, acknowledge the stray EOT, as this server does between files, and then the header. The line has no noise.
+   - Right answer: `M` fails as `canceled` and stays in the queue, as it does if a second of silence follows the CANs. Rule 11 lets only a confirmed file leave, and "When a file can be confirmed wrongly" has no case of a file that was refused.
+   - What it did: it recorded a `garbled_reply`, sent the EOT again, and moved `M` to `sent/` with no failure. When the instrument stayed silent after its message, the server sent nine more EOTs, and after 137 s recorded `too_many_errors`.
+3. **A file that's changed in place can go out as a mix of two versions, and be recorded as sent.**
+   - Input: `outbox/M` has 2,000 `A`. After its block 5, `cp -p` a file of 2,000 `B` with the same modification time over it. It's the same if a program that has already written the file through a mapping writes it again.
+   - Right answer: a cancel, and `file_changed`. NOTES.md says "A file that's changed in place while it's being sent is canceled."
+   - What it did: the instrument got 640 `A` and 1,360 `B`, and a normal end. The history in `sent/` and the log showed nothing wrong. With `cp -p` in a queue, the instrument got the same mix and `sent/` the same history, but the log noted a change and the file stayed queued.
+4. **One byte of noise after a batch's end makes the next batch fail, with no record.**
+   - Input: end a batch on `--receive`, and send one zero byte 0.5 s after its last ACK. The instrument is by then waiting to send its next batch. The server sends a NAK, which is an offer of sums, so the instrument answers with a header that has one.
+   - Right answer: the second batch arrives, as it does without that byte, once the connection has closed and the adapter has connected again. SPEC.md says that the server recovers its place after noise.
+   - What it did: it refused nine undamaged copies of the header, and hung up at the tenth. A header with a CRC got eight CANs. Neither `failed/` nor the log had anything about it.
+
+### For the owner to decide
+1. **An instrument that prints a message straight after its last ACK gets its last file on every connection.** I sent the ACK of the empty header and `Done\r\n` in one packet, as an adapter that gathers bytes would. Three batches in a row each sent `M`, failed it as `unconfirmed` and left it queued. Left connected, the server sent the empty header nine more times in 136 s. With 10 ms between the ACK and the text, the file was confirmed. README.md warns only of an ACK that "never arrives". Should an ACK with text after it end a batch?
+2. **Errors in a batch's first header can make the server silent for so long that the instrument gives up.** On a fast line, I refused it four times, 3 s apart, and then accepted it. Block 1 came 49 s later, and after eight refusals 112 s later. The same four refusals of a second header cost 13 s. An instrument that asks ten times, 3 s apart, canceled first. NOTES.md names this wait, which protects slow lines, but not how long it can be.
+3. **Ids and `started` go by when the server began to wait for a file.** One adapter connected and sent its file 30 s later, and another connected just after it and sent at once. The later file's folder sorted first, and its history began 30 s before its header. README.md says that "ids sort by time", so an importer that remembers the last id it took would miss that file.
