@@ -1,4 +1,5 @@
 // Scenes in which an instrument aborts a file and starts another, on the same connection.
+import random
 import server/scenarios { write_bytes_until }
 import ./instrument {
   ack, begin_file, block, cancel, delivered, end_file, eot, errors_in, histories, last_header, nak,
@@ -140,5 +141,58 @@ test "once a cancel has taken effect, the offers are a new connection's, and no 
     expect offers.bytes() == "CC{nak}" + "CCC{nak}".repeat(4) and offers.is_closed()
     expect_first_to_fail(:canceled)
     expect histories("inbox").size == 1
+  })
+}
+
+fn begin_with_255_blocks(contents: [u8], has_crc: Bool = true) {
+  invitation = if has_crc { "C" } else { nak }
+  for offer in (if has_crc { "C" } else { "CCC{nak}" }).bytes { expect say("a", "", 4s) == [offer] }
+  expect say("a", instrument.header("first", contents.size, has_crc)) == ack + invitation
+  for index, data in contents[..255 * 128].chunks(128).list() {
+    expect say("a", block(index + 1, data, has_crc)) == ack
+  }
+}
+
+test "a header that answers a NAK for block 256 is a skip, whatever fills it" {
+  with_server(() => {
+    has_crc = each(true, false)
+    begin_with_255_blocks("a".repeat(40_000), has_crc)
+    expect say("a", "", 11s) == nak
+    expect say("a", block(0, "B.DAT\010000\0", has_crc, padding: each(0x1a, ' ', 0))) == cancel
+    expect_first_to_fail(:skipped_block)
+    expect paths_in("inbox").is_empty()
+  })
+}
+
+fn expect_last_block_to_deliver(contents: [u8]) {
+  expect say("a", block(257, contents[256 * 128..])) == ack
+  end_file("a")
+  expect delivered("first") == [copy contents] and histories("failed").is_empty()
+}
+
+test "block 256 may hold a header if it follows an ACK, and may then be repeated after a NAK" {
+  with_server(() => {
+    like_header = block(256, "B.DAT\010000\0")
+    contents = concat(["a".repeat(255 * 128), like_header[3..131], "z".repeat(100)])
+    begin_with_255_blocks(contents)
+    expect say("a", like_header) == ack
+    if each(false, true) {
+      expect say("a", "", 11s) == nak
+      expect say("a", like_header) == ack
+    }
+
+    expect_last_block_to_deliver(contents)
+  })
+}
+
+test "a file of random bytes is delivered though its block 256 is damaged once" {
+  with_server(() => {
+    var generator = random.new(1)
+    contents = generator.bytes(32_868)
+    begin_with_255_blocks(contents)
+    wrapped = block(256, contents[255 * 128..256 * 128])
+    expect say("a", wrapped[1..]) == nak
+    expect say("a", wrapped) == ack
+    expect_last_block_to_deliver(contents)
   })
 }
