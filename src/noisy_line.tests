@@ -275,9 +275,24 @@ test "a skip of about a whole lap fails its file" {
 // How an instrument leaves a file with no cancel. With `ends`, it takes its first end for accepted.
 type Departure = falls_silent | makes_noise | ends
 
+type Fields = List<u8> where it.size <= 200
+
+// What a header has after its length, which a zero byte or a space ends.
+data Trailer { has_space: Bool = false, fields: Fields = [], filler: u8 = 0 }
+
+fn Trailer.header(self, has_crc: Bool) -> List<u8> {
+  block(0, concat(["next\0100", if @has_space { " " } else { "\0" }, @fields]), has_crc, @filler)
+}
+
 // The instrument leaves a file that has `missing` bytes to come, and answers the server's next
 // request with another file's header.
-fn expect_new_start_to_fail(has_crc: Bool, sample: Sample, missing: Int, departure: Departure) {
+fn expect_new_start_to_fail(
+  has_crc: Bool,
+  sample: Sample,
+  missing: Int,
+  departure: Departure,
+  trailer: Trailer = Trailer {},
+) {
   scenarios.run(main.main, settings: flags, () => {
     var sender = connect(has_crc)
     sender.begin("left", Sample { ..sample, padding: 0 }.length() + missing, sample)
@@ -288,7 +303,7 @@ fn expect_new_start_to_fail(has_crc: Bool, sample: Sample, missing: Int, departu
     }
 
     expect say("a", last_words, patience).size == 1
-    expect say("a", instrument.header("next", 100, has_crc)) == cancel
+    expect say("a", trailer.header(has_crc)) == cancel
     expect histories("failed").map(history => history.name) == ["left"]
     expect paths_in("inbox").is_empty() and paths_in("partial").is_empty()
   })
@@ -307,6 +322,17 @@ test "a header isn't added to an earlier file as its numbers wrap around" {
   part = Part { filler: :counting, is_long: false, glitches: [] }
   sample = Sample { parts: List.filled(each(1, 2, 3), part), wraps: true }
   expect_new_start_to_fail(each(true, false), sample, each(0, 100, 5000), each(Departure.all))
+}
+
+test "no header is taken for block 256, whatever follows its length" (
+  has_crc: Bool,
+  missing: u16,
+  departure: Departure,
+  trailer: Trailer,
+) {
+  part = Part { filler: :counting, is_long: false, glitches: [] }
+  sample = Sample { parts: [part, part], wraps: true }
+  expect_new_start_to_fail(has_crc, sample, missing, departure, trailer)
 }
 
 // What the server hears between a cancel and the next header.

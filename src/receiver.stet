@@ -80,16 +80,17 @@ pub fn Receiver.hear(edit self, message: Message) -> Step {
 
   claim if result.action is :store(_) { @doubted is none }
 
-  // A header that answers a request may begin another file, so it's never added to this one.
-  // After a cancel, that goes for any block that a file could begin with.
+  // A block that could begin another file is never added to this one if it answers a request, or
+  // follows a cancel.
   spec is_header_after_cancel =
     old @may_have_left and message is :block(any_header, _) and header.begins_file(any_header)
   spec is_new_start = is_header_after_cancel
-    or (message is :block(first, _)
-      and first.number == 0
-      and header.is_whole_header(first.data)
-      and (old @faults_in_a_row > 0 or old @has_heard_end))
+    or (message is :block(first, _) and header.begins_file(first) and (old self).has_asked())
   claim if is_new_start { result.action is not :store(_) }
+
+  // It has asked exactly when its last answer was a request, and not an ACK.
+  claim if result.action is :reply(bytes) { @has_asked() == not bytes.has(0x06) }
+  claim if result.action is :store(_) { not @has_asked() }
 
   // Nor is it acknowledged as a repeat, or the next file's blocks would follow this one's.
   claim if is_header_after_cancel and before.blocks > 0 and result.action is :reply(bytes) {
@@ -191,13 +192,14 @@ fn Receiver.could_be_misled_by(self, block: Block) -> Bool {
     and (not @file.is_next(block) or @file.missing() > wire.long_size)
 }
 
+fn Receiver.has_asked(self) -> Bool { @faults_in_a_row > 0 or @has_heard_end }
+
 // A sender that has left this file takes a request for an invitation, and answers with a header.
 // When the numbers wrap around, that has the one that's due. After a cancel a header is likely
 // enough that it needn't be a whole one, and isn't taken for a repeat of block 256 either.
 fn Receiver.is_from_another_file(self, block: Block) -> Bool {
   if @may_have_left and @file.blocks > 0 and header.begins_file(block) { return true }
-  has_asked = @faults_in_a_row > 0 or @has_heard_end
-  has_asked and block.number == 0 and @file.is_next(block) and header.is_whole_header(block.data)
+  @has_asked() and block.number == 0 and @file.is_next(block) and header.is_whole_header(block.data)
 }
 
 fn Receiver.hear_block(edit self, block: Block, is_alone: Bool) -> Step {

@@ -178,7 +178,10 @@ fn receive_file(
     }
   }
 
-  // Its length is the one that its header declared.
+  // No block begins a file unless the receiver would know it for a header in an earlier one.
+  claim before Folders.begin_draft(_, _, _) { header.begins_file(first) }
+
+  // A file's length is the one that its header declared.
   claim before Draft.publish(draft, _) {
     header.parse(first.data) is :file(announced) and draft.written.size == announced.length
   }
