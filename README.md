@@ -90,7 +90,7 @@ Receiving:
 - A file gives way to a new batch exactly when a cancel is followed by a header, with no good block between them. The header may have either checksum. It has to arrive by itself, and doesn't count if it could be the file's next block or a repeat of its last. The old file is then never published.
 - Until the tenth error in a row, no garbage, control bytes or silence fail a file.
 - A cancel is nothing but CANs and backspaces, and isn't enough by itself. It takes effect only if a new batch's header follows, or if no good block does and the last try meets silence. A hang-up makes it take effect too, which is only tested.
-- After an error or an end, a block with the number 0 that holds nothing but a header is never added to a file.
+- A block that could begin a file, whatever follows its length, is never added to an earlier one if the server's last answer was a NAK. If it's due as block 256, 512 and so on, and arrives by itself, that file fails as skipped.
 - A file is published only once its declared length has arrived, and exactly its blocks' data, cut to that length, has been written.
 - A file is never published if it has both these marks of doubled data: a long block began with the last 896 bytes of the long block before it, and a whole block lies past its length. Any other whole file is accepted at its second end, if it has less than 896 bytes of padding. Doubled data can still get through, as "What the protocol can't rule out" says.
 - The file is synced and its history saved before any rename that publishes them, which is durable and replaces nothing. That the server's other writes, such as its cleaning up, leave delivered files alone is only tested.
@@ -130,6 +130,8 @@ Instruments and queues:
 ## What the protocol can't rule out
 - Damage can happen to keep the checksum right, which for the 8-bit sum is about 1 time in 256.
 - A file's data may hold a whole short block with the number that's due. If the long block around it is lost, it passes for a real one when it arrives by itself, or twice without that block's start. The file may then be delivered with the wrong bytes. A header in a file's data can pass for a real one in the same way, if a cancel was heard just before it.
+- Blocks 256, 512 and so on have a header's number. One that follows a NAK, and begins with a name, a zero byte and a length, is taken for the header of an instrument that has restarted. So a good file whose data looks so at that moment fails as `skipped_block` too, and has to be sent again.
+- An instrument that restarts without canceling just then is still missed if its header comes before any NAK, has no length, or is the same as the block 256 that was just taken. The old file may then be finished with the new one's bytes.
 - Once a cancel has taken effect by silence, the connection is like a new one. If the instrument was only cut off, and goes on with a block 256 that looks like a header, that begins a file.
 - An instrument may repeat a long block as a short one that the server misses, and then go straight back to long blocks. The file fails if that leaves a whole block past its length. But if it happens just once, and the last block is a long one with less than 128 bytes of padding, none is left over. That can't be told from a file whose data repeats, so it's delivered with 896 bytes twice. About one length in eight ends so.
 - If a repeat is followed by a second of silence, it gets an ACK of its own, since the first may have been lost. An instrument that takes that one for its next packet's is a reply ahead. Its file may fail, even though it believes that the end was acknowledged.

@@ -28,15 +28,6 @@ pub fn begins_file(block: wire.Block) -> Bool {
   block.number == 0 and parse(block.data) is :file(_)
 }
 
-// Whether `data` is a file's header and nothing else, as a file's own data hardly ever is. Some
-// senders put a count of blocks in the last two bytes.
-pub fn is_whole_header(data: [u8]) -> Bool {
-  (_, after_name) = data.cut(0)
-  (_, after_fields) = (after_name else []).cut(0)
-  filler = after_fields else []
-  parse(data) is :file(_) and filler.first_items(max(filler.size - 2, 0)).all(byte => byte == 0)
-}
-
 // This leaves room for a suffix in the 255 bytes that a disk allows.
 const max_name_size = 200
 

@@ -13,14 +13,6 @@ test "a length that's missing or isn't a whole number is no length" {
   expect parse("a{fields}") == :no_length(['a'])
 }
 
-test is_whole_header {
-  "run.dat\01234\0\0\0\0"               => true
-  "run.dat\01234 1357 100644\0\0\0\x0a" => true
-  "1\02\0,\03\04\0"                     => false  // text in UTF-16
-  "run.dat\0\0\0\0"                     => false
-  "\0\0\0\0"                            => false
-}
-
 test "a name is made safe" {
   for (name, safe) in [
     ("RUN 1.DAT", "RUN 1.DAT"),

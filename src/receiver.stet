@@ -196,10 +196,10 @@ fn Receiver.has_asked(self) -> Bool { @faults_in_a_row > 0 or @has_heard_end }
 
 // A sender that has left this file takes a request for an invitation, and answers with a header.
 // When the numbers wrap around, that has the one that's due. After a cancel a header is likely
-// enough that it needn't be a whole one, and isn't taken for a repeat of block 256 either.
+// enough that it isn't taken for a repeat of block 256 either.
 fn Receiver.is_from_another_file(self, block: Block) -> Bool {
-  if @may_have_left and @file.blocks > 0 and header.begins_file(block) { return true }
-  @has_asked() and block.number == 0 and @file.is_next(block) and header.is_whole_header(block.data)
+  header.begins_file(block)
+    and ((@has_asked() and @file.is_next(block)) or (@may_have_left and @file.blocks > 0))
 }
 
 fn Receiver.hear_block(edit self, block: Block, is_alone: Bool) -> Step {

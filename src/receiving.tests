@@ -348,18 +348,21 @@ test "a new batch's header isn't taken for block 256 of a file that was canceled
   })
 }
 
-test "block 256 is taken if it holds a header, or only begins like one and has to be repeated" {
+test "block 256 is taken if it holds a header, but is a skip if it then has to be repeated" {
   with_server(() => {
-    is_whole = each(true, false)
     var data = concat(["run\012\0"])
-    data.grow_to(128, if is_whole { 0 } else { 'x' })
+    data.grow_to(128, each(0, 'x'))
     begin_file("a", "run", 256 * 128)
     for index in 1..=255 { expect say("a", block(index, data)) == ack }
-    if not is_whole { expect say("a", block(256, data)[1..]) == nak }
-
-    expect say("a", block(256, data)) == ack
-    end_file("a")
-    expect delivered("run") == [List.filled(256, data).join([])]
+    if each(false, true) {
+      expect say("a", block(256, data)[1..]) == nak
+      expect say("a", block(256, data)) == cancel
+      expect failures() == [:skipped_block] and paths_in("inbox").is_empty()
+    } else {
+      expect say("a", block(256, data)) == ack
+      end_file("a")
+      expect delivered("run") == [List.filled(256, data).join([])]
+    }
   })
 }
 
