@@ -1,6 +1,6 @@
 // Scenes in which an instrument prints text on the line, beside its replies.
 import server/scenarios { connect_to, write_bytes_until }
-import ./instrument { ack, block, cancel, eot, header, histories, paths_in, say }
+import ./instrument { ack, block, cancel, eot, header, histories, nak, paths_in, say }
 import ./lab { failures, files_in, gc1, with_lab }
 
 with scenarios
@@ -51,5 +51,61 @@ test "text after two CANs still cancels a block, but text after an ACK gets it a
     expect last_words_after("\x18\x18Disk full\r\n", "cancels") == cancel
     expect say("accepts", "{ack}ok") == block(1, method[..128])
     expect histories("failed").map(history => history.failure) == [:canceled]
+  })
+}
+
+// Any bytes at all. A long text is more than the server keeps of a burst.
+data Words { bytes: List<u8> = [], is_long: Bool = false }
+
+fn Words.printed(self) -> List<u8> {
+  concat([@bytes, "x".repeat(if @is_long { 5000 } else { 0 })])
+}
+
+// Says two CANs between these texts, and pauses after `cans_before_pause` of them.
+fn expect_cancel(before: [u8], after: [u8], cans_before_pause: Int?) {
+  var rest = concat([before, "\x18\x18", after])
+  if cans_before_pause is some(count) {
+    expect say("a", rest[..before.size + count], 300ms) == ""
+    rest.remove_range(0, before.size + count)
+  }
+
+  expect last_words_after(rest) == cancel
+}
+
+type Pause = Int where 1 <= it <= 2
+
+// How many of the answers up to the file's end come before the cancel.
+type Progress = Int where 1 <= it <= 5
+
+test "a reply that begins with two CANs cancels any packet, and the file stays queued" (
+  progress: Progress,
+  after: Words,
+  pause: Pause?,
+) {
+  with_queued_method(() => {
+    answers: [Text] = ["C", "{ack}C", ack, ack, ack]
+    for answer in answers[..progress] { _ = say("a", answer) }
+    expect_cancel("", after.printed(), pause)
+    expect_still_queued("canceled")
+  })
+}
+
+// What has happened to a file's end before the CANs come.
+type Ending = unanswered | asked_again | acknowledged | acknowledged_when_asked_again
+
+test "two CANs anywhere in the reply to a file's end keep it queued" (
+  ending: Ending,
+  before: Words,
+  after: Words,
+  pause: Pause?,
+) {
+  with_queued_method(() => {
+    accept_blocks()
+    if ending is :asked_again | :acknowledged_when_asked_again { expect say("a", nak) == eot }
+    is_acknowledged = ending is :acknowledged | :acknowledged_when_asked_again
+    if is_acknowledged { expect say("a", ack, 50ms) == "" }
+
+    expect_cancel(before.printed(), after.printed(), pause)
+    expect_still_queued(if is_acknowledged { "unconfirmed" } else { "canceled" })
   })
 }
