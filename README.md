@@ -73,6 +73,7 @@ All the ports share the process's file descriptors. With 32 instruments, let `ul
 - Noise passes for two ACKs: that of its end, and that of the next header.
 - Noise passes for its end's ACK, and the instrument, which is still waiting for that end, acknowledges the header as a repeat. It may if the file is empty, or if its last block is the 256th, the 512th and so on, since those have a header's number.
 - The instrument accepts a file that's damaged or lacks a block (see "What the protocol can't rule out"), or doesn't keep one that it accepted, and goes on to the next header.
+- The instrument cancels a block or a header with text just before its CANs, which passes for noise, and then acknowledges the repeat and all that follows.
 - Something else connects to the instrument's sending port. The server knows an instrument only by its port.
 
 The file is then still whole in `sent/ID/`, so copy it back to send it again.
@@ -103,10 +104,12 @@ Sending:
 - A file's end goes only once the accepted blocks are exactly the file, up to the size that it had when it was opened, and less than 128 bytes of padding. That assumes that nothing changes the file meanwhile. An outbox file is recorded as sent only after that end is accepted.
 - The server repeats a block with the same number and data, and doesn't go on until it has heard an ACK. A block of data has the size that the rule for sizes gave, and that allows a long one only after 32 clean ones in a row.
 - When it's told to send only short blocks, no block but a header has more than 128 bytes. That `--short-blocks` tells it so is only tested.
+- A reply that begins with two CANs is a cancel, and so is a reply to a file's end that has two in a row anywhere, however long it is. No reply with two in a row accepts a packet, and a packet that's canceled doesn't go again.
 - After a packet has gone more than once, the next one waits for late replies, and nothing that's heard makes it go sooner. The formula for that wait covers every copy, given a limit on the time that one takes. That the real wait is long enough is only tested.
 
 Instruments and queues:
 - The server sets out to move a file only from a queue, only after that file's end was accepted, and only when the last packet that it sent was a header that was accepted too. A queue's history goes to `sent/` only after an accepted end and such a header. That it's the right history, and that a confirmed file does move, are only tested.
+- Once a cancel has been heard in a batch, no more files leave its queue. That the file is recorded as `canceled` is only tested.
 - Before the move, the file has been synced, its contents have been checked again, and its name still leads to a file with the identity, size and time that were noted for it. Noting those, and comparing the contents by their SHA-256, are only tested.
 - Moving a file removes no file, writes to none and renames over none.
 - A queue's turn is given only to the latest connection to ask, and only while no other has it. That a batch waits for its turn, and keeps it until it ends, is only tested.

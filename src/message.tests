@@ -1,5 +1,7 @@
 fn hear(bytes: [u8]) -> Message {
-  interpret(Burst { tail: copy bytes, size: bytes.size }, :crc)
+  var burst = Burst()
+  burst.add(bytes)
+  interpret(burst, :crc)
 }
 
 fn block_of(start: [u8], size: Size) -> Block {

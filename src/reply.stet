@@ -1,6 +1,7 @@
 // Works out what a receiver meant by a burst.
 must only panic explicitly
 
+import ./line { Burst }
 import ./message
 import ./wire { Check }
 
@@ -17,6 +18,7 @@ fn requested(byte: u8) -> Check {
   if byte == wire.nak { :sum } else { :crc }
 }
 
+// What the bytes mean by themselves, as when nothing has been sent yet.
 pub fn interpret(bytes: [u8]) -> Reply {
   // An ACK among other bytes may be noise, so it accepts nothing.
   claim (result is :accepted(_))
@@ -32,6 +34,23 @@ pub fn interpret(bytes: [u8]) -> Reply {
     _ if message.is_cancel(bytes[if bytes[0] == wire.ack { 1 } else { 0 }..]) => :cancel
     else => :garbled
   }
+}
+
+// The kind of packet that a reply answers.
+pub type Prompt = block | end_of_file
+
+// What a burst means as the answer to a packet. An instrument may print a message as it cancels.
+pub fn judge(burst: Burst, prompt: Prompt) -> Reply {
+  spec is_cancel = burst.whole.starts_with([0x18, 0x18])
+    or (prompt is :end_of_file and line.has_two_cans(burst.whole))
+  claim result == if is_cancel { :cancel } else { interpret(burst.tail) }
+
+  // Nothing with two CANs in it accepts a packet.
+  claim if line.has_two_cans(burst.whole) { result is not :accepted(_) }
+
+  if burst.head == [wire.can, wire.can] { return :cancel }
+  if prompt is :end_of_file and burst.has_two_cans { return :cancel }
+  interpret(burst.tail)
 }
 
 test interpret {

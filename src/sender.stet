@@ -2,7 +2,7 @@
 import server/listener { Connection }
 import ./history { Failure, Fault, History }
 import ./line
-import ./reply { Reply }
+import ./reply { Prompt, Reply }
 import ./transit { Speed }
 import ./turns { Turns }
 import ./wire { Block, Check }
@@ -21,12 +21,18 @@ const start_timeout = 60s
 
 pub type Packet = block(Block) | end_of_file
 
+table Packet.prompt(self) -> Prompt {
+  :block(_)    => :block
+  :end_of_file => :end_of_file
+}
+
 pub type Sender {
   pub readonly check: Check,
   is_check_agreed: Bool = false,  // whether it's known to be the receiver's
   is_invited: Bool = true,        // whether the receiver has asked for more since its last ACK
   speed: Speed = Speed(),
-  late: LateReplies? = none,  // to the last packet, if it was sent more than once
+  last_sent: Prompt = :block,  // which all that's heard answers, until the next packet goes
+  late: LateReplies? = none,   // to the last packet, if it was sent more than once
 
   // The data of the blocks that have been accepted since the last header.
   pub readonly accepted: ProofOnly<List<u8>> = proof_only([]),
@@ -37,15 +43,15 @@ fn gap_after(bytes: [u8]) -> Duration {
 }
 
 // Fails if another connection is taking over the queue that this one is sending.
-fn hear(edit connection: Connection, timeout: Duration) -> Reply {
+pub fn hear(edit connection: Connection, prompt: Prompt, timeout: Duration) -> Reply {
   // It's the whole burst that's judged, so an ACK among other bytes accepts nothing.
   claim if succeeds {
-    last line.listen returned heard and result == reply.interpret(heard.tail)
+    last line.listen returned heard and result == reply.judge(heard, prompt)
   }
 
   burst =
     line.listen(edit connection, timeout, gap_after, turns.changed, () => Turns.is_superseded())
-  answer = reply.interpret(burst.tail)
+  answer = reply.judge(burst, prompt)
 
   // An ACK that came in time still counts, since it may confirm a file.
   if answer is not :accepted(_) and Turns.is_superseded() { fail Failure.superseded }
@@ -77,7 +83,7 @@ pub fn Sender.await_invitation(
   index: Size,
 ) {
   if @is_invited { return }
-  match hear(edit connection, reply_timeout) {
+  match hear(edit connection, @last_sent, reply_timeout) {
     :request(_) => {}
     :cancel => fail Failure.canceled
     :accepted(_) | :garbled => history.note(:garbled_reply, index)
@@ -140,13 +146,24 @@ pub fn Sender.deliver(
     if index == 0 { @accepted.size == 0 } else { @accepted == old @accepted + block.data }
   }
 
+  // Each reply is judged as an answer to the packet that went last, and a cancel is the last word.
+  claim before hear(_, prompt, _) {
+    prompt == if line.say called { packet.prompt() } else { old @last_sent }
+  }
+
+  claim before line.say(_, _) { hear never returned :cancel }
+  claim if succeeds {
+    @last_sent == packet.prompt() and hear never returned :cancel
+  }
+
   // If a packet goes more than once, the next one waits for its late replies.
   claim if succeeds and line.say.calls.size > 1 { @late is not none }
   claim before line.say(_, _) {
     if (old @late) is some(owed) { discard_late_replies(late: owed) returned _ }
   }
 
-  if @late.take() is some(late) { discard_late_replies(edit connection, late) }
+  if @late.take() is some(late) { discard_late_replies(edit connection, @last_sent, late) }
+  @last_sent = packet.prompt()
 
   var copies = Copies {}, errors = 0, has_changed_check = false
   for attempt in 0..line.max_tries {
@@ -155,7 +172,7 @@ pub fn Sender.deliver(
     bytes = frame(packet, @check)
     line.say(edit connection, bytes)
     copies.sent.push(Clock.monotonic())
-    fault: Fault = match hear(edit connection, @timeout_for(bytes.size)) {
+    fault: Fault = match hear(edit connection, @last_sent, @timeout_for(bytes.size)) {
       :accepted(invitation) => {
         @settle_check(packet is :block(_) and not has_changed_check, invitation)
 
@@ -219,7 +236,7 @@ fn Copies.late_replies(self, crossing: Duration, delay: Duration) -> LateReplies
 }
 
 // Each copy of a packet may be acknowledged, and a late ACK would pass for the next packet's.
-fn discard_late_replies(edit connection: Connection, late: LateReplies) {
+fn discard_late_replies(edit connection: Connection, prompt: Prompt, late: LateReplies) {
   // Nothing that's heard cuts the wait short.
   claim if succeeds { last Clock.monotonic returned now and now >= late.due_by }
 
@@ -227,7 +244,7 @@ fn discard_late_replies(edit connection: Connection, late: LateReplies) {
   while Clock.monotonic() < deadline {
     invariant deadline >= late.due_by
 
-    match hear(edit connection, deadline - Clock.monotonic()) {
+    match hear(edit connection, prompt, deadline - Clock.monotonic()) {
       :cancel => fail Failure.canceled
       :accepted(_) | :garbled if unanswered > 0 => {
         unanswered -= 1

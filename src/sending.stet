@@ -46,6 +46,9 @@ pub fn send_batch(edit connection: Connection, data: Folders, is_short_only: Boo
     data.instrument is not none and is_confirming() and was_sent_whole(sent)
   }
 
+  // No file leaves its queue once the instrument has canceled.
+  claim before leave_queue(_, _, _) { sender.hear never returned :cancel }
+
   claim never uses Folders.record_sent except [record_sent]
   claim never uses Folders.move_to_sent except [leave_queue]
 

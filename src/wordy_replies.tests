@@ -62,14 +62,14 @@ fn Words.printed(self) -> List<u8> {
 }
 
 // Says two CANs between these texts, and pauses after `cans_before_pause` of them.
-fn expect_cancel(before: [u8], after: [u8], cans_before_pause: Int?) {
+fn last_words_after_cancel(before: [u8], after: [u8], cans_before_pause: Int?) -> List<u8> {
   var rest = concat([before, "\x18\x18", after])
   if cans_before_pause is some(count) {
     expect say("a", rest[..before.size + count], 300ms) == ""
     rest.remove_range(0, before.size + count)
   }
 
-  expect last_words_after(rest) == cancel
+  last_words_after(rest)
 }
 
 type Pause = Int where 1 <= it <= 2
@@ -85,7 +85,7 @@ test "a reply that begins with two CANs cancels any packet, and the file stays q
   with_queued_method(() => {
     answers: [Text] = ["C", "{ack}C", ack, ack, ack]
     for answer in answers[..progress] { _ = say("a", answer) }
-    expect_cancel("", after.printed(), pause)
+    expect last_words_after_cancel("", after.printed(), pause) == cancel
     expect_still_queued("canceled")
   })
 }
@@ -105,7 +105,26 @@ test "two CANs anywhere in the reply to a file's end keep it queued" (
     is_acknowledged = ending is :acknowledged | :acknowledged_when_asked_again
     if is_acknowledged { expect say("a", ack, 50ms) == "" }
 
-    expect_cancel(before.printed(), after.printed(), pause)
+    // Once its last file has ended, a batch that's canceled just hangs up.
+    farewell = last_words_after_cancel(before.printed(), after.printed(), pause)
+    expect farewell == if is_acknowledged { "" } else { cancel }
     expect_still_queued(if is_acknowledged { "unconfirmed" } else { "canceled" })
+  })
+}
+
+test "two CANs inside the text that answers a block or a header cancel nothing" {
+  with_queued_method(() => {
+    noise = concat([each("x", ack), "\x18\x18", "x".repeat(each(1, 2046))])
+    for request in [concat(["C"]), noise] { expect say("a", request) == header("M", 300) }
+    for answer in [concat([ack, "C"]), noise] {
+      expect say("a", answer, 20s) == block(1, method[..128])
+    }
+  })
+}
+
+test "CANs from before an instrument asks for its batch don't cancel that" {
+  with_queued_method(() => {
+    expect say("a", "{cancel}Disk full\r\n") == ""
+    accept_blocks()
   })
 }
