@@ -1,7 +1,7 @@
 // Scenes in which an instrument prints text on the line, beside its replies.
 import server/scenarios { connect_to, write_bytes_until }
-import ./instrument { ack, block, cancel, eot, header, histories, nak, paths_in, say }
-import ./lab { failures, files_in, gc1, with_lab }
+import ./instrument { ack, block, cancel, eot, header, histories, last_header, nak, paths_in, say }
+import ./lab { failures, files_in, gc1, history_names, with_lab }
 
 with scenarios
 
@@ -126,5 +126,31 @@ test "CANs from before an instrument asks for its batch don't cancel that" {
   with_queued_method(() => {
     expect say("a", "{cancel}Disk full\r\n") == ""
     accept_blocks()
+  })
+}
+
+fn accept_until_empty_header() {
+  accept_blocks()
+  expect say("a", "{ack}C") == last_header()
+}
+
+fn expect_confirmed() {
+  expect files_in("{gc1}/sent") == ["M={method}"] and history_names("{gc1}/sent") == ["M"]
+  expect failures().is_empty() and paths_in("{gc1}/queue").is_empty()
+}
+
+test "text straight after the empty header's ACK doesn't keep the last file queued" {
+  with_queued_method(() => {
+    accept_until_empty_header()
+    expect last_words_after("{ack}Done\r\n") == ""
+    expect_confirmed()
+  })
+}
+
+test "two CANs straight after the empty header's ACK leave the last file unconfirmed" {
+  with_queued_method(() => {
+    accept_until_empty_header()
+    expect last_words_after("{ack}\x18\x18") == ""
+    expect_still_queued("unconfirmed")
   })
 }
