@@ -154,3 +154,52 @@ test "two CANs straight after the empty header's ACK leave the last file unconfi
     expect_still_queued("unconfirmed")
   })
 }
+
+test "whatever follows the empty header's ACK, only two CANs in a row keep the file queued" (
+  first: Words,
+  has_cans: Bool,
+  second: Words,
+  was_refused: Bool,
+) {
+  with_queued_method(() => {
+    accept_until_empty_header()
+    if was_refused { expect say("a", "C") == last_header() }
+
+    words = concat([first.printed(), if has_cans { "\x18\x18" } else { "" }, second.printed()])
+    expect last_words_after(concat([ack, words])) == ""
+    if words.contains("\x18\x18") { expect_still_queued("unconfirmed") } else { expect_confirmed() }
+  })
+}
+
+test "CANs that come a moment after the ACK's text still keep the file queued" {
+  with_queued_method(() => {
+    accept_until_empty_header()
+    expect say("a", "{ack}Disk full\r\n", 300ms) == ""
+    expect last_words_after(cancel) == ""
+    expect_still_queued("unconfirmed")
+  })
+}
+
+test "text before the empty header's ACK gets that header again" {
+  with_queued_method(() => {
+    accept_until_empty_header()
+    expect say("a", concat(["Done", ack, "x".repeat(each(0, 2047))])) == last_header()
+    expect paths_in("{gc1}/sent").is_empty()
+  })
+}
+
+// Block 256 of this file is just like the empty header.
+test "text after the ACK of any other packet gets that packet again" {
+  zeros = "\0".repeat(256 * 128)
+  with_lab(["--short-blocks"], [("{gc1}/queue/M", zeros)], () => {
+    packets = [header("M", zeros.size)]
+      + List.filled_by(256, at => block(at + 1, zeros[..128]))
+      + [copy eot.bytes]
+    place = each(0, 1, 256, 257)
+    for at, packet in packets[..place + 1] {
+      expect say("a", if at == 0 { "C" } else if at == 1 { "{ack}C" } else { ack }) == packet
+    }
+
+    expect say("a", "{ack}Done\r\n") == packets[place]
+  })
+}
