@@ -70,7 +70,7 @@ All the ports share the process's file descriptors. With 32 instruments, let `ul
 - It was touched, or replaced by a copy of itself, while it was going.
 
 ### When a file can be confirmed wrongly
-- Noise passes for two ACKs: that of its end, and that of the next header.
+- Noise passes for two ACKs: that of its end, and that of the next header. For the empty header, it only has to begin with one.
 - Noise passes for its end's ACK, and the instrument, which is still waiting for that end, acknowledges the header as a repeat. It may if the file is empty, or if its last block is the 256th, the 512th and so on, since those have a header's number.
 - The instrument accepts a file that's damaged or lacks a block (see "What the protocol can't rule out"), or doesn't keep one that it accepted, and goes on to the next header.
 - The instrument cancels a block or a header with text just before its CANs, which passes for noise, and then acknowledges the repeat and all that follows.
@@ -105,6 +105,7 @@ Sending:
 - The server repeats a block with the same number and data, and doesn't go on until it has heard an ACK. A block of data has the size that the rule for sizes gave, and that allows a long one only after 32 clean ones in a row.
 - When it's told to send only short blocks, no block but a header has more than 128 bytes. That `--short-blocks` tells it so is only tested.
 - A reply that begins with two CANs is a cancel, and so is a reply to a file's end that has two in a row anywhere, however long it is. No reply with two in a row accepts a packet, and a packet that's canceled doesn't go again.
+- Otherwise any reply to the empty header that begins with an ACK accepts it. No other packet is accepted by more than an ACK and one request.
 - After a packet has gone more than once, the next one waits for late replies, and nothing that's heard makes it go sooner. The formula for that wait covers every copy, given a limit on the time that one takes. That the real wait is long enough is only tested.
 
 Instruments and queues:

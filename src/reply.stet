@@ -37,20 +37,41 @@ pub fn interpret(bytes: [u8]) -> Reply {
 }
 
 // The kind of packet that a reply answers.
-pub type Prompt = block | end_of_file
+pub type Prompt = block | end_of_file | end_of_batch
 
-// What a burst means as the answer to a packet. An instrument may print a message as it cancels.
+// What a burst means as the answer to a packet. An instrument may print a message as it cancels, or
+// once its batch has ended.
 pub fn judge(burst: Burst, prompt: Prompt) -> Reply {
-  spec is_cancel = burst.whole.starts_with([0x18, 0x18])
-    or (prompt is :end_of_file and line.has_two_cans(burst.whole))
-  claim result == if is_cancel { :cancel } else { interpret(burst.tail) }
+  spec has_cans = line.has_two_cans(burst.whole)
+  spec is_last_ack = prompt is :end_of_batch and burst.whole.starts_with([0x06])
+  spec is_cancel =
+    burst.whole.starts_with([0x18, 0x18]) or (has_cans and (prompt is :end_of_file or is_last_ack))
+  claim result
+    == if is_cancel {
+      :cancel
+    } else if is_last_ack {
+      :accepted(none)
+    } else {
+      interpret(burst.tail)
+    }
 
-  // Nothing with two CANs in it accepts a packet.
-  claim if line.has_two_cans(burst.whole) { result is not :accepted(_) }
+  // Nothing with two CANs in a row accepts a packet, and an ACK with text accepts no part of a
+  // file.
+  claim if has_cans { result is not :accepted(_) }
+  claim if result is :accepted(_) and prompt is not :end_of_batch {
+    burst.whole == [0x06] or burst.whole == [0x06, 0x15] or burst.whole == [0x06, 'C']
+  }
 
   if burst.head == [wire.can, wire.can] { return :cancel }
-  if prompt is :end_of_file and burst.has_two_cans { return :cancel }
-  interpret(burst.tail)
+  match prompt {
+    :end_of_file if burst.has_two_cans => :cancel
+    :end_of_batch if burst.head.first() == wire.ack => if burst.has_two_cans {
+      :cancel
+    } else {
+      :accepted(none)
+    }
+    else => interpret(burst.tail)
+  }
 }
 
 test interpret {

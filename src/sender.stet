@@ -19,11 +19,12 @@ const end_delay = 250ms
 
 const start_timeout = 60s
 
-pub type Packet = block(Block) | end_of_file
+pub type Packet = block(Block) | end_of_file | end_of_batch
 
 table Packet.prompt(self) -> Prompt {
-  :block(_)    => :block
-  :end_of_file => :end_of_file
+  :block(_)     => :block
+  :end_of_file  => :end_of_file
+  :end_of_batch => :end_of_batch
 }
 
 pub type Sender {
@@ -44,7 +45,7 @@ fn gap_after(bytes: [u8]) -> Duration {
 
 // Fails if another connection is taking over the queue that this one is sending.
 pub fn hear(edit connection: Connection, prompt: Prompt, timeout: Duration) -> Reply {
-  // It's the whole burst that's judged, so an ACK among other bytes accepts nothing.
+  // It's the whole burst that's judged, and not just its first byte.
   claim if succeeds {
     last line.listen returned heard and result == reply.judge(heard, prompt)
   }
@@ -115,12 +116,21 @@ fn Sender.settle_check(edit self, was_only_check: Bool, invitation: Check?) {
   }
 }
 
+fn empty_header() -> Block {
+  Block { number: 0, data: List.filled(wire.short_size, u8(0)) }
+}
+
 fn frame(packet: Packet, check: Check) -> List<u8> {
-  claim if packet is :block(block) { wire.decode(result, check) == block } else { result == [0x04] }
+  claim match packet {
+    :block(block) => wire.decode(result, check) == block
+    :end_of_file => result == [0x04]
+    :end_of_batch => wire.decode(result, check) == empty_header()
+  }
 
   match packet {
     :block(block) => wire.encode(block, check)
     :end_of_file => [wire.eot]
+    :end_of_batch => wire.encode(empty_header(), check)
   }
 }
 

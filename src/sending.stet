@@ -25,7 +25,7 @@ spec fn is_confirming() -> Bool {
   Batch.send_file returned _
     and last Sender.deliver(index: index, packet: packet) returned _
     and index == 0
-    and packet is :block(_)
+    and packet is :block(_) | :end_of_batch
 }
 
 spec fn was_sent_whole(sent: SentFile) -> Bool {
@@ -214,10 +214,9 @@ fn record_sent(data: Folders, file: Transfer) {
 // Sends the empty header. Every file has been accepted by now, so errors here aren't recorded.
 fn Batch.end(edit self, edit connection: Connection, data: Folders) {
   var unrecorded = Transfer(connection, data, :outgoing).history
-  empty = Block { number: 0, data: List.filled(wire.short_size, u8(0)) }
   {
     @sender.await_invitation(edit connection, edit unrecorded, 0)
-    _ = @sender.deliver(edit connection, edit unrecorded, 0, :block(empty))
+    _ = @sender.deliver(edit connection, edit unrecorded, 0, :end_of_batch)
     @confirm_last(data)
   } catch e {
     @fail_unconfirmed(data)
