@@ -1,0 +1,71 @@
+// Scenes in which an importer empties a flat inbox while files are still arriving.
+import json
+import tasks
+import server/scenarios { read_file, remove_file, wait }
+import ./history { History }
+import ./instrument { ack, block, eot, header, nak, paths_in, say }
+import ./main
+
+with scenarios
+
+fn with_server(scene: fn()) {
+  scenarios.run(main.main, settings: ["--receive", "127.0.0.1:8090", "--flat-inbox"], scene)
+}
+
+// Its contents are all that tells it from the others.
+data Upload { name: Text, contents: Text }
+
+fn send_batch(connection: Str, uploads: [Upload]) {
+  expect say(connection, "") == "C"
+  for upload in uploads {
+    expect say(connection, header(upload.name, upload.contents.size)) == "{ack}C"
+    expect say(connection, block(1, upload.contents)) == ack
+    expect say(connection, eot) == nak
+    expect say(connection, eot, 7s) == "{ack}C"
+  }
+}
+
+// Moves each file that has its history to the archive, where a name that came twice would lose one.
+fn import_all(edit archive: Map<Text, Text>) {
+  for path in paths_in("inbox") {
+    history = "{path}.history.json"
+    if not paths_in("inbox").has(history) or is_history(path) { continue }
+    for taken in [path, history] {
+      archive[taken] = read_file(taken) else panic("it was just listed")
+      remove_file(taken)
+    }
+  }
+}
+
+// A file may have a history's name, so this goes by what it holds.
+fn is_history(path: Str) -> Bool { read_file(path)?.starts_with("\{") else true }
+
+// Sends each batch on a connection of its own, and returns the names of the files in the archive.
+fn expect_all_archived(batches: [List<Upload>]) -> List<Text> {
+  uploads = batches.flat_map(batch => batch)
+  var archive = Map<Text, Text>()
+  tasks.cancel_when_with(
+    edit archive,
+    () => tasks.each_index(batches.size, at => send_batch("{at}", batches[at])),
+    lent => while tasks.sleep(20ms) is :woke { import_all(edit lent) },
+  )
+
+  import_all(edit archive)
+  expect archive.size == 2 * uploads.size and paths_in("inbox").is_empty()
+  uploads.map(upload => {
+    [path] = archive.keys().filter(key => archive.get(key) == upload.contents)[..]
+      else panic("{upload.contents} isn't in the archive once")
+    report = archive.get("{path}.history.json") else panic("{path} has no history")
+    history = json.decode<History>(report)
+    expect history.name == upload.name and history.length == upload.contents.size
+    path
+  })
+}
+
+test "files of one name each get their own, though an importer frees it at once" {
+  uploads = List.filled_by(4, at => Upload { name: "RUN{at}/DATA.CSV", contents: "{at}" })
+  batches: List<List<Upload>> = each([uploads], uploads.map(upload => [upload]))
+  with_server(() => {
+    expect expect_all_archived(batches).all(path => path.ends_with("_DATA.CSV"))
+  })
+}
