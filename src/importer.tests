@@ -1,7 +1,7 @@
 // Scenes in which an importer empties a flat inbox while files are still arriving.
 import json
 import tasks
-import server/scenarios { read_file, remove_file, wait }
+import server/scenarios { read_file, remove_file, set_disk_fault }
 import ./history { History }
 import ./instrument { ack, block, eot, header, nak, paths_in, say }
 import ./main
@@ -67,5 +67,33 @@ test "files of one name each get their own, though an importer frees it at once"
   batches: List<List<Upload>> = each([uploads], uploads.map(upload => [upload]))
   with_server(() => {
     expect expect_all_archived(batches).all(path => path.ends_with("_DATA.CSV"))
+  })
+}
+
+// With so few names, they often clash, and one is another's history's.
+table Name  | text: Str {
+  result    | "R"
+  other     | "S"
+  a_history | "R.history.json"
+}
+
+type Batch = List<Name> where it.size <= 3
+type Batches = List<Batch> where it.size <= 8
+
+test "no name is given twice, to a file or a history, whoever sends what" (
+  plan: Batches,
+  is_disk_slow: Bool,
+) {
+  // Each file has its own length, which shows whose a history is.
+  batches = List.filled_by(plan.size, at => {
+    List.filled_by(plan[at].size, place => Upload {
+      name: plan[at][place].text,
+      contents: "x".repeat(1 + 3 * at + place),
+    })
+  })
+
+  with_server(() => {
+    if is_disk_slow { set_disk_fault(:slow(150ms), optional: true) }
+    _ = expect_all_archived(batches)
   })
 }
