@@ -1,7 +1,7 @@
 # Notes
 
 ## Open questions
-- **What's a file called in a flat inbox if its name is taken in that second?** The ticket doesn't say, and rule 5 forbids overwriting. It waits for a later second, so that its name has the ticket's form. But an instrument waits only about 10 seconds for its ACK, so after 5 the file gets a longer name, as below. An importer that insists on `_` straight after the time would miss that one.
+- **What if the empty header's ACK is followed by text and two CANs?** The ticket says only that it isn't accepted. It counts as a cancel, so the last file fails as `unconfirmed` at once. To repeat the header, as for noise, could let the instrument's next batch confirm that file.
 
 ## Rules that must always hold
 1. A delivered file is what the instrument sent, trimmed to the length that it declared.
@@ -18,6 +18,7 @@
 12. The server never loses a queued file. Even after a crash, it's whole in `queue/` or in `sent/`.
 13. An importer never sees a file in the inbox half written, or before its history is there.
 14. A file that the instrument canceled stays in its queue.
+15. While the server runs, a flat inbox gives no name twice, to a file or a history, unless the clock is set back.
 
 ## Other rules
 ### Receiving
@@ -46,7 +47,8 @@
 
 ### A flat inbox
 - With `--flat-inbox`, a file goes straight into its inbox, whether that of `--receive` or a named instrument's, as `YYYYMMDD-HHMMSS_NAME`. That's the time of its delivery in UTC, and its safe name. Its history has that whole name with `.history.json` added.
-- If either name is taken, the file and its ACK wait for the next second in which both are free. After 5 seconds of that, it's delivered as `YYYYMMDD-HHMMSS-XXXXXXXX_NAME`, with the last 8 digits of its transfer's id. A shutdown that cuts the wait short fails it as `shutdown`.
+- A name is taken if it's in the inbox, or if the server has given it there since it started, even if an importer has freed it.
+- If either name is taken, the file and its ACK wait for the next second in which both are free. An instrument waits only about 10 seconds for its ACK, so after 5 the file is delivered as `YYYYMMDD-HHMMSS-XXXXXXXX_NAME`, with the last 8 digits of its transfer's id. A shutdown that cuts the wait short fails it as `shutdown`.
 - The history appears just before its file. If the file then fails, the history is taken back. After a crash, or if the disk won't allow it, the next start does that, with or without the option. Nothing else in an inbox is ever moved or removed, not even a history whose file an importer took.
 
 ### Sending

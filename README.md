@@ -33,7 +33,7 @@ That holds for each named instrument's inbox too. The other folders are the same
 
 - A file appears whole, just after its history. So have the importer skip names that end in `.history.json`, and leave a history alone until it has seen the file. If a crash comes between the two, the next start removes that history. A file whose own name ends in `.history.json` is delivered like any other, and such an importer would skip it.
 - Nothing is overwritten. If a name is taken in this second, the file waits for the next, and so does its instrument. After 5 seconds of that, as when seven or more end under one name at once, it gets part of its transfer's id after the time, as in `20270107-075049-699ce156_RESULT.DAT`. Its own name is always what follows the first `_`.
-- A name is free again once the importer has removed both the file and its history. If it does that within the second, it may see the same name again for a new file.
+- No name is given twice, to a file or a history, so the importer can move them all to one archive. A name that it has freed still counts as taken. The server forgets such names if it restarts within their second, or if its clock is set back, and only then can one come again.
 
 ## Giving each instrument its own ports
 List the instruments in a file outside the data folder. Each line has a name, an address to receive on, and optionally one to send on:
@@ -96,6 +96,7 @@ Receiving:
 - A file is never published if it has both these marks of doubled data: a long block began with the last 896 bytes of the long block before it, and a whole block lies past its length. Any other whole file is accepted at its second end, if it has less than 896 bytes of padding. Doubled data can still get through, as "What the protocol can't rule out" says.
 - The file is synced and its history saved before any rename that publishes them, which is durable and replaces nothing. That the server's other writes, such as its cleaning up, leave delivered files alone is only tested.
 - A flat inbox needs a rename for each, and the file's comes only after its history's has succeeded. The step that takes a history back acts only after a check has said that the file didn't move. That check, and telling its own history from another's, are only tested.
+- A file goes to a flat inbox only after its names have been reserved. Until the clock is set back, no name is reserved twice in one second, and no other is refused. That the names reserved are the ones used, and begin with that second, is only tested.
 - A file's end is acknowledged only after publishing it has succeeded.
 - A name that's been made safe has no slash, and doesn't begin with a dot.
 
@@ -149,4 +150,5 @@ Instruments and queues:
 | message, assembly, receiver, receiving | Receiving: what a burst means, the file so far, the answer, and the connection's loop |
 | reply, pace, transit, sender, sending | Sending: what a reply means, the block size, the line's speed, one block's tries, and the connection's loop |
 | instruments, turns | The list of instruments, and which connection has a queue |
-| transfer, history, folders, flat_inbox | How a transfer ends, its record, the data folder, and delivery with `--flat-inbox` |
+| transfer, history, folders | How a transfer ends, its record, and the data folder |
+| flat_inbox, given_names | Delivery with `--flat-inbox`, and the names that it has given |

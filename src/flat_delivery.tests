@@ -292,6 +292,37 @@ test "a file or a history that an importer has left alone keeps its name to itse
   })
 }
 
+test "a name that another program takes during a delivery is left to it" {
+  with_server(() => {
+    send_until_end("a", "R", "new")
+    set_disk_fault(:slow(100ms))
+    (suffix, delay) = (each("R", "R.history.json"), 100ms * each(1..=6))
+    (is_acknowledged, _) = tasks.all(
+      () => is_end_acknowledged("a"),
+      () => {
+        wait(delay)
+        if paths_in("inbox").is_empty() { take_names(suffix, seconds: 2) }
+      },
+    )
+
+    expect is_acknowledged
+    [file, report] = paths_in("inbox").filter(path => contents_of(path) != "old")[..]
+      else panic("there isn't just one new file and its history")
+    expect contents_of(file) == "new" and report == "{file}.history.json"
+    expect paths_in("inbox").size is 2 | 4
+  })
+}
+
+test "a name in one inbox doesn't hold up the same name in another" {
+  with_lab(["--receive", "127.0.0.1:9000", "--flat-inbox"], [], () => {
+    connect_to("0", 8090)
+    connect_to("1", 9000)
+    for connection in ["0", "1"] { send_until_end(connection, "R", "x") }
+    expect end_together(["R", "R"]) == [true, true]
+    expect arrivals("{gc1}/inbox")[0].at == arrivals()[0].at
+  })
+}
+
 test "a race for a name on a slow disk ends soon, even if the clock is set back during it" {
   with_server(() => {
     names: [Str; 2] = ["R", "R"]

@@ -72,6 +72,11 @@ fn Draft.move_into(self, inbox: Path, instrument: instruments.Name?) {
     io.rename_new returned _ and last Plan.carry_out returned true
   }
 
+  // Nothing goes to a name that the server has given before.
+  claim before Plan.carry_out(plan, draft, folder) {
+    last Plan.reserve_names(plan, draft, folder, _) returned true
+  }
+
   claim before io.remove_tree(path, _) { path == @folder and last Plan.carry_out returned true }
   claim never uses files except [io.sync_parent, Plan.carry_out, io.remove_tree]
 
@@ -81,7 +86,7 @@ fn Draft.move_into(self, inbox: Path, instrument: instruments.Name?) {
     now = Clock.now()
     mark = if Clock.monotonic() < deadline { "" } else { "-{@id.last_bytes(8)}" }
     plan = Plan { instrument, name: @name, delivered_as: "{time_stamp(now)}{mark}_{@name}" }
-    if plan.carry_out(@folder, inbox) { break }
+    if plan.reserve_names(@folder, inbox, now) and plan.carry_out(@folder, inbox) { break }
 
     // It's never more than a second away, unless the clock has just been set back.
     to_next_second = Moment.from_seconds(now.seconds() + 1) - Clock.now()
@@ -90,6 +95,14 @@ fn Draft.move_into(self, inbox: Path, instrument: instruments.Name?) {
 
   // The file has arrived whatever happens here, and the next start removes what's left.
   io.remove_tree(@folder, durable: false) catch e { Log.line("a draft wasn't removed: {e}") }
+}
+
+// Returns false if the file's name or its history's has been given already.
+fn Plan.reserve_names(self, draft: Path, inbox: Path, now: Moment) -> Bool {
+  claim last GivenNames.reserve returned is_free and result == is_free
+
+  (file, report) = (@file_move(draft, inbox).to, @history_move(draft, inbox).to)
+  GivenNames.reserve(now.seconds(), "{file}", "{report}")
 }
 
 // Returns false, with the draft as it was, if the file's name or its history's is taken.

@@ -17,6 +17,7 @@ import sha256 { Sha256 }
 import tasks
 import time
 import uuid
+import ./given_names { GivenNames }
 import ./header
 import ./history { Failure }
 import ./instruments

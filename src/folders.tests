@@ -1,6 +1,6 @@
 import system { FakeDisk }
 
-with Fs, Disk, FileInfo, FileControl = FakeDisk.new()
+with Fs, Disk, FileInfo, FileControl = FakeDisk.new(), GivenNames = given_names.Register()
 
 test "a file and its history appear together, under a safe name" {
   folders = open("data")

@@ -10,6 +10,7 @@ import system
 import tasks
 import server/listener { Connection }
 import ./folders { Draft, Folders }
+import ./given_names { GivenNames }
 import ./instruments { Address, Instrument }
 import ./receiving
 import ./sending
@@ -110,10 +111,12 @@ fn main() {
   data = folders.open(options.data?.path() else "data", options.flat_inbox)
   own_folders = named.map(instrument => data.open_instrument(instrument.name))
   (receive, send) = (options.receive.map(Address.of), options.send.map(Address.of))
-  _ = tasks.all(
-    () => serve_folders(data, receive, send, options.short_blocks),
-    () => tasks.each_index(named.size, at => {
-      serve_folders(own_folders[at], named[at].receive, named[at].send, options.short_blocks)
-    }),
-  )
+  with GivenNames = given_names.Register() {
+    _ = tasks.all(
+      () => serve_folders(data, receive, send, options.short_blocks),
+      () => tasks.each_index(named.size, at => {
+        serve_folders(own_folders[at], named[at].receive, named[at].send, options.short_blocks)
+      }),
+    )
+  }
 }

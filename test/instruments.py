@@ -218,6 +218,30 @@ def check_flat_inbox():
     assert sorted(imported) == sorted(sent) and len(os.listdir("data/inbox")) == len(sent)
 
 
+def check_archiving_importer(connections):
+    """An importer frees each name at once, so one that came twice would cost it a file."""
+    archive = pathlib.Path(f"archive{connections}")
+    archive.mkdir()
+    with ThreadPoolExecutor(connections) as pool:
+        uploads = [pool.submit(upload, f"RUN{n}/DATA.CSV", b"%d" % n) for n in range(4)]
+        while True:
+            is_last_look = all(each.done() for each in uploads)
+            for path in glob.glob("data/inbox/*_DATA.CSV"):
+                for taken in [path, f"{path}.history.json"]:
+                    os.replace(taken, archive / os.path.basename(taken))
+            if is_last_look:
+                break
+            time.sleep(0.001)
+
+    for each in uploads:
+        each.result()
+    archived = [
+        (json.loads(pathlib.Path(f"{path}.history.json").read_text())["name"], path.read_text())
+        for path in archive.glob("*_DATA.CSV")
+    ]
+    assert sorted(archived) == [(f"RUN{n}/DATA.CSV", str(n)) for n in range(4)]
+
+
 @contextlib.contextmanager
 def running_server(flags, port_count):
     server = subprocess.Popen([os.environ["PROGRAM"], *flags], stdout=subprocess.PIPE)
@@ -252,6 +276,8 @@ def main():
     os.environ["TZ"] = "Asia/Tokyo"  # Names are in UTC all the same.
     with running_server(["--receive", f"127.0.0.1:{RECEIVE_PORT}", "--flat-inbox"], 1):
         check_flat_inbox()
+        check_archiving_importer(connections=1)
+        check_archiving_importer(connections=4)
 
 
 main()
