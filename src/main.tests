@@ -57,6 +57,41 @@ test "a batch is delivered, with each file trimmed to its length" {
   })
 }
 
+test "a name loses only its folders and its drive, and its history has it as sent" {
+  names: [(Text, Text)] = [
+    ("GC1 2027-01-07 08:42:10.csv", "GC1 2027-01-07 08_42_10.csv"),
+    ("pH 7 1:10.csv", "pH 7 1_10.csv"),
+    ("1:10.csv", "1_10.csv"),
+    ("C:RUN.DAT", "RUN.DAT"),
+    (`c:\DATA\RUN 12:30:05.CSV`, "RUN 12_30_05.CSV"),
+    ("runs/A:B", "A_B"),
+    ("C:.x", "_x"),
+    ("C:", "_"),
+  ]
+
+  is_flat = each(false, true)
+  var settings: List<Str> = ["--receive", "127.0.0.1:8090"]
+  if is_flat { settings.push("--flat-inbox") }
+  scenarios.run(main, settings: settings, () => {
+    expect say("a", "") == "C"
+    for (sent, _) in names {
+      expect say("a", header(sent, 0)) == "{ack}C"
+      end_file("a")
+    }
+
+    // Each name follows a time and its `_`, or an id and its `/`.
+    start = "data/inbox/".size + if is_flat { 16 } else { 37 }
+    reports = paths_in("inbox").filter(path => path.ends_with(".history.json"))
+    found = List.filled_by(reports.size, at => {
+      file = reports[at].trim_suffix(".history.json")
+      expect paths_in("inbox").has(file)
+      (histories("inbox")[at].name, Text(file[start..]))
+    })
+
+    expect found.sorted() == names.sorted()
+  })
+}
+
 test "a skipped block fails its file, and leaves the earlier one" {
   with_server(() => {
     begin_file("a", "good", 0)
