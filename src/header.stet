@@ -33,12 +33,31 @@ const max_name_size = 200
 
 fn is_safe(byte: u8) -> Bool { ' ' <= byte <= '~' and byte is not '/' | '\\' | ':' }
 
+// Whether all that comes before `start` is folders or a drive, and none of the rest is.
+spec fn is_start_of_own_name(name: [u8], start: Int) -> Bool {
+  has_drive = name.size >= 2 and name[0] is 'A'..='Z' | 'a'..='z' and name[1] == ':'
+  0 <= start < name.size
+    and (every at in start..name.size { name[at] is not '/' | '\\' })
+    and (start == (if has_drive { 2 } else { 0 }) or (start > 0 and name[start - 1] is '/' | '\\'))
+}
+
 // Returns the name to deliver a file under. That's the last part of a Unix or DOS path, with `_`
 // for a leading dot and for each byte that isn't printable ASCII.
 pub fn safe_name(name: [u8]) -> List<u8> {
   // It names something in the folder, and isn't hidden, "." or "..".
   claim 1 <= result.size <= 200 and result[0] != '.'
   claim every byte in result { 0x20 <= byte <= 0x7e and byte != '/' and byte != '\\' }
+
+  // It loses only its folders and its drive. Up to 200 other bytes each stay, or become `_`.
+  claim every from: Int {
+    if is_start_of_own_name(name, from) {
+      result.size == min(name.size - from, 200) and every at, byte in result {
+        sent = name[from + at]
+        is_kept = 0x20 <= sent <= 0x7e and sent != ':' and (at > 0 or sent != '.')
+        byte == if is_kept { sent } else { '_' }
+      }
+    }
+  }
 
   start = if name.find_last_where(byte => byte is '/' | '\\' | ':') is some(at) {
     at + 1
