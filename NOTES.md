@@ -41,7 +41,7 @@
 - A file's first EOT gets a NAK, and its second an ACK, unless a cancel came between them. A whole file with only one EOT fails, like any whose sender falls silent. An EOT before the declared length is an error. Blocks past that length are acknowledged and trimmed off.
 - Between files, a header has ten tries of its own, counted from the last ACK of the end before it. The tenth repeat of that end closes the connection.
 - A file may have up to 1 GiB. The inbox has no quota, and a full disk cancels the transfer.
-- A name loses its folders and drive, and is cut to 200 bytes. A leading dot, and each byte that isn't printable ASCII, becomes `_`. The history has the name as it was sent, with U+FFFD for what isn't UTF-8.
+- A name loses only its folders and its drive, and is cut to 200 bytes. A drive is one ASCII letter and a colon at the name's very start. Any other colon that's left becomes `_`, and so do a leading dot and each byte that isn't printable ASCII. The history has the name as it was sent, with U+FFFD for what isn't UTF-8.
 - A file that's sent twice is delivered twice, under two ids, or in a flat inbox under two names.
 - The connection closes 15 seconds after a batch's end, in case its last reply was lost.
 

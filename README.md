@@ -98,7 +98,7 @@ Receiving:
 - A flat inbox needs a rename for each, and the file's comes only after its history's has succeeded. The step that takes a history back acts only after a check has said that the file didn't move. That check, and telling its own history from another's, are only tested.
 - A file goes to a flat inbox only after its names have been reserved. Until the clock is set back, no name is reserved twice in one second, and no other is refused. That the names reserved are the ones used, and begin with that second, is only tested.
 - A file's end is acknowledged only after publishing it has succeeded.
-- A name that's been made safe has no slash, and doesn't begin with a dot.
+- A name that's been made safe has no slash, and doesn't begin with a dot. It loses only its folders, its drive and what's past 200 bytes. Every other byte stays, except that a colon, a leading dot or one that isn't printable ASCII becomes `_`.
 
 Sending:
 - Blocks are numbered in order from the header's 0, and wrap around after 255. Each is laid out as its start, its number, the complement, its data and a checksum.

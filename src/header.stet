@@ -42,7 +42,7 @@ spec fn is_start_of_own_name(name: [u8], start: Int) -> Bool {
 }
 
 // Returns the name to deliver a file under. That's the last part of a Unix or DOS path, with `_`
-// for a leading dot and for each byte that isn't printable ASCII.
+// for a leading dot, for each colon and for each byte that isn't printable ASCII.
 pub fn safe_name(name: [u8]) -> List<u8> {
   // It names something in the folder, and isn't hidden, "." or "..".
   claim 1 <= result.size <= 200 and result[0] != '.'
@@ -59,10 +59,11 @@ pub fn safe_name(name: [u8]) -> List<u8> {
     }
   }
 
-  start = if name.find_last_where(byte => byte is '/' | '\\' | ':') is some(at) {
+  drive_size = if name is [letter, ':', ..] and letter.is_letter() { 2 } else { 0 }
+  start = if name.find_last_where(byte => byte is '/' | '\\') is some(at) {
     at + 1
   } else {
-    0
+    drive_size
   }
 
   var safe =
