@@ -260,6 +260,24 @@ test "a file with no header, no length or too large a length is refused" {
   })
 }
 
+test "a length is too large however many digits it has, and zeros before it don't count" {
+  with_server(() => {
+    for digits in ["9".repeat(18), "9".repeat(31), "12x"] {
+      expect say(digits, "") == "C"
+      expect say(digits, block(0, "run\0{digits}\0", padding: 0)) == cancel
+    }
+
+    expect failures() == [:too_large, :too_large, :no_length]
+    expect histories("failed").all(history => history.name == "run" and history.length is none)
+
+    expect say("a", "") == "C"
+    expect say("a", block(0, "run\0{"0".repeat(30)}5\0", padding: 0)) == "{ack}C"
+    expect say("a", block(1, "hello")) == ack
+    end_file("a")
+    expect delivered("run") == [copy "hello".bytes]
+  })
+}
+
 test "a lost reply to a file's end doesn't deliver it twice" {
   with_server(() => {
     begin_file("a", "run", 0)
