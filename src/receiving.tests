@@ -278,6 +278,31 @@ test "a length is too large however many digits it has, and zeros before it don'
   })
 }
 
+type Digit = u8 where '0' <= it <= '9'
+type Digits = List<Digit> where it.size <= 100
+
+test "a header is refused as too large exactly when its length is over 1 GiB" (
+  leading_zeros: u8,
+  digits: Digits,
+  trailing_zeros: u8,
+) {
+  field = concat([
+    "0".repeat(1 + leading_zeros),
+    digits.map(digit => u8(digit)),
+    "0".repeat(Int(trailing_zeros)),
+  ])
+
+  // This compares the digits as text, so no number is too large for it.
+  number = field[field.skip(0, "0")..]
+  is_over = number.size > 10 or (number.size == 10 and number > "1073741824".bytes)
+  with_server(() => {
+    expect say("a", "") == "C"
+    answer = say("a", block(0, concat(["run\0", field, "\0"]), padding: 0))
+    expect answer == if is_over { cancel } else { "{ack}C" }
+    expect failures() == if is_over { [:too_large] } else { [] }
+  })
+}
+
 test "a lost reply to a file's end doesn't deliver it twice" {
   with_server(() => {
     begin_file("a", "run", 0)
