@@ -31,7 +31,7 @@
 - If a short block has the second 128 bytes of the long one before it, and the file runs 896 bytes or more past its length, the server has probably missed such a repeat. It refuses the file's end, and the file fails as `doubled_data`.
 - So does a file in which a long block begins with the last 896 bytes of the long block before it, if a whole block of either size lies past its length. Neither mark is enough alone, and a good file that has both fails too.
 - A short block past the declared length is no mark of doubled data, even if it has the second 128 bytes of the long one before it. It still counts as a whole block past that length.
-- An instrument that starts another file before it has ended or canceled one fails the first as skipped, and is canceled. So block 256, 512 and so on count as a skip if they're due, follow a NAK, and would be accepted as a file's header, whatever fills it after the length. A good file whose data looks so at that moment fails too.
+- An instrument that starts another file before it has ended or canceled one fails the first as skipped, and is canceled. So block 256, 512 and so on count as a skip if they're due, follow a NAK, and would be accepted as a file's header, whatever fills it after the length. So does one that would be refused only as too large. A good file whose data looks so at that moment fails too.
 - A cancel is answered like any error, since it may be all that's left of a block. It stands, through any noise, until the file's next block or a repeat of its last one is acknowledged. Then the file goes on.
 - If another file's header arrives by itself while a cancel stands, with either checksum, the old file fails as `canceled`. The header is accepted at once, and begins a new batch with its checksum. The server sends no CANs.
 - If that header could be the old file's block 256, 512 and so on, it's a skip, and the batch is canceled. That's so if it has the old file's checksum, and either that block is due or it matches the one just taken. Before block 1, the old file's own header is just a repeat.
@@ -40,7 +40,7 @@
 - A cancel between files doesn't let a new batch change its checksum. The server asks nine more times with the batch's checksum, and then closes the connection.
 - A file's first EOT gets a NAK, and its second an ACK, unless a cancel came between them. A whole file with only one EOT fails, like any whose sender falls silent. An EOT before the declared length is an error. Blocks past that length are acknowledged and trimmed off.
 - Between files, a header has ten tries of its own, counted from the last ACK of the end before it. The tenth repeat of that end closes the connection.
-- A file may have up to 1 GiB. The inbox has no quota, and a full disk cancels the transfer.
+- A file may have up to 1 GiB. Any greater length fails as `too_large`, however many digits it has, and the history leaves it out if it's 2^56 or more, or runs to the block's end. The inbox has no quota, and a full disk cancels the transfer.
 - A name loses only its folders and its drive, and is cut to 200 bytes. A drive is one ASCII letter and a colon at the name's very start. Any other colon that's left becomes `_`, and so do a leading dot and each byte that isn't printable ASCII. The history has the name as it was sent, with U+FFFD for what isn't UTF-8.
 - A file that's sent twice is delivered twice, under two ids, or in a flat inbox under two names.
 - The connection closes 15 seconds after a batch's end, in case its last reply was lost.

@@ -2,30 +2,37 @@
 // Other fields may follow after a space, and are ignored.
 must not panic
 
+import ./assembly { FileSize }
 import ./wire
 
-pub data Header { name: List<u8>, length: Size }
+pub data Header { name: List<u8>, length: FileSize }
 
-pub type Announcement = file(Header) | end_of_batch | no_length(name: List<u8>)
+pub type Announcement =
+  | file(Header)
+  | end_of_batch
+  | no_length(name: List<u8>)
+  | too_large(name: List<u8>, length: Size?)  // none if it's too large even to record
 
 const field_ends = ascii_set(" \0")
 
 pub fn parse(data: [u8]) -> Announcement {
   (name, rest) = data.cut(0)
   if name.is_empty() { return :end_of_batch }
-  length = parse_length(rest else []) else return :no_length(name)
-  :file(Header { name, length })
+  fields = rest else []
+  end = fields.find_in(field_ends)
+  at_least = fields[..(end else fields.size)].parse_size_clamped() else return :no_length(name)
+
+  // Digits that run to the end of the block may have been cut short.
+  is_exact = end is not none and at_least < Size.largest()
+  length =
+    FileSize.of(at_least) else return :too_large(name, if is_exact { at_least } else { none })
+  if is_exact { :file(Header { name, length }) } else { :no_length(name) }
 }
 
-// Digits that run to the end of the block may have been cut short, so they don't count.
-fn parse_length(fields: [u8]) -> Size? {
-  end = try fields.find_in(field_ends)
-  Size.of(try fields[..end].parse_digits(10))
-}
-
-// Whether a file could begin with this block.
+// Whether a sender could begin a file with this block. One that's too large counts, since its
+// blocks would follow an ACK all the same.
 pub fn begins_file(block: wire.Block) -> Bool {
-  block.number == 0 and parse(block.data) is :file(_)
+  block.number == 0 and parse(block.data) is :file(_) | :too_large(_, _)
 }
 
 // This leaves room for a suffix in the 255 bytes that a disk allows.

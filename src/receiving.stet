@@ -1,6 +1,6 @@
 // Receives a batch of files from an instrument.
 import server/listener { Connection, EndReason }
-import ./assembly { Assembly, FileSize }
+import ./assembly { Assembly }
 import ./folders { Draft, Folders }
 import ./header
 import ./history { Failure, History }
@@ -208,19 +208,23 @@ fn receive_file(
       file.history.name = name.utf8_lossy()
       fail Failure.no_length
     }
+    :too_large(name, length) => {
+      file.history.name = name.utf8_lossy()
+      file.history.length = length
+      fail Failure.too_large
+    }
     :end_of_batch => panic("the caller ends the batch")
   }
 
   file.history.name = declared.name.utf8_lossy()
   file.history.length = declared.length
-  length = FileSize.of(declared.length) else fail Failure.too_large
   var draft = data.begin_draft(file.id, declared.name)
-  var state = Receiver(Assembly(first.data, length), check)
+  var state = Receiver(Assembly(first.data, declared.length), check)
   line.say(edit connection, [wire.ack, check.invitation])
 
   {
     loop {
-      invariant draft.written == state.file.released() and state.file.length == length
+      invariant draft.written == state.file.released() and state.file.length == declared.length
 
       due = state.file.blocks + 1
       burst = line.listen(edit connection, block_timeout, bytes => {

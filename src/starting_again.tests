@@ -164,6 +164,15 @@ test "a header that answers a NAK for block 256 is a skip, whatever fills it" {
   })
 }
 
+test "a header that answers a NAK for block 256 is a skip, even if its own file is too large" {
+  with_server(() => {
+    begin_with_255_blocks("a".repeat(40_000))
+    expect say("a", "", 11s) == nak
+    expect say("a", block(0, "B.DAT\0{"9".repeat(each(10, 31))}\0")) == cancel
+    expect_first_to_fail(:skipped_block)
+  })
+}
+
 fn expect_last_block_to_deliver(contents: [u8]) {
   expect say("a", block(257, contents[256 * 128..])) == ack
   end_file("a")
