@@ -4,6 +4,8 @@
 - **What if the empty header's ACK is followed by text and two CANs?** The ticket says only that it isn't accepted. It counts as a cancel, so the last file fails as `unconfirmed` at once. To repeat the header, as for noise, could let the instrument's next batch confirm that file.
 
 ## Rules that must always hold
+The only exceptions are those that README.md gives under "What the protocol can't rule out", "When a file can be confirmed wrongly" and "Known limits".
+
 1. A delivered file is what the instrument sent, trimmed to the length that it declared.
 2. A block that's repeated after a lost reply is stored once, even when block numbers wrap around.
 3. Control bytes inside a block's data never cancel a transfer.
@@ -27,11 +29,11 @@
 - A block counts only if nothing follows it. Anything but the block that's due is answered after a second of silence, and the end of a file that's arriving after a tenth of one. A line that never falls silent is answered after a minute, so long blocks need about 200 baud or more.
 - A short block that follows garbage may be part of a long block's data. If a long block begins in that garbage, it counts as garbage too. Otherwise it's asked for again and taken the second time, or at once if it's due and no more than 1,024 bytes of the file are left. A file isn't refused just because such a block may have been taken for a real one.
 - A block is asked for again after 10 seconds. The tenth error in a row, or the tenth repeat of one block, fails the file.
-- A long block may be repeated as a short one with its first 128 bytes. Any other data under the last block's number counts as a skip.
+- A long block of data may be repeated as a short one with its first 128 bytes, but a long header may not. Any other data under the last block's number counts as a skip.
 - If a short block has the second 128 bytes of the long one before it, and the file runs 896 bytes or more past its length, the server has probably missed such a repeat. It refuses the file's end, and the file fails as `doubled_data`.
 - So does a file in which a long block begins with the last 896 bytes of the long block before it, if a whole block of either size lies past its length. Neither mark is enough alone, and a good file that has both fails too.
 - A short block past the declared length is no mark of doubled data, even if it has the second 128 bytes of the long one before it. It still counts as a whole block past that length.
-- An instrument that starts another file before it has ended or canceled one fails the first as skipped, and is canceled. So block 256, 512 and so on count as a skip if they're due, follow a NAK, and would be accepted as a file's header, whatever fills it after the length. So does one that would be refused only as too large. A good file whose data looks so at that moment fails too.
+- An instrument that starts another file before it has ended or canceled one fails the first, and is canceled. The failure is a skip, or `too_many_errors` if the new header has the other checksum. So block 256, 512 and so on count as a skip if they're due, follow a NAK, and would be accepted as a file's header, whatever fills it after the length. So does one that would be refused only as too large. A good file whose data looks so at that moment fails too.
 - A cancel is answered like any error, since it may be all that's left of a block. It stands, through any noise, until the file's next block or a repeat of its last one is acknowledged. Then the file goes on.
 - If another file's header arrives by itself while a cancel stands, with either checksum, the old file fails as `canceled`. The header is accepted at once, and begins a new batch with its checksum. The server sends no CANs.
 - If that header could be the old file's block 256, 512 and so on, it's a skip, and the batch is canceled. That's so if it has the old file's checksum, and either that block is due or it matches the one just taken. Before block 1, the old file's own header is just a repeat.
@@ -43,7 +45,7 @@
 - A file may have up to 1 GiB. Any greater length fails as `too_large`, however many digits it has, and the history leaves it out if it's 2^56 or more, or runs to the block's end. The inbox has no quota, and a full disk cancels the transfer.
 - A name loses only its folders and its drive, and is cut to 200 bytes. A drive is one ASCII letter and a colon at the name's very start. Any other colon that's left becomes `_`, and so do a leading dot and each byte that isn't printable ASCII. The history has the name as it was sent, with U+FFFD for what isn't UTF-8.
 - A file that's sent twice is delivered twice, under two ids, or in a flat inbox under two names.
-- The connection closes 15 seconds after a batch's end, in case its last reply was lost.
+- The connection closes 15 seconds after a batch's end, in case its last reply was lost. Noise in that time gets a NAK, and a new batch is refused and isn't recorded.
 
 ### A flat inbox
 - With `--flat-inbox`, a file goes straight into its inbox, whether that of `--receive` or a named instrument's, as `YYYYMMDD-HHMMSS_NAME`. That's the time of its delivery in UTC, and its safe name. Its history has that whole name with `.history.json` added.
@@ -52,16 +54,16 @@
 - The history appears just before its file. If the file then fails, the history is taken back. After a crash, or if the disk won't allow it, the next start does that, with or without the option. Nothing else in an inbox is ever moved or removed, not even a history whose file an importer took.
 
 ### Sending
-- A receiver has a minute to ask for the batch. Every receiver gets all the outbox's regular files in the order of their names, apart from hidden ones, and they stay there. A name goes as the bytes that it has on the disk.
+- A receiver has a minute to ask for the batch. After noise, a request counts only once the line has been silent for a second. Every receiver gets all the outbox's regular files in the order of their names, apart from hidden ones, and they stay there. A name goes as the bytes that it has on the disk.
 - The receiver's request chooses the checksum. If it keeps refusing the first header, the two take turns, until an ACK or an invitation shows which one it accepted.
 - Blocks are short until 32 in a row have met no error, and drop back to short when a block of data has to be repeated. A block keeps its size while it's repeated. Long blocks need CRCs.
 - With `--short-blocks`, every block of data is short. With or without it, a header is long only if it doesn't fit in a short block.
 - A block is sent up to ten times. Each reply has 15 seconds, plus the time that the line needs for the block, which is measured from earlier ones. A line may be as slow as 110 baud.
 - A reply that begins with two CANs is a cancel, whatever follows, and so is an ACK with nothing but a cancel after it. So is a reply to a file's end that has two CANs in a row anywhere, which includes all that's heard until the next packet goes. A cancel is acted on after a second of silence, or after a minute without one.
-- A reply to the empty header that begins with an ACK accepts it, whatever follows, unless it has two CANs in a row. Then it's a cancel. Text after that ACK is heard out in the same way. Any other packet's ACK counts only by itself, or with one request after it.
-- After a repeat, the server waits until the line could have carried every copy, and then for late replies, before it goes on. That includes a file's second end, since the NAK that asked for it may have been noise.
+- A reply to the empty header that begins with an ACK accepts it, whatever follows, unless it has two CANs in a row. Then it's a cancel. Text after that ACK is judged after the same wait as a cancel. Any other packet's ACK counts only by itself, or with one request after it.
+- After a repeat, the server waits until the line could have carried every copy, and then for late replies, before it goes on. That includes a file's second end, since the NAK that asked for it may have been noise. After a batch's first header, the wait can take minutes.
 - An outbox file is recorded as sent as soon as its end is acknowledged, even if that ACK was noise and the instrument then cancels.
-- A file that's changed in place while it's being sent is canceled. To replace one, write it under a hidden name and rename it.
+- A file that's changed in place while it's being sent is canceled, if its size or its time shows that. Otherwise it may go as a mix of two versions. To replace one, write it under a hidden name and rename it.
 
 ### Named instruments
 - The list is read once, at the start. It has 1 to 32 instruments, each with a name of 1 to 32 lowercase letters, digits or hyphens, an address to receive on, and perhaps one to send on. Blank lines are skipped, and so are those whose very first character is `#`.

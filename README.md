@@ -11,13 +11,13 @@ On a clean line the server moves on from blocks of 128 bytes to blocks of 1,024,
 
 | In the data folder | What it is |
 |-|-|
-| `inbox/ID/NAME` | A delivered file. Its folder appears whole, and ids sort by time. `--flat-inbox` changes this, as below. |
+| `inbox/ID/NAME` | A delivered file. Its folder appears whole, and ids sort by when the server began to wait for each file. `--flat-inbox` changes this, as below. |
 | `inbox/ID/NAME.history.json` | Its sender, its checksum, and the errors that it met, by time and block |
 | `outbox/NAME` | A file for instruments to get. Put yours here. |
 | `sent/ID.history.json` | The history of a file that an instrument accepted |
 | `failed/ID.history.json` | The history of a transfer that failed, with the reason |
 
-NOTES.md has the rules, the timeouts and the limits.
+NOTES.md has the rules, the timeouts and the limits. See also "Known limits" below.
 
 ## Delivering straight into the inbox
 If the program that imports results watches just one folder, add `--flat-inbox`:
@@ -120,7 +120,7 @@ Instruments and queues:
 - Reading the list of instruments, and that each port uses only its own instrument's folders.
 - That a queued file is whole in `queue/` or `sent/` after a crash, a power failure or a failing disk, and that one which is moved by mistake is put back.
 - Which files fail as `unconfirmed` or `superseded`, and that a takeover needs under 5 seconds, even from a connection that babbles or has stopped reading.
-- Where one burst ends and the next begins, all timeouts, the two checksums' arithmetic, reading and writing headers, and choosing a checksum.
+- Where one burst ends and the next begins, all timeouts, which lengths are too large, the two checksums' arithmetic, reading and writing headers, and choosing a checksum.
 - That a canceled file is recorded so and gets no CANs, and that the batch after it has its own checksum and histories.
 - What happens between files, and that the receiving loop sends every reply that was decided, once.
 - The paths that files are given, and so that no name leaves the inbox. What a history says.
@@ -138,9 +138,26 @@ Instruments and queues:
 - Blocks 256, 512 and so on have a header's number. One that follows a NAK, and begins with a name, a zero byte and a length, is taken for the header of an instrument that has restarted. So a good file whose data looks so at that moment fails as `skipped_block` too, and has to be sent again.
 - An instrument that restarts without canceling just then is still missed if its header comes before any NAK, has no length, or is the same as the block 256 that was just taken. The old file may then be finished with the new one's bytes.
 - Once a cancel has taken effect by silence, the connection is like a new one. If the instrument was only cut off, and goes on with a block 256 that looks like a header, that begins a file.
-- An instrument may repeat a long block as a short one that the server misses, and then go straight back to long blocks. The file fails if that leaves a whole block past its length. But if it happens just once, and the last block is a long one with less than 128 bytes of padding, none is left over. That can't be told from a file whose data repeats, so it's delivered with 896 bytes twice. About one length in eight ends so.
+- An instrument may repeat a long block as a short one that the server misses, and then go straight back to long blocks. The file fails if that leaves a whole block past its length. But if it happens just once, and the last block is a long one with less than 128 bytes of padding, none is left over. That looks like a file whose data repeats, so it's delivered with 896 bytes twice. About one length in eight ends so. It can happen even if the repeat arrived undamaged, when the next block followed within a second, since the repeat then counts as garbage.
 - If a repeat is followed by a second of silence, it gets an ACK of its own, since the first may have been lost. An instrument that takes that one for its next packet's is a reply ahead. Its file may fail, even though it believes that the end was acknowledged.
 - Noise that is an ACK, or that begins with one and then pauses, can't be told from one. Nor can the ACK of a repeat be told from the next block's if it's much slower than the first copy's, or if a slow instrument has lost or refused a copy in between. In each case an instrument may miss a block and fail the file, and the server may still record it as sent.
+
+## Known limits
+These are besides the ones above, and those under "When a file can be confirmed wrongly". REVIEWS.md has an input for each.
+
+Receiving:
+- A long header that's repeated as a short one, after its reply was lost, fails its file as `skipped_block`.
+- A good file can fail as `doubled_data` if its data repeats, as zeros do, and it has a spare block of padding or its blocks change size. With the spare block, that happens on every try.
+- An instrument that restarts without canceling, and takes the NAK for an offer of sums, has its header refused until the tries run out. The old file fails as `too_many_errors`, and not as skipped.
+- Noise in the 15 seconds after a batch's end draws a NAK. An instrument that takes that for an invitation has its next batch refused, with no history and no line in the log.
+- An id, and a history's `started`, go by when the server began to wait for the file, which may be a minute or more before it came. So a later file can sort first, and an importer mustn't go by the last id that it took.
+- An inbox can't be a link to a folder outside the data folder. The server refuses to start.
+
+Sending:
+- After noise, a receiver that asks more than once a second is never answered, and is dropped after a minute.
+- Errors in a batch's first header make the server wait long for late replies, since it doesn't know the line's speed yet. Four refusals, 3 seconds apart, silence it for 49 seconds, and eight for 112, so the instrument may give up.
+- A long block that keeps being refused is never shortened, and its file fails. `--short-blocks` avoids that.
+- A file that's changed in place, under the same size and time, as by `cp -p` or through a mapping, can go out as a mix of two versions and be recorded as sent. A queued one then stays in its queue, and the log notes the change. So replace a file by renaming.
 
 ## The code
 | In src/ | Job |

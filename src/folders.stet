@@ -1,4 +1,4 @@
-// The data folder. Each transfer of a file gets an id that sorts by time.
+// The data folder. Each transfer of a file gets an id that sorts by when the wait for it began.
 //
 //   inbox/ID/NAME, inbox/ID/NAME.history.json   a delivered file
 //   inbox/TIME_NAME, and its .history.json      the same, if the inbox is flat

@@ -55,8 +55,7 @@ pub fn judge(burst: Burst, prompt: Prompt) -> Reply {
       interpret(burst.tail)
     }
 
-  // Nothing with two CANs in a row accepts a packet, and an ACK with text accepts no part of a
-  // file.
+  // Nothing with two CANs in a row accepts a packet, and an ACK with text accepts none of a file.
   claim if has_cans { result is not :accepted(_) }
   claim if result is :accepted(_) and prompt is not :end_of_batch {
     burst.whole == [0x06] or burst.whole == [0x06, 0x15] or burst.whole == [0x06, 'C']
