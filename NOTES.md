@@ -33,7 +33,8 @@ The only exceptions are those that README.md gives under "What the protocol can'
 - If a short block has the second 128 bytes of the long one before it, and the file runs 896 bytes or more past its length, the server has probably missed such a repeat. It refuses the file's end, and the file fails as `doubled_data`.
 - So does a file in which a long block begins with the last 896 bytes of the long block before it, if a whole block of either size lies past its length. Neither mark is enough alone, and a good file that has both fails too.
 - A short block past the declared length is no mark of doubled data, even if it has the second 128 bytes of the long one before it. It still counts as a whole block past that length.
-- An instrument that starts another file before it has ended or canceled one fails the first, and is canceled. The failure is a skip, or `too_many_errors` if the new header has the other checksum. So block 256, 512 and so on count as a skip if they're due, follow a NAK, and would be accepted as a file's header, whatever fills it after the length. So does one that would be refused only as too large. A good file whose data looks so at that moment fails too.
+- An instrument that starts another file before it has ended or canceled one fails the first, and is canceled. The failure is a skip, or `too_many_errors` if the new header has the other checksum.
+- Block 256, 512 and so on count as a skip if they're due, follow a NAK, and would be accepted as a file's header, whatever fills it after the length. So does one that would be refused only as too large. A good file whose data looks so at that moment fails too.
 - A cancel is answered like any error, since it may be all that's left of a block. It stands, through any noise, until the file's next block or a repeat of its last one is acknowledged. Then the file goes on.
 - If another file's header arrives by itself while a cancel stands, with either checksum, the old file fails as `canceled`. The header is accepted at once, and begins a new batch with its checksum. The server sends no CANs.
 - If that header could be the old file's block 256, 512 and so on, it's a skip, and the batch is canceled. That's so if it has the old file's checksum, and either that block is due or it matches the one just taken. Before block 1, the old file's own header is just a repeat.

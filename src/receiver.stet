@@ -80,6 +80,10 @@ pub fn Receiver.hear(edit self, message: Message) -> Step {
 
   claim if result.action is :store(_) { @doubted is none }
 
+  // The server has asked exactly when its last answer was a request, and not an ACK.
+  claim if result.action is :reply(bytes) { @has_asked() == not bytes.has(0x06) }
+  claim if result.action is :store(_) { not @has_asked() }
+
   // A block that could begin another file is never added to this one if it answers a request, or
   // follows a cancel.
   spec is_header_after_cancel =
@@ -87,10 +91,6 @@ pub fn Receiver.hear(edit self, message: Message) -> Step {
   spec is_new_start = is_header_after_cancel
     or (message is :block(first, _) and header.begins_file(first) and (old self).has_asked())
   claim if is_new_start { result.action is not :store(_) }
-
-  // It has asked exactly when its last answer was a request, and not an ACK.
-  claim if result.action is :reply(bytes) { @has_asked() == not bytes.has(0x06) }
-  claim if result.action is :store(_) { not @has_asked() }
 
   // Nor is it acknowledged as a repeat, or the next file's blocks would follow this one's.
   claim if is_header_after_cancel and before.blocks > 0 and result.action is :reply(bytes) {

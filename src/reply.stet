@@ -62,13 +62,11 @@ pub fn judge(burst: Burst, prompt: Prompt) -> Reply {
   }
 
   if burst.head == [wire.can, wire.can] { return :cancel }
+  begins_with_ack = burst.head.first() == wire.ack
   match prompt {
     :end_of_file if burst.has_two_cans => :cancel
-    :end_of_batch if burst.head.first() == wire.ack => if burst.has_two_cans {
-      :cancel
-    } else {
-      :accepted(none)
-    }
+    :end_of_batch if begins_with_ack and burst.has_two_cans => :cancel
+    :end_of_batch if begins_with_ack => :accepted(none)
     else => interpret(burst.tail)
   }
 }
