@@ -1,8 +1,5 @@
 # Notes
 
-## Open questions
-- **What if the empty header's ACK is followed by text and two CANs?** The ticket says only that it isn't accepted. It counts as a cancel, so the last file fails as `unconfirmed` at once. To repeat the header, as for noise, could let the instrument's next batch confirm that file.
-
 ## Rules that must always hold
 The only exceptions are those that README.md gives under "What the protocol can't rule out", "When a file can be confirmed wrongly" and "Known limits".
 
@@ -61,7 +58,7 @@ The only exceptions are those that README.md gives under "What the protocol can'
 - With `--short-blocks`, every block of data is short. With or without it, a header is long only if it doesn't fit in a short block.
 - A block is sent up to ten times. Each reply has 15 seconds, plus the time that the line needs for the block, which is measured from earlier ones. A line may be as slow as 110 baud.
 - A reply that begins with two CANs is a cancel, whatever follows, and so is an ACK with nothing but a cancel after it. So is a reply to a file's end that has two CANs in a row anywhere, which includes all that's heard until the next packet goes. A cancel is acted on after a second of silence, or after a minute without one.
-- A reply to the empty header that begins with an ACK accepts it, whatever follows, unless it has two CANs in a row. Then it's a cancel. Text after that ACK is judged after the same wait as a cancel. Any other packet's ACK counts only by itself, or with one request after it.
+- A reply to the empty header that begins with an ACK accepts it, whatever follows, unless it has two CANs in a row. Then it's a cancel, even with text between the ACK and the CANs, so a queue's last file fails as `unconfirmed` at once. Text after that ACK is judged after the same wait as a cancel. Any other packet's ACK counts only by itself, or with one request after it.
 - After a repeat, the server waits until the line could have carried every copy, and then for late replies, before it goes on. That includes a file's second end, since the NAK that asked for it may have been noise. After a batch's first header, the wait can take minutes.
 - An outbox file is recorded as sent as soon as its end is acknowledged, even if that ACK was noise and the instrument then cancels.
 - A file that's changed in place while it's being sent is canceled, if its size or its time shows that. Otherwise it may go as a mix of two versions. To replace one, write it under a hidden name and rename it.
