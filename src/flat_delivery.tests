@@ -7,11 +7,9 @@ import server/scenarios {
   wait, write_file,
 }
 import ./history { History }
-import ./instrument {
-  ack, begin_file, block, cancel, end_file, eot, errors_in, header, histories, last_header, nak,
-  paths_in, say, send_file,
-}
-import ./lab { expect_batch, files_in, gc1, history_names, with_lab }
+import ./helpers/dialog { begin_file, end_file, expect_batch, say, send_file }
+import ./helpers/framing { ack, block, cancel, eot, header, last_header, nak }
+import ./helpers/lab { errors_in, files_in, gc1, histories, history_names, paths_in, with_lab }
 import ./main
 
 with scenarios

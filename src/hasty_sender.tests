@@ -2,9 +2,11 @@
 // answer to its latest copy. So noise has it repeat a packet before the real answer comes, and go
 // on before the server has answered the repeat.
 import server/scenarios
-import ./instrument { block, cancel, delivered, eot, histories, nak, paths_in, say }
+import ./helpers/dialog { say }
+import ./helpers/framing { block, cancel, eot, header, nak }
+import ./helpers/lab { delivered, histories, paths_in }
+import ./helpers/terminal { File, Noise }
 import ./main
-import ./terminal { File, Noise }
 
 with scenarios
 
@@ -68,7 +70,7 @@ fn Station.await_invitation(edit self) {
 
 fn Station.send_file(edit self, file: File) {
   @await_invitation()
-  while not @is_accepted(instrument.header(file.name, file.contents.size, @has_crc)) {}
+  while not @is_accepted(header(file.name, file.contents.size, @has_crc)) {}
 
   @await_invitation()
   var offset = 0, index = 1

@@ -3,7 +3,9 @@ import json
 import tasks
 import server/scenarios { read_file, remove_file, set_disk_fault }
 import ./history { History }
-import ./instrument { ack, block, eot, header, nak, paths_in, say }
+import ./helpers/dialog { say }
+import ./helpers/framing { ack, block, eot, header, nak }
+import ./helpers/lab { paths_in }
 import ./main
 
 with scenarios

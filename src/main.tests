@@ -4,10 +4,9 @@ import server/scenarios {
   checkpoint, power_loss, set_disk_fault, start, send_sigterm, write_bytes, write_bytes_until,
 }
 
-import ./instrument {
-  ack, begin_file, block, cancel, delivered, end_file, eot, nak, header, histories, last_header,
-  paths_in, say, send_file,
-}
+import ./helpers/dialog { begin_file, end_file, say, send_file }
+import ./helpers/framing { ack, block, cancel, eot, header, last_header, nak }
+import ./helpers/lab { delivered, histories, paths_in }
 
 with scenarios
 

@@ -4,8 +4,9 @@ import server/scenarios {
   TestHost, connect_to, read_file, run_command, send_sigterm, start, write_file,
 }
 
-import ./instrument { ack, begin_file, block, cancel, end_file, histories, paths_in, say }
-import ./lab { expect_batch, files_in, gc1, gc2, history_names, with_lab }
+import ./helpers/dialog { begin_file, end_file, expect_batch, say }
+import ./helpers/framing { ack, block, cancel }
+import ./helpers/lab { files_in, gc1, gc2, histories, history_names, paths_in, with_lab }
 import ./main
 
 with scenarios

@@ -1,9 +1,9 @@
 // Whole transfers in each direction, over a line with generated glitches. The instrument is a plain
 // model of a lockstep sender or receiver, and the file always has to arrive exactly.
 import server/scenarios { connect_to, wait, write_bytes, write_file }
-import ./instrument {
-  ack, block, cancel, delivered, eot, histories, last_header, nak, paths_in, say,
-}
+import ./helpers/dialog { say }
+import ./helpers/framing { ack, block, cancel, eot, header, last_header, nak }
+import ./helpers/lab { delivered, errors_in, histories, paths_in }
 import ./main
 
 with scenarios
@@ -152,7 +152,7 @@ fn Instrument.send_part(edit self, part: Part) {
 // Sends the header and the sample's blocks.
 fn Instrument.begin(edit self, name: Str, length: Int, sample: Sample) {
   (@index, @sent) = (0, [])
-  send_until_accepted(instrument.header(name, length, @has_crc), sample.at_header)
+  send_until_accepted(header(name, length, @has_crc), sample.at_header)
   if sample.wraps {
     for index in 0..blocks_before_wrap { @send_block(List.filled(128, u8(index)), []) }
   }
@@ -384,7 +384,7 @@ fn expect_restart(had_crc: Bool, sample: Sample, restart: Restart) {
     restart.leave_file()
 
     has_crc = restart.has_crc
-    answer = say("a", instrument.header("next", 2, has_crc))
+    answer = say("a", header("next", 2, has_crc))
     failures = histories("failed").map(history => (history.name, history.failure))
     if first.index == 255 and has_crc == had_crc and not restart.waits_it_out {
       expect answer == cancel and failures == [("left", :skipped_block)]
@@ -397,7 +397,7 @@ fn expect_restart(had_crc: Bool, sample: Sample, restart: Restart) {
     var second = Instrument { has_crc }
     second.send_block("hi", [])
     send_until_accepted(eot, [])
-    expect delivered("next") == [['h', 'i']] and instrument.errors_in("inbox").is_empty()
+    expect delivered("next") == [['h', 'i']] and errors_in("inbox").is_empty()
 
     second.send_files(restart.batch)
     expect say("a", last_header(has_crc)) == ack
@@ -490,7 +490,7 @@ test "the server sends a file exactly" (filler: Filler, extra: u8, trouble: Trou
     file = filled(filler, 5900 + Int(extra))
     write_file("data/outbox/run", file)
     connect_to("a", 9000)
-    expect say("a", "C") == instrument.header("run", file.size)
+    expect say("a", "C") == header("run", file.size)
 
     var model = Model {}, heard = say("a", "{ack}C")
     while heard != eot {

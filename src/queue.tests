@@ -7,10 +7,9 @@ import server/scenarios {
   write_file,
 }
 
-import ./instrument { ack, block, cancel, eot, header, last_header, nak, paths_in, say }
-import ./lab {
-  accept_until_end, expect_batch, failures, files_in, gc1, gc2, history_names, with_lab,
-}
+import ./helpers/dialog { accept_until_end, expect_batch, say }
+import ./helpers/framing { ack, block, cancel, eot, header, last_header, nak }
+import ./helpers/lab { failures, files_in, gc1, gc2, history_names, paths_in, with_lab }
 
 with scenarios
 

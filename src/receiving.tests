@@ -1,10 +1,9 @@
 // Scenes in which an instrument sends files over a bad line.
 import random
 import server/scenarios { close, set_disk_fault, wait, write_bytes, write_bytes_until }
-import ./instrument {
-  ack, begin_file, block, cancel, delivered, end_file, eot, errors_in, histories, last_header, nak,
-  paths_in, say,
-}
+import ./helpers/dialog { begin_file, end_file, say }
+import ./helpers/framing { ack, block, cancel, eot, last_header, nak }
+import ./helpers/lab { delivered, errors_in, histories, paths_in }
 import ./main
 
 with scenarios
@@ -19,7 +18,7 @@ test "a file survives each kind of glitch, and its history lists them" {
   with_server(() => {
     parts = ["a", "b", "c"].map(letter => letter.repeat(128))
     begin_file("a", "run", 384)
-    expect say("a", instrument.header("run", 384)) == "{ack}C"
+    expect say("a", framing.header("run", 384)) == "{ack}C"
     expect say("a", concat(["\x01\x18\x18\x04", block(1, parts[0])])) == ack
     expect say("a", block(1, parts[0])) == ack
     expect say("a", block(2, parts[1])[..70]) == nak
@@ -84,7 +83,7 @@ test "CANs that are all that's left of a header don't end the batch" {
   with_server(() => {
     begin_file("a", "first", 0)
     end_file("a")
-    second = instrument.header("\x18".repeat(10), 0)
+    second = framing.header("\x18".repeat(10), 0)
     expect say("a", second[3..13]) == "C"
     for _ in 0..each(1, 8) { expect say("a", "", timeout: 11s) == "C" }
 
@@ -249,7 +248,7 @@ test "a file with no header, no length or too large a length is refused" {
     for index, first in [
       block(1, "data"),
       block(0, "run", padding: 0),
-      instrument.header("run", (1 << 30) + 1),
+      framing.header("run", (1 << 30) + 1),
     ] {
       expect say("{index}", "") == "C"
       expect say("{index}", first) == cancel
@@ -334,7 +333,7 @@ test "an end that's repeated while a slow disk saves the file gets no second ACK
 
     // The instrument would take anything more for the answer to its next header.
     expect say("a", "", timeout: 300ms) == ""
-    expect say("a", instrument.header("second", 0)) == "{ack}C"
+    expect say("a", framing.header("second", 0)) == "{ack}C"
   })
 }
 
@@ -343,7 +342,7 @@ test "a header whose first byte is garbled to an EOT isn't acknowledged" {
     begin_file("a", "first", 0)
     end_file("a")
     expect say("a", eot, timeout: 200ms) == ""
-    expect say("a", instrument.header("second", 0)[1..]) == "C"
+    expect say("a", framing.header("second", 0)[1..]) == "C"
   })
 }
 
@@ -356,7 +355,7 @@ test "an instrument that ignores the offer of CRCs sends its batch with sums" {
   with_server(() => {
     ignore_offers("a", "CCC{nak}")
     for name in ["first", "second"] {
-      expect say("a", instrument.header(name, 2, has_crc: false)) == ack + nak
+      expect say("a", framing.header(name, 2, has_crc: false)) == ack + nak
       expect say("a", block(1, "hi")) == nak
       expect say("a", block(1, "hi", has_crc: false)) == ack
       expect say("a", eot) == nak
@@ -372,21 +371,21 @@ test "an instrument that ignores the offer of CRCs sends its batch with sums" {
 test "an instrument may answer an earlier offer than the latest" {
   with_server(() => {
     ignore_offers("crc", "CCC{nak}")
-    expect say("crc", instrument.header("run", 2)) == "{ack}C"
+    expect say("crc", framing.header("run", 2)) == "{ack}C"
     ignore_offers("sum", "CCC{nak}C")
-    expect say("sum", instrument.header("run", 2, has_crc: false)) == ack + nak
+    expect say("sum", framing.header("run", 2, has_crc: false)) == ack + nak
   })
 }
 
 test "a new batch's header isn't taken for block 256 of a file that was canceled" {
   with_server(() => {
     ignore_offers("a", "CCC{nak}")
-    expect say("a", instrument.header("first", 40_000, has_crc: false)) == ack + nak
+    expect say("a", framing.header("first", 40_000, has_crc: false)) == ack + nak
     for index in 1..=255 { expect say("a", block(index, "data", has_crc: false)) == ack }
 
     // To an instrument that has started again, this NAK is an invitation.
     expect say("a", cancel) == nak
-    expect say("a", instrument.header("second", 12_800, has_crc: false)) == cancel
+    expect say("a", framing.header("second", 12_800, has_crc: false)) == cancel
     expect failures() == [:skipped_block]
   })
 }
@@ -412,7 +411,7 @@ test "block 256 is taken if it holds a header, but is a skip if it then has to b
 test "a sum isn't accepted before it's offered" {
   with_server(() => {
     expect say("a", "") == "C"
-    expect say("a", instrument.header("run", 2, has_crc: false)) == "C"
+    expect say("a", framing.header("run", 2, has_crc: false)) == "C"
   })
 }
 
@@ -461,7 +460,7 @@ test "a header is found after garbage, and the file's history says so" {
   with_server(() => {
     expect say("a", "") == "C"
     expect say("a", "READY\r\n") == "C"
-    expect say("a", concat(["sb run\r\n", instrument.header("run", 0)])) == "{ack}C"
+    expect say("a", concat(["sb run\r\n", framing.header("run", 0)])) == "{ack}C"
     end_file("a")
     expect errors_in("inbox") == ["0 damaged_block", "0 garbage_before_block"]
   })

@@ -2,7 +2,9 @@
 import system
 import tasks
 import server/scenarios { close, connect_to, remove_file, wait, write_bytes, write_file }
-import ./instrument { ack, block, cancel, eot, errors_in, histories, last_header, nak, say }
+import ./helpers/dialog { begin_file, end_file, say }
+import ./helpers/framing { ack, block, cancel, eot, last_header, nak }
+import ./helpers/lab { errors_in, histories }
 import ./main
 
 with scenarios
@@ -25,12 +27,12 @@ fn failures() -> List<Failure?> { histories("failed").map(history => history.fai
 test "each instrument gets the outbox in order, with the checksum that it asks for" {
   with_outbox([("two", ""), ("one", "hi"), (".draft", "x"), ("old/three", "x")], () => {
     for (name, invitation, has_crc) in [("a", "C", true), ("b", nak, false)] {
-      expect say(name, invitation) == instrument.header("one", 2, has_crc)
+      expect say(name, invitation) == framing.header("one", 2, has_crc)
       expect say(name, ack) == ""
       expect say(name, invitation) == block(1, "hi", has_crc)
       expect say(name, ack) == eot
       expect say(name, nak) == eot
-      expect say(name, ack + invitation) == instrument.header("two", 0, has_crc)
+      expect say(name, ack + invitation) == framing.header("two", 0, has_crc)
       expect say(name, ack + invitation) == eot
       expect say(name, ack + invitation) == last_header(has_crc)
       expect write_bytes(name, ack, 1s).is_closed()
@@ -50,7 +52,7 @@ test "a name that isn't UTF-8 is sent as it is on the disk, even the longest" {
 
 test "a receiver that cancels, or refuses a block ten times, fails the file" {
   with_outbox([("run", "hi")], () => {
-    for name in ["a", "b"] { expect say(name, "C") == instrument.header("run", 2) }
+    for name in ["a", "b"] { expect say(name, "C") == framing.header("run", 2) }
     expect say("a", "\x18\x18") == cancel
     expect say("b", "{ack}C") == block(1, "hi")
     for _ in 0..9 { expect say("b", nak) == block(1, "hi") }
@@ -63,7 +65,7 @@ test "a receiver that cancels, or refuses a block ten times, fails the file" {
 
 test "a file that's removed before its turn is left out" {
   with_outbox([("one", ""), ("two", "")], () => {
-    expect say("a", "C") == instrument.header("one", 0)
+    expect say("a", "C") == framing.header("one", 0)
     remove_file("data/outbox/two")
     expect say("a", "{ack}C") == eot
     expect say("a", "{ack}C") == last_header()
@@ -72,7 +74,7 @@ test "a file that's removed before its turn is left out" {
 
 test "a file that changes while it's being sent is canceled" {
   with_outbox([("run", "hi")], () => {
-    expect say("a", "C") == instrument.header("run", 2)
+    expect say("a", "C") == framing.header("run", 2)
     expect say("a", "{ack}C") == block(1, "hi")
     write_file("data/outbox/run", "hello")
     expect say("a", ack) == cancel
@@ -85,7 +87,7 @@ const late = 20s
 
 test "a garbled, refused or lost reply gets the same block again" {
   with_outbox([("run", "hi")], () => {
-    expect say("a", "C") == instrument.header("run", 2)
+    expect say("a", "C") == framing.header("run", 2)
     expect say("a", "{ack}C") == block(1, "hi")
     for answer in ["\x07", "x{ack}", "\x18", nak, ""] {
       expect say("a", answer, late) == block(1, "hi")
@@ -106,7 +108,7 @@ test "a garbled, refused or lost reply gets the same block again" {
 test "when noise has a block sent twice, the second ACK isn't taken for the next block's" {
   with_outbox([("run", "a".repeat(128) + "b")], () => {
     first = block(1, "a".repeat(128))
-    expect say("a", "C") == instrument.header("run", 129)
+    expect say("a", "C") == framing.header("run", 129)
     expect say("a", "{ack}C") == first
 
     // Each copy takes three seconds to cross the serial line, and this NAK is noise.
@@ -122,7 +124,7 @@ test "blocks drop to short ones after an error, but never while one is being rep
   with_outbox([("run", "x".repeat(8192))], () => {
     short = "x".repeat(128)
     long = "x".repeat(1024)
-    expect say("a", "C") == instrument.header("run", 8192)
+    expect say("a", "C") == framing.header("run", 8192)
     expect say("a", "{ack}C") == block(1, short)
     for index in 2..=32 { expect say("a", ack) == block(index, short) }
 
@@ -139,7 +141,7 @@ test "a file of 5 KiB ends with a long block, unless the server has --short-bloc
   options: List<Str> = if is_short_only { ["--short-blocks"] } else { [] }
   with_options(options, [("run", "x".repeat(5120))], () => {
     short = "x".repeat(128)
-    expect say("a", "C") == instrument.header("run", 5120)
+    expect say("a", "C") == framing.header("run", 5120)
     expect say("a", "{ack}C") == block(1, short)
     for index in 2..=32 { expect say("a", ack) == block(index, short) }
 
@@ -158,18 +160,18 @@ test "a file of 5 KiB ends with a long block, unless the server has --short-bloc
 test "with --short-blocks, a header may still be long, and long blocks are still received" {
   name = "n".repeat(200)
   with_options(["--short-blocks"], [(name, "hi")], () => {
-    expect say("a", "C") == instrument.header(name, 2)
+    expect say("a", "C") == framing.header(name, 2)
 
-    instrument.begin_file("uploader", "run", 1024)
+    begin_file("uploader", "run", 1024)
     expect say("uploader", block(1, "x".repeat(1024))) == ack
-    instrument.end_file("uploader")
+    end_file("uploader")
   })
 }
 
 test "a batch that noise started with sums changes to CRCs, and keeps them once they're accepted" {
   with_outbox([("run", "hi")], () => {
-    expect say("a", nak) == instrument.header("run", 2, has_crc: false)
-    expect say("a", "C") == instrument.header("run", 2)
+    expect say("a", nak) == framing.header("run", 2, has_crc: false)
+    expect say("a", "C") == framing.header("run", 2)
     expect say("a", "{ack}C", late) == block(1, "hi")
     for _ in 0..5 { expect say("a", nak) == block(1, "hi") }
   })
@@ -177,9 +179,9 @@ test "a batch that noise started with sums changes to CRCs, and keeps them once 
 
 test "a receiver that keeps refusing a header with a CRC is tried with a sum" {
   with_outbox([("run", "hi")], () => {
-    for request in ["C", nak, nak] { expect say("a", request) == instrument.header("run", 2) }
+    for request in ["C", nak, nak] { expect say("a", request) == framing.header("run", 2) }
 
-    expect say("a", nak) == instrument.header("run", 2, has_crc: false)
+    expect say("a", nak) == framing.header("run", 2, has_crc: false)
     expect say("a", ack + nak, late) == block(1, "hi", has_crc: false)
   })
 }
@@ -190,7 +192,7 @@ test "two instruments get the outbox at once" {
       ["C", "{ack}C", ack, "{ack}C"].map(answer => say(name, answer))
     }))
 
-    batch = [instrument.header("run", 2), block(1, "hi"), copy eot.bytes, last_header()]
+    batch = [framing.header("run", 2), block(1, "hi"), copy eot.bytes, last_header()]
     expect heard.all(packets => packets == batch)
     expect histories("sent").size == 2
   })
@@ -198,7 +200,7 @@ test "two instruments get the outbox at once" {
 
 test "a batch goes on after an invitation that's garbled or lost" {
   with_outbox([("run", "hi")], () => {
-    expect say("a", "C") == instrument.header("run", 2)
+    expect say("a", "C") == framing.header("run", 2)
     expect say("a", ack) == ""
     expect say("a", each("c", ""), late) == block(1, "hi")
   })
@@ -214,7 +216,7 @@ test "a receiver that never asks is sent nothing, and is dropped after a minute"
 
 test "a file whose end is accepted was sent, even if the receiver hangs up at once" {
   with_outbox([("run", "")], () => {
-    expect say("a", "C") == instrument.header("run", 0)
+    expect say("a", "C") == framing.header("run", 0)
     expect say("a", "{ack}C") == eot
     for _ in 0..each(0, 1, 2) { expect say("a", nak) == eot }
 
@@ -227,10 +229,10 @@ test "a file whose end is accepted was sent, even if the receiver hangs up at on
 
 test "if the header went with both checksums and no invitation tells which, a block settles it" {
   with_outbox([("run", "hi")], () => {
-    expect say("a", nak) == instrument.header("run", 2, has_crc: false)
+    expect say("a", nak) == framing.header("run", 2, has_crc: false)
 
     // This C is noise, and the ACK is the first copy's.
-    expect say("a", "C") == instrument.header("run", 2)
+    expect say("a", "C") == framing.header("run", 2)
     for answer in [ack, nak, nak] { expect say("a", answer, late) == block(1, "hi") }
 
     expect say("a", nak) == block(1, "hi", has_crc: false)
@@ -242,8 +244,8 @@ test "if the header went with both checksums and no invitation tells which, a bl
 
 test "a cancel is heard while the server waits for an invitation or for late replies" {
   with_outbox([("run", "hi")], () => {
-    expect say("a", "C") == instrument.header("run", 2)
-    if each(false, true) { expect say("a", "C") == instrument.header("run", 2) }
+    expect say("a", "C") == framing.header("run", 2)
+    if each(false, true) { expect say("a", "C") == framing.header("run", 2) }
 
     expect say("a", ack, 200ms) == ""
     expect say("a", cancel) == cancel
@@ -253,7 +255,7 @@ test "a cancel is heard while the server waits for an invitation or for late rep
 
 test "a file that shrinks while it's being sent is canceled, and not padded" {
   with_outbox([("run", "x".repeat(200))], () => {
-    expect say("a", "C") == instrument.header("run", 200)
+    expect say("a", "C") == framing.header("run", 200)
     expect say("a", "{ack}C") == block(1, "x".repeat(128))
     write_file("data/outbox/run", "x".repeat(150))
     expect say("a", ack) == cancel

@@ -1,8 +1,8 @@
 // Scenes in which the server sends over a line that takes time to carry its bytes.
 import server/scenarios { connect_to, write_file }
-import ./instrument { errors_in, histories }
+import ./helpers/lab { errors_in, histories }
+import ./helpers/terminal { File, Line, Mishap, Terminal }
 import ./main
-import ./terminal { File, Line, Mishap, Terminal }
 
 with scenarios
 

@@ -1,10 +1,9 @@
 // Scenes in which an instrument aborts a file and starts another, on the same connection.
 import random
 import server/scenarios { write_bytes_until }
-import ./instrument {
-  ack, begin_file, block, cancel, delivered, end_file, eot, errors_in, histories, last_header, nak,
-  paths_in, say,
-}
+import ./helpers/dialog { begin_file, end_file, say }
+import ./helpers/framing { ack, block, cancel, eot, header, last_header, nak }
+import ./helpers/lab { delivered, errors_in, histories, paths_in }
 import ./main
 import ./history { Failure }
 
@@ -26,7 +25,7 @@ fn begin_first() {
 
 fn send_last_file(name: Str, contents: Str, has_crc: Bool) {
   invitation = if has_crc { "C" } else { nak }
-  expect say("a", instrument.header(name, contents.size, has_crc)) == ack + invitation
+  expect say("a", header(name, contents.size, has_crc)) == ack + invitation
   expect say("a", block(1, contents, has_crc)) == ack
   expect say("a", eot) == nak
   expect say("a", eot) == ack + invitation
@@ -77,7 +76,7 @@ test "a header that could be the canceled file's block 256 is a skip" {
     for index in 1..=255 { expect say("a", block(index, "data")) == ack }
 
     expect say("a", cancel) == nak
-    expect say("a", instrument.header("second", 5)) == cancel
+    expect say("a", header("second", 5)) == cancel
     expect_first_to_fail(:skipped_block)
     expect paths_in("inbox").is_empty()
   })
@@ -101,7 +100,7 @@ test "a new header may be a long one, and is asked for again if it follows garba
     (name, has_crc) = ("n".repeat(each(1, 150)), each(true, false))
     begin_first()
     expect say("a", cancel) == nak
-    expect say("a", concat(["sb\r\n", instrument.header(name, 5, has_crc)])) == nak
+    expect say("a", concat(["sb\r\n", header(name, 5, has_crc)])) == nak
     expect histories("failed").is_empty()
     send_last_file(name, "hello", has_crc)
     expect_first_to_fail(:canceled)
@@ -113,8 +112,8 @@ test "a good block ends a cancel, so a header after it starts nothing" {
     begin_first()
     expect say("a", cancel) == nak
     expect say("a", each(block(1, "old".repeat(42)), block(2, "more"))) == ack
-    expect say("a", instrument.header("second", 5, has_crc: false)) == nak
-    expect say("a", instrument.header("second", 5)) == cancel
+    expect say("a", header("second", 5, has_crc: false)) == nak
+    expect say("a", header("second", 5)) == cancel
     expect_first_to_fail(:skipped_block)
   })
 }
@@ -123,8 +122,8 @@ test "CANs that are all that's left of a repeated header cancel nothing" {
   with_server(() => {
     name = "\x18".repeat(10)
     begin_file("a", name, 0)
-    expect say("a", instrument.header(name, 0)[3..13]) == "C"
-    expect say("a", instrument.header(name, 0)) == "{ack}C"
+    expect say("a", header(name, 0)[3..13]) == "C"
+    expect say("a", header(name, 0)) == "{ack}C"
     end_file("a")
     expect histories("inbox").size == 1 and histories("failed").is_empty()
   })
@@ -134,7 +133,7 @@ test "once a cancel has taken effect, the offers are a new connection's, and no 
   with_server(() => {
     begin_file("a", "earlier", 0)
     end_file("a")
-    expect say("a", instrument.header("first", 0)) == "{ack}C"
+    expect say("a", header("first", 0)) == "{ack}C"
     expect say_and_wait(cancel, 92s) == "C".repeat(10)
 
     offers = write_bytes_until("a", eot, 61s, _ => false)
@@ -147,7 +146,7 @@ test "once a cancel has taken effect, the offers are a new connection's, and no 
 fn begin_with_255_blocks(contents: [u8], has_crc: Bool = true) {
   invitation = if has_crc { "C" } else { nak }
   for offer in (if has_crc { "C" } else { "CCC{nak}" }).bytes { expect say("a", "", 4s) == [offer] }
-  expect say("a", instrument.header("first", contents.size, has_crc)) == ack + invitation
+  expect say("a", header("first", contents.size, has_crc)) == ack + invitation
   for index, data in contents[..255 * 128].chunks(128).list() {
     expect say("a", block(index + 1, data, has_crc)) == ack
   }

@@ -2,10 +2,9 @@
 import net
 import tasks
 import server/scenarios { connect_to, set_disk_fault, wait, write_bytes, write_bytes_until }
-import ./instrument { ack, begin_file, block, cancel, end_file, eot, header, last_header, nak, say }
-import ./lab {
-  accept_until_end, expect_batch, failures, files_in, gc1, gc2, history_names, with_lab,
-}
+import ./helpers/dialog { accept_until_end, begin_file, end_file, expect_batch, say }
+import ./helpers/framing { ack, block, cancel, header, last_header, nak }
+import ./helpers/lab { failures, files_in, gc1, gc2, history_names, with_lab }
 
 with scenarios
 

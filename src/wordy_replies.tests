@@ -1,7 +1,8 @@
 // Scenes in which an instrument prints text on the line, beside its replies.
 import server/scenarios { connect_to, write_bytes_until }
-import ./instrument { ack, block, cancel, eot, header, histories, last_header, nak, paths_in, say }
-import ./lab { failures, files_in, gc1, history_names, with_lab }
+import ./helpers/dialog { say }
+import ./helpers/framing { ack, block, cancel, eot, header, last_header, nak }
+import ./helpers/lab { failures, files_in, gc1, histories, history_names, paths_in, with_lab }
 
 with scenarios
 

@@ -1,7 +1,8 @@
-// Helpers for scenes with named instruments.
-import server/scenarios { connect_to, read_file }
-import ./instrument { ack, block, eot, header, histories, last_header, paths_in, say }
-import ./main
+// Runs the real main for a scene, and reads what it leaves in its data folder.
+import json
+import server/scenarios { TestHost, connect_to, read_file, read_file_bytes }
+import ../history { History }
+import ../main
 
 const list = """
   gc1 127.0.0.1:8090 127.0.0.1:9011
@@ -22,29 +23,29 @@ pub fn with_lab(options: [Str] = [], files: [(Text, Str)] = [], scene: fn()) {
   })
 }
 
-// Asks for a batch of small files, expects exactly these, and accepts the empty header.
-pub fn expect_batch(connection: Str, files: [(Str, Str)]) {
-  var request: Text = "C"
-  for (name, contents) in files {
-    expect say(connection, request) == header(name, contents.size)
-    request = "{ack}C"
-    for index, data in contents.bytes.chunks(128).list() {
-      expect say(connection, replace(edit request, ack)) == block(index + 1, data)
-    }
-
-    expect say(connection, request) == eot
-    request = "{ack}C"
-  }
-
-  expect say(connection, request) == last_header()
-  expect say(connection, ack) == ""
+// Returns the paths of all the files below one of the server's folders, oldest transfer first.
+pub fn paths_in(folder: Str) -> List<Text> {
+  all = TestHost { id: 0 }.edit_disk(disk => disk.files.keys())
+  all.filter(path => path.starts_with("data/{folder}/")).sorted()
 }
 
-// Accepts a queued file of one block, and leaves its end for the caller to answer.
-pub fn accept_until_end(connection: Str, name: Str, contents: Str) {
-  expect say(connection, "C") == header(name, contents.size)
-  expect say(connection, "{ack}C") == block(1, contents)
-  expect say(connection, ack) == eot
+// Returns the contents of each file that was delivered under this name.
+pub fn delivered(name: Str) -> List<List<u8>> {
+  paths_in("inbox")
+    .filter(path => path.ends_with("/{name}"))
+    .filter_map(path => read_file_bytes(path))
+}
+
+pub fn histories(folder: Str) -> List<History> {
+  paths_in(folder)
+    .filter(path => path.ends_with(".history.json"))
+    .map(path => json.decode<History>(read_file(path) else panic("it was just listed")))
+}
+
+// Returns each error of the folder's only history, as its block and its kind.
+pub fn errors_in(folder: Str) -> List<Text> {
+  [history] = histories(folder)[..] else panic("there isn't exactly one history")
+  history.errors.map(error => "{error.block} {error.kind.name}")
 }
 
 // Returns each of gc1's failures as its file's name and its reason.

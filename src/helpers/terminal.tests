@@ -1,6 +1,7 @@
 // A model of an instrument that receives a batch, and of the serial line that leads to it. The line
 // takes time to carry each packet, so those that the server sends too soon wait behind one another.
-import ./instrument { ack, block, eot, nak, say }
+import ./dialog { say }
+import ./framing { ack, block, cancel, eot, nak }
 
 pub data File { name: Text, contents: List<u8> }
 
@@ -122,7 +123,7 @@ pub fn Terminal.download(edit self, line: Line) -> Int {
     next = traffic.events.first()?.0 else (traffic.busy_until + 10s * (timeouts + 1))
     heard = say("a", replace(edit reply, []), max(next - Clock.monotonic(), shortest_read))
     if not heard.is_empty() {
-      expect heard != instrument.cancel
+      expect heard != cancel
 
       // A repeat can follow at once, if a request crosses with the packet.
       half = heard.size / 2
