@@ -9,14 +9,13 @@ import server/scenarios {
 import ./history { History }
 import ./helpers/dialog { begin_file, end_file, expect_batch, say, send_file }
 import ./helpers/framing { ack, block, cancel, eot, header, last_header, nak }
-import ./helpers/lab { errors_in, files_in, gc1, histories, history_names, paths_in, with_lab }
+import ./helpers/lab {
+  errors_in, files_in, gc1, histories, history_names, paths_in, with_instruments, with_queue,
+  with_server,
+}
 import ./main
 
 with scenarios
-
-fn with_server(scene: fn()) {
-  scenarios.run(main.main, settings: ["--receive", "127.0.0.1:8090", "--flat-inbox"], scene)
-}
 
 // A file in a flat inbox. `name` is what follows the time.
 data Arrival { at: Moment, name: Text, contents: Text, history: History }
@@ -49,7 +48,7 @@ fn arrivals(inbox: Str = "inbox") -> List<Arrival> {
 fn names_in(inbox: Str = "inbox") -> List<Text> { arrivals(inbox).map(file => file.name) }
 
 test "a file is named by the time of its delivery, and has its history beside it" {
-  with_server(() => {
+  with_server(["--flat-inbox"], () => {
     contents = "0123456789".repeat(30)
     begin_file("a", "RESULT.DAT", 300)
     expect say("a", block(1, contents[..128])) == ack
@@ -70,7 +69,7 @@ test "a file is named by the time of its delivery, and has its history beside it
 }
 
 test "each file of a batch goes straight into the inbox" {
-  with_server(() => {
+  with_server(["--flat-inbox"], () => {
     files: List<(Text, Text)> = [("A.CSV", "a"), ("B.CSV", "b".repeat(5000)), ("EMPTY", "")]
     expect say("a", "") == "C"
     for (name, contents) in files {
@@ -89,7 +88,7 @@ test "each file of a batch goes straight into the inbox" {
 }
 
 test "a named instrument's inbox is flat too, and holds only its own files" {
-  with_lab(["--receive", "127.0.0.1:9000", "--flat-inbox"], [], () => {
+  with_instruments(["--receive", "127.0.0.1:9000", "--flat-inbox"], () => {
     connect_to("named", 8090)
     connect_to("other", 9000)
     expect send_file("named", "one", "1") and send_file("other", "two", "2")
@@ -100,7 +99,7 @@ test "a named instrument's inbox is flat too, and holds only its own files" {
 }
 
 test "a name is made safe and cut before the time is added, and the history has it as sent" {
-  with_server(() => {
+  with_server(["--flat-inbox"], () => {
     (sent, safe): (Text, Text) = each(("../../.x", "_x"), ("n".repeat(250), "n".repeat(200)))
     expect send_file("a", sent, "hi")
     expect names_in() == ["_{safe}"] and history_names("inbox") == [sent]
@@ -108,7 +107,7 @@ test "a name is made safe and cut before the time is added, and the history has 
 }
 
 test "a file that doesn't end never shows in a flat inbox" {
-  with_server(() => {
+  with_server(["--flat-inbox"], () => {
     begin_file("a", "R", 300)
     expect say("a", block(1, "one")) == ack
     expect paths_in("inbox").is_empty()
@@ -120,7 +119,7 @@ test "a file that doesn't end never shows in a flat inbox" {
 }
 
 test "a confirmed file still has a folder of its own in sent/" {
-  with_lab(["--flat-inbox"], [("{gc1}/queue/m", "1")], () => {
+  with_queue([("m", "1")], ["--flat-inbox"], () => {
     expect_batch("a", [("m", "1")])
     [report, file] = paths_in("{gc1}/sent")[..] else panic("there aren't just two files")
     expect file == "{report.trim_suffix(".history.json")}/m"
@@ -148,7 +147,7 @@ test "what's in an inbox stays where it is when the option comes and goes" {
 
 // This runs many times, with a crash, a power failure, a full disk or a failed sync at each step.
 test "whatever fails, a file and its history are delivered both or neither" {
-  with_lab(["--flat-inbox"], [], () => {
+  with_instruments(["--flat-inbox"], () => {
     connect_to("named", 8090)
     was_acknowledged = simulate(() => send_file("named", "run", "hi"))
     if each(false, true) { power_loss() } else { kill() }
@@ -179,7 +178,7 @@ fn send_until_end(connection: Str, name: Str, contents: Str) {
 fn is_end_acknowledged(connection: Str) -> Bool { say(connection, eot, 7s).starts_with(ack) }
 
 test "a name that comes several times in a second is delivered each time, in order" {
-  with_server(() => {
+  with_server(["--flat-inbox"], () => {
     contents = ["1", "22", "333", "4444"]
     expect say("a", "") == "C"
     for text in contents {
@@ -196,7 +195,7 @@ test "a name that comes several times in a second is delivered each time, in ord
 }
 
 test "40 instruments that end one name at once are all acknowledged in time, and lose nothing" {
-  with_server(() => {
+  with_server(["--flat-inbox"], () => {
     contents = List.filled_by(40, i => "x".repeat(i + 1))
     tasks.each_index(40, i => send_until_end("{i}", "R", contents[i]))
     expect tasks.map_index(40, i => is_end_acknowledged("{i}")).all(is_done => is_done)
@@ -213,7 +212,7 @@ test "40 instruments that end one name at once are all acknowledged in time, and
 }
 
 test "a file is never overwritten after the clock is set back" {
-  with_server(() => {
+  with_server(["--flat-inbox"], () => {
     began = Clock.now()
     expect send_file("a", "R", "first")
     wait(10s)
@@ -246,7 +245,7 @@ fn expect_own_histories(names: [Str], acknowledged: [Bool]) {
 }
 
 test "whatever fails, files that race for a name each keep their own history" {
-  with_server(() => {
+  with_server(["--flat-inbox"], () => {
     names: [Str; 2] = each(["R", "R"], ["R", "R.history.json"], ["R.history.json", "R"])
     for i, name in names { send_until_end("{i}", name, "x".repeat(i + 1)) }
     acknowledged = simulate(() => end_together(names))
@@ -257,7 +256,7 @@ test "whatever fails, files that race for a name each keep their own history" {
 }
 
 test "a file that's named like another's history is delivered as well, whichever comes first" {
-  with_server(() => {
+  with_server(["--flat-inbox"], () => {
     names: [Str; 2] = each(["R", "R.history.json"], ["R.history.json", "R"])
     for i, name in names { send_until_end("{i}", name, "x".repeat(i + 1)) }
     acknowledged = if each(true, false) {
@@ -280,7 +279,7 @@ fn take_names(suffix: Str, seconds: Int) {
 }
 
 test "a file or a history that an importer has left alone keeps its name to itself" {
-  with_server(() => {
+  with_server(["--flat-inbox"], () => {
     send_until_end("a", "R", "new")
     take_names(each("R", "R.history.json"), seconds: 3)
     expect is_end_acknowledged("a")
@@ -291,7 +290,7 @@ test "a file or a history that an importer has left alone keeps its name to itse
 }
 
 test "a name that another program takes during a delivery is left to it" {
-  with_server(() => {
+  with_server(["--flat-inbox"], () => {
     send_until_end("a", "R", "new")
     set_disk_fault(:slow(100ms))
     (suffix, delay) = (each("R", "R.history.json"), 100ms * each(1..=6))
@@ -312,7 +311,7 @@ test "a name that another program takes during a delivery is left to it" {
 }
 
 test "a name in one inbox doesn't hold up the same name in another" {
-  with_lab(["--receive", "127.0.0.1:9000", "--flat-inbox"], [], () => {
+  with_instruments(["--receive", "127.0.0.1:9000", "--flat-inbox"], () => {
     connect_to("0", 8090)
     connect_to("1", 9000)
     for connection in ["0", "1"] { send_until_end(connection, "R", "x") }
@@ -322,7 +321,7 @@ test "a name in one inbox doesn't hold up the same name in another" {
 }
 
 test "a race for a name on a slow disk ends soon, even if the clock is set back during it" {
-  with_server(() => {
+  with_server(["--flat-inbox"], () => {
     names: [Str; 2] = ["R", "R"]
     for i, name in names { send_until_end("{i}", name, "x".repeat(i + 1)) }
     set_disk_fault(:slow(200ms))
@@ -341,7 +340,7 @@ test "a race for a name on a slow disk ends soon, even if the clock is set back 
 }
 
 test "a shutdown cancels a file that's waiting for a name" {
-  with_server(() => {
+  with_server(["--flat-inbox"], () => {
     send_until_end("a", "R", "new")
     take_names("R", seconds: 10)
     (farewell, _) = tasks.all(

@@ -4,9 +4,8 @@
 import server/scenarios
 import ./helpers/dialog { say }
 import ./helpers/framing { block, cancel, eot, header, nak }
-import ./helpers/lab { delivered, histories, paths_in }
+import ./helpers/lab { delivered, histories, paths_in, with_server }
 import ./helpers/terminal { File, Noise }
-import ./main
 
 with scenarios
 
@@ -96,7 +95,7 @@ fn expect_upload(take station: Station, sizes: [Int]) {
     contents: List.filled_by(sizes[place] * 100, at => u8((at + place) % 251)),
   })
 
-  scenarios.run(main.main, settings: ["--receive", "127.0.0.1:8090"], () => {
+  with_server(() => {
     {
       for file in files { station.send_file(file) }
     } catch Canceled(_) {

@@ -5,14 +5,9 @@ import server/scenarios { read_file, remove_file, set_disk_fault }
 import ./history { History }
 import ./helpers/dialog { say }
 import ./helpers/framing { ack, block, eot, header, nak }
-import ./helpers/lab { paths_in }
-import ./main
+import ./helpers/lab { paths_in, with_server }
 
 with scenarios
-
-fn with_server(scene: fn()) {
-  scenarios.run(main.main, settings: ["--receive", "127.0.0.1:8090", "--flat-inbox"], scene)
-}
 
 // Its contents are all that tells it from the others.
 data Upload { name: Text, contents: Text }
@@ -67,7 +62,7 @@ fn expect_all_archived(batches: [List<Upload>]) -> List<Text> {
 test "files of one name each get their own, though an importer frees it at once" {
   uploads = List.filled_by(4, at => Upload { name: "RUN{at}/DATA.CSV", contents: "{at}" })
   batches: List<List<Upload>> = each([uploads], uploads.map(upload => [upload]))
-  with_server(() => {
+  with_server(["--flat-inbox"], () => {
     expect expect_all_archived(batches).all(path => path.ends_with("_DATA.CSV"))
   })
 }
@@ -94,7 +89,7 @@ test "no name is given twice, to a file or a history, whoever sends what" (
     })
   })
 
-  with_server(() => {
+  with_server(["--flat-inbox"], () => {
     if is_disk_slow { set_disk_fault(:slow(150ms), optional: true) }
     _ = expect_all_archived(batches)
   })

@@ -6,13 +6,9 @@ import server/scenarios {
 
 import ./helpers/dialog { begin_file, end_file, say, send_file }
 import ./helpers/framing { ack, block, cancel, eot, header, last_header, nak }
-import ./helpers/lab { delivered, histories, paths_in }
+import ./helpers/lab { delivered, histories, paths_in, with_server }
 
 with scenarios
-
-fn with_server(scene: fn()) {
-  scenarios.run(main, settings: ["--receive", "127.0.0.1:8090"], scene)
-}
 
 test "a port is announced as it would be written in an option" {
   (host, written) = each(("127.0.0.1", "127.0.0.1:90"), ("::1", "[::1]:90"), ("", ":90"))
@@ -69,9 +65,8 @@ test "a name loses only its folders and its drive, and its history has it as sen
   ]
 
   is_flat = each(false, true)
-  var settings: List<Str> = ["--receive", "127.0.0.1:8090"]
-  if is_flat { settings.push("--flat-inbox") }
-  scenarios.run(main, settings: settings, () => {
+  options: List<Str> = if is_flat { ["--flat-inbox"] } else { [] }
+  with_server(options, () => {
     expect say("a", "") == "C"
     for (sent, _) in names {
       expect say("a", header(sent, 0)) == "{ack}C"

@@ -6,7 +6,7 @@ import server/scenarios {
 
 import ./helpers/dialog { begin_file, end_file, expect_batch, say }
 import ./helpers/framing { ack, block, cancel }
-import ./helpers/lab { files_in, gc1, gc2, histories, history_names, paths_in, with_lab }
+import ./helpers/lab { files_in, gc1, gc2, histories, history_names, paths_in, with_instruments }
 import ./main
 
 with scenarios
@@ -20,7 +20,7 @@ fn upload(connection: Str, name: Str, contents: Str) {
 }
 
 test "files with one name, from one address at once, each go to their own port's inbox" {
-  with_lab(["--receive", "127.0.0.1:9000", "--send", "127.0.0.1:9001"], [], () => {
+  with_instruments(["--receive", "127.0.0.1:9000", "--send", "127.0.0.1:9001"], () => {
     connect_to("one", 8090)
     connect_to("two", 9020)
     connect_to("three", 9000)
@@ -38,7 +38,7 @@ test "files with one name, from one address at once, each go to their own port's
 }
 
 test "a file that fails is recorded in its own instrument's folder, and nothing else is left" {
-  with_lab([], [], () => {
+  with_instruments(() => {
     connect_to("two", 9020)
     begin_file("two", "run", 300)
     expect say("two", block(2, "skipped")) == cancel
@@ -49,7 +49,7 @@ test "a file that fails is recorded in its own instrument's folder, and nothing 
 
 test "each sending port sends only its own files" {
   files = [("{gc1}/queue/a", "1"), ("{gc2}/queue/d", "2"), ("outbox/e", "3")]
-  with_lab(["--send", "127.0.0.1:9001"], files, () => {
+  with_instruments(["--send", "127.0.0.1:9001"], files, () => {
     connect_to("gc2", 9021)
     connect_to("anyone", 9001)
     simulate(only: [], () => {
@@ -67,7 +67,7 @@ test "each sending port sends only its own files" {
 }
 
 test "an instrument's folders are made at the start, and outlast its place in the list" {
-  with_lab([], [("{gc2}/queue/d", "2")], () => {
+  with_instruments(files: [("{gc2}/queue/d", "2")], () => {
     send_sigterm()
     write_file("list", "ms 127.0.0.1:8090")
     start([])
@@ -126,7 +126,7 @@ test "--receive is needed if there's no list" {
 test "an unreadable list exits with 1" { expect_refusal("", "--instruments lost", 1, "lost") }
 
 test "a port that can't be opened exits with 1" {
-  with_lab([], [], () => {
+  with_instruments(() => {
     expect run_command("--instruments list --data other").exit_code == 1
   })
 }

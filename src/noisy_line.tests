@@ -1,14 +1,11 @@
 // Whole transfers in each direction, over a line with generated glitches. The instrument is a plain
 // model of a lockstep sender or receiver, and the file always has to arrive exactly.
-import server/scenarios { connect_to, wait, write_bytes, write_file }
+import server/scenarios { wait, write_bytes, write_file }
 import ./helpers/dialog { say }
 import ./helpers/framing { ack, block, cancel, eot, header, last_header, nak }
-import ./helpers/lab { delivered, errors_in, histories, paths_in }
-import ./main
+import ./helpers/lab { delivered, errors_in, histories, paths_in, with_outbox, with_server }
 
 with scenarios
-
-const flags = ["--receive", "127.0.0.1:8090", "--send", "127.0.0.1:9000"]
 
 // This is longer than any of the server's timeouts.
 const patience = 16s
@@ -169,7 +166,7 @@ fn Instrument.send_files(edit self, batch: [Sample]) {
 }
 
 fn expect_upload(has_crc: Bool, batch: [Sample]) {
-  scenarios.run(main.main, settings: flags, () => {
+  with_server(() => {
     var sender = connect(has_crc)
     sender.send_files(batch)
     expect say("a", last_header(has_crc)) == ack
@@ -226,7 +223,7 @@ type SkipSize = Int where 1 <= it <= 600
 data Skip { count: SkipSize, is_at_end: Bool = false, is_after_noise: Bool = false }
 
 fn expect_skip_to_fail(has_crc: Bool, earlier: [Sample], sample: Sample, skip: Skip) {
-  scenarios.run(main.main, settings: flags, () => {
+  with_server(() => {
     var sender = connect(has_crc)
     sender.send_files(earlier)
     more = skip.count + if skip.is_at_end { 0 } else { 1 }
@@ -293,7 +290,7 @@ fn expect_new_start_to_fail(
   departure: Departure,
   trailer: Trailer = Trailer {},
 ) {
-  scenarios.run(main.main, settings: flags, () => {
+  with_server(() => {
     var sender = connect(has_crc)
     sender.begin("left", Sample { ..sample, padding: 0 }.length() + missing, sample)
     last_words = match departure {
@@ -378,7 +375,7 @@ fn Restart.leave_file(self) {
 }
 
 fn expect_restart(had_crc: Bool, sample: Sample, restart: Restart) {
-  scenarios.run(main.main, settings: flags, () => {
+  with_server(() => {
     var first = connect(had_crc)
     first.begin("left", Sample { ..sample, padding: 0 }.length() + restart.missing, sample)
     restart.leave_file()
@@ -486,10 +483,9 @@ fn Model.answer(edit self, frame: [u8], mishap: Mishap) -> List<u8> {
 
 // The first 32 blocks are clean, so that the trouble can begin in a long block.
 test "the server sends a file exactly" (filler: Filler, extra: u8, trouble: Trouble) {
-  scenarios.run(main.main, settings: flags, () => {
+  with_outbox([], () => {
     file = filled(filler, 5900 + Int(extra))
     write_file("data/outbox/run", file)
-    connect_to("a", 9000)
     expect say("a", "C") == header("run", file.size)
 
     var model = Model {}, heard = say("a", "{ack}C")

@@ -9,16 +9,14 @@ import server/scenarios {
 
 import ./helpers/dialog { accept_until_end, expect_batch, say }
 import ./helpers/framing { ack, block, cancel, eot, header, last_header, nak }
-import ./helpers/lab { failures, files_in, gc1, gc2, history_names, paths_in, with_lab }
+import ./helpers/lab {
+  failures, files_in, gc1, gc2, history_names, paths_in, with_instruments, with_queue,
+}
 
 with scenarios
 
 const queue = "instruments/gc1/queue"
 const sent = "instruments/gc1/sent"
-
-fn with_queue(files: [(Str, Str)], scene: fn()) {
-  with_lab([], files.map(((name, contents)) => ("{queue}/{name}", contents)), scene)
-}
 
 test "confirmed files leave their queue for good, and the outbox's stay" {
   files: [(Text, Str)] = [
@@ -29,7 +27,7 @@ test "confirmed files leave their queue for good, and the outbox's stay" {
     ("outbox/e", "5"),
   ]
 
-  with_lab(["--send", "127.0.0.1:9001"], files, () => {
+  with_instruments(["--send", "127.0.0.1:9001"], files, () => {
     expect_batch("a", [("a", "1"), ("b", "")])
     power_loss()
     start([])
@@ -139,7 +137,7 @@ test "with --short-blocks, a file with the longest name goes and moves under all
   name = List.filled(255, each(u8('n'), 0xe9))
   on_disk = system.decode_file_name(name)
   contents = "x".repeat(5120)
-  with_lab(["--short-blocks"], [("{queue}/{on_disk}", contents)], () => {
+  with_queue([(on_disk, contents)], ["--short-blocks"], () => {
     expect say("a", "C") == block(0, concat([name, "\05120\0"]), padding: 0)
     expect say("a", "{ack}C") == block(1, contents[..128])
     for index in 2..=40 { expect say("a", ack) == block(index, contents[..128]) }

@@ -3,14 +3,9 @@ import random
 import server/scenarios { close, set_disk_fault, wait, write_bytes, write_bytes_until }
 import ./helpers/dialog { begin_file, end_file, say }
 import ./helpers/framing { ack, block, cancel, eot, last_header, nak }
-import ./helpers/lab { delivered, errors_in, histories, paths_in }
-import ./main
+import ./helpers/lab { delivered, errors_in, histories, paths_in, with_server }
 
 with scenarios
-
-fn with_server(scene: fn()) {
-  scenarios.run(main.main, settings: ["--receive", "127.0.0.1:8090"], scene)
-}
 
 fn failures() -> List<Failure?> { histories("failed").map(history => history.failure) }
 

@@ -1,26 +1,12 @@
 // Scenes in which an instrument asks for the outbox.
 import system
 import tasks
-import server/scenarios { close, connect_to, remove_file, wait, write_bytes, write_file }
+import server/scenarios { close, remove_file, wait, write_bytes, write_file }
 import ./helpers/dialog { begin_file, end_file, say }
 import ./helpers/framing { ack, block, cancel, eot, last_header, nak }
-import ./helpers/lab { errors_in, histories }
-import ./main
+import ./helpers/lab { errors_in, histories, with_outbox }
 
 with scenarios
-
-// The connections "a" and "b" go to the sending port.
-fn with_outbox(files: [(Str, Str)], scene: fn()) { with_options([], files, scene) }
-
-fn with_options(options: [Str], files: [(Str, Str)], scene: fn()) {
-  var settings: List<Str> = ["--receive", "127.0.0.1:8090", "--send", "127.0.0.1:9000"]
-  settings.extend(options)
-  scenarios.run(main.main, settings: settings, () => {
-    for (name, contents) in files { write_file("data/outbox/{name}", contents) }
-    for name in ["a", "b"] { connect_to(name, 9000) }
-    scene()
-  })
-}
 
 fn failures() -> List<Failure?> { histories("failed").map(history => history.failure) }
 
@@ -139,7 +125,7 @@ test "blocks drop to short ones after an error, but never while one is being rep
 test "a file of 5 KiB ends with a long block, unless the server has --short-blocks" {
   is_short_only = each(true, false)
   options: List<Str> = if is_short_only { ["--short-blocks"] } else { [] }
-  with_options(options, [("run", "x".repeat(5120))], () => {
+  with_outbox([("run", "x".repeat(5120))], options, () => {
     short = "x".repeat(128)
     expect say("a", "C") == framing.header("run", 5120)
     expect say("a", "{ack}C") == block(1, short)
@@ -159,7 +145,7 @@ test "a file of 5 KiB ends with a long block, unless the server has --short-bloc
 
 test "with --short-blocks, a header may still be long, and long blocks are still received" {
   name = "n".repeat(200)
-  with_options(["--short-blocks"], [(name, "hi")], () => {
+  with_outbox([(name, "hi")], ["--short-blocks"], () => {
     expect say("a", "C") == framing.header(name, 2)
 
     begin_file("uploader", "run", 1024)

@@ -1,12 +1,9 @@
 // Scenes in which the server sends over a line that takes time to carry its bytes.
-import server/scenarios { connect_to, write_file }
-import ./helpers/lab { errors_in, histories }
+import server/scenarios { write_file }
+import ./helpers/lab { errors_in, histories, with_outbox }
 import ./helpers/terminal { File, Line, Mishap, Terminal }
-import ./main
 
 with scenarios
-
-const flags = ["--receive", "127.0.0.1:8090", "--send", "127.0.0.1:9000"]
 
 // Block 33 is its first long one.
 fn sample() -> File {
@@ -16,7 +13,6 @@ fn sample() -> File {
 // Expects the files to arrive exactly, and returns how many copies of packets that took.
 fn download(take terminal: Terminal, line: Line, files: [File]) -> Int {
   for file in files { write_file("data/outbox/{file.name}", file.contents) }
-  connect_to("a", 9000)
   copies = terminal.download(line)
   expect terminal.files == files
   expect histories("sent").map(history => history.name) == files.map(file => file.name)
@@ -24,10 +20,8 @@ fn download(take terminal: Terminal, line: Line, files: [File]) -> Int {
   copies
 }
 
-fn with_server(scene: fn()) { scenarios.run(main.main, settings: flags, scene) }
-
 test "on a clean line no block is sent twice, however slow the line is" {
-  with_server(() => {
+  with_outbox([], () => {
     copies = download(Terminal {}, Line { baud: each(600, 110, 300, 1200, 9600) }, [sample()])
     expect copies == 2 + 32 + 2 + 7 + 2  // headers, short, long and short blocks, and ends
     expect errors_in("sent").is_empty()
@@ -35,7 +29,7 @@ test "on a clean line no block is sent twice, however slow the line is" {
 }
 
 test "copies that wait on a slow line are all answered before the next block is sent" {
-  with_server(() => {
+  with_outbox([], () => {
     noise = Mishap.noise(0x15)
     mishaps: List<Mishap> = each(
       [noise],
@@ -50,14 +44,14 @@ test "copies that wait on a slow line are all answered before the next block is 
 }
 
 test "an instrument that becomes slower than the server's timeout isn't left behind" {
-  with_server(() => {
+  with_outbox([], () => {
     trouble = Map.of([5, 6, 7], at => (at, List.filled(2, Mishap.slow_reply)))
     _ = download(Terminal {}, Line { baud: 9600, trouble }, [sample()])
   })
 }
 
 test "when noise has a file's end sent twice, the second ACK isn't taken for the next header's" {
-  with_server(() => {
+  with_outbox([], () => {
     files = ["one", "two"].map(name => File { name, contents: ['h', 'i'] })
     trouble = Map.of([2, 5], at => (at, List.filled(1, Mishap.noise(0x15))))
     line = Line { baud: each(110, 300, 9600), trouble }
@@ -95,7 +89,7 @@ data Download {
 }
 
 fn expect_download(plan: Download) {
-  with_server(() => {
+  with_outbox([], () => {
     files = List.filled_by(plan.lengths.size, place => {
       long_size = if plan.has_crc { 1024 } else { 128 }
       lead = plan.reach.short_blocks * 128 + plan.reach.long_blocks * long_size

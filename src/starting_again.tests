@@ -3,15 +3,10 @@ import random
 import server/scenarios { write_bytes_until }
 import ./helpers/dialog { begin_file, end_file, say }
 import ./helpers/framing { ack, block, cancel, eot, header, last_header, nak }
-import ./helpers/lab { delivered, errors_in, histories, paths_in }
-import ./main
+import ./helpers/lab { delivered, errors_in, histories, paths_in, with_server }
 import ./history { Failure }
 
 with scenarios
-
-fn with_server(scene: fn()) {
-  scenarios.run(main.main, settings: ["--receive", "127.0.0.1:8090"], scene)
-}
 
 // Returns all that the server says in that time.
 fn say_and_wait(bytes: [u8], time: Duration) -> List<u8> {

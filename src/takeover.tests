@@ -4,7 +4,7 @@ import tasks
 import server/scenarios { connect_to, set_disk_fault, wait, write_bytes, write_bytes_until }
 import ./helpers/dialog { accept_until_end, begin_file, end_file, expect_batch, say }
 import ./helpers/framing { ack, block, cancel, header, last_header, nak }
-import ./helpers/lab { failures, files_in, gc1, gc2, history_names, with_lab }
+import ./helpers/lab { failures, files_in, gc1, gc2, history_names, with_instruments, with_queue }
 
 with scenarios
 
@@ -15,7 +15,7 @@ fn expect_canceled_and_closed(connection: Str) {
 
 test "a connection takes over when it asks, and not when it connects" {
   x = "x".repeat(300)
-  with_lab([], [("{gc1}/queue/a", x)], () => {
+  with_queue([("a", x)], () => {
     expect say("a", "C") == header("a", 300)
     expect say("a", "{ack}C") == block(1, x[..128])
     expect say("b", each("", "login: ")) == ""
@@ -31,7 +31,7 @@ test "a connection takes over when it asks, and not when it connects" {
 test "a takeover at any point of a batch resumes at the first unconfirmed file" {
   answers: [Text] = ["C", ack, "C", ack, nak, ack, "C", ack, "C", ack, ack, "C"]
   count = each(1..=answers.size)
-  with_lab([], [("{gc1}/queue/a", "1"), ("{gc1}/queue/b", "2")], () => {
+  with_queue([("a", "1"), ("b", "2")], () => {
     for answer in answers[..count] { _ = say("a", answer, 500ms) }
 
     if count < 8 {
@@ -54,7 +54,7 @@ test "a takeover at any point of a batch resumes at the first unconfirmed file" 
 }
 
 test "a connection that never falls silent is taken over too" {
-  with_lab([], [("{gc1}/queue/a", "1")], () => {
+  with_queue([("a", "1")], () => {
     expect say("a", "C") == header("a", 1)
     (farewell, _) = tasks.all(
       () => {
@@ -76,7 +76,7 @@ test "a connection that never falls silent is taken over too" {
 }
 
 test "a connection that has stopped reading is taken over too" {
-  with_lab([], [("{gc1}/queue/a", "x".repeat(200_000))], () => {
+  with_queue([("a", "x".repeat(200_000))], () => {
     // Its ACKs go on until the server's writes have to wait.
     deaf = net.connect("127.0.0.1", 9011)
     for answer in ["C", "{ack}C"] + List.filled(150, Text(ack)) {
@@ -90,7 +90,7 @@ test "a connection that has stopped reading is taken over too" {
 }
 
 test "a takeover waits for a confirmed file to move, so it isn't sent again" {
-  with_lab([], [("{gc1}/queue/a", "1")], () => {
+  with_queue([("a", "1")], () => {
     accept_until_end("a", "a", "1")
     expect say("a", "{ack}C") == last_header()
     set_disk_fault(:slow(300ms))
@@ -101,7 +101,7 @@ test "a takeover waits for a confirmed file to move, so it isn't sent again" {
 }
 
 test "of connections that ask at once, one gets the queue and the rest are canceled" {
-  with_lab([], [("{gc1}/queue/a", "1")], () => {
+  with_queue([("a", "1")], () => {
     names = ["a", "b", "c"]
     heard = simulate(only: [], () => {
       tasks.map(names, name => write_bytes_until(name, "C", 5s, _ => false))
@@ -120,7 +120,7 @@ test "of connections that ask at once, one gets the queue and the rest are cance
 
 test "a takeover doesn't disturb receiving, another instrument or the outbox" {
   files: [(Text, Str)] = [("{gc1}/queue/a", "1"), ("{gc2}/queue/a", "1"), ("outbox/a", "1")]
-  with_lab(["--send", "127.0.0.1:9001"], files, () => {
+  with_instruments(["--send", "127.0.0.1:9001"], files, () => {
     others = ["gc2", "first", "second"]
     for at, name in others {
       connect_to(name, if at == 0 { 9021 } else { 9001 })

@@ -2,13 +2,15 @@
 import server/scenarios { connect_to, write_bytes_until }
 import ./helpers/dialog { say }
 import ./helpers/framing { ack, block, cancel, eot, header, last_header, nak }
-import ./helpers/lab { failures, files_in, gc1, histories, history_names, paths_in, with_lab }
+import ./helpers/lab {
+  failures, files_in, gc1, histories, history_names, paths_in, with_instruments, with_queue,
+}
 
 with scenarios
 
 const method = "m".repeat(300)
 
-fn with_queued_method(scene: fn()) { with_lab([], [("{gc1}/queue/M", method)], scene) }
+fn with_queued_method(scene: fn()) { with_queue([("M", method)], scene) }
 
 // Leaves the file's end for the caller to answer.
 fn accept_blocks() {
@@ -42,7 +44,7 @@ test "a file whose end is answered with CANs stays queued, whatever is printed b
 }
 
 test "text after two CANs still cancels a block, but text after an ACK gets it again" {
-  with_lab(["--send", "127.0.0.1:9001"], [("outbox/M", method)], () => {
+  with_instruments(["--send", "127.0.0.1:9001"], [("outbox/M", method)], () => {
     for name in ["cancels", "accepts"] {
       connect_to(name, 9001)
       expect say(name, "C") == header("M", 300)
@@ -192,7 +194,7 @@ test "text before the empty header's ACK gets that header again" {
 // Block 256 of this file is just like the empty header.
 test "text after the ACK of any other packet gets that packet again" {
   zeros = "\0".repeat(256 * 128)
-  with_lab(["--short-blocks"], [("{gc1}/queue/M", zeros)], () => {
+  with_queue([("M", zeros)], ["--short-blocks"], () => {
     packets = [header("M", zeros.size)]
       + List.filled_by(256, at => block(at + 1, zeros[..128]))
       + [copy eot.bytes]

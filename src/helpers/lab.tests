@@ -1,10 +1,31 @@
 // Runs the real main for a scene, and reads what it leaves in its data folder.
 import json
-import server/scenarios { TestHost, connect_to, read_file, read_file_bytes }
+import server/scenarios { TestHost, connect_to, read_file, read_file_bytes, write_file }
 import ../history { History }
 import ../main
 
-const list = """
+// `files` are in the data folder.
+fn run(settings: [Str], files: [(Text, Str)], scene: fn()) {
+  scenarios.run(main.main, settings: settings, files: [("list", instrument_list)], () => {
+    for (path, contents) in files { write_file("data/{path}", contents) }
+    scene()
+  })
+}
+
+// A connection goes to port 8090 unless a scene says otherwise, so here it goes to `--receive`.
+pub fn with_server(options: [Str] = [], files: [(Text, Str)] = [], scene: fn()) {
+  run(["--receive", "127.0.0.1:8090"] + options, files, scene)
+}
+
+// The connections "a" and "b" go to `--send`.
+pub fn with_outbox(files: [(Str, Str)], options: [Str] = [], scene: fn()) {
+  with_server(["--send", "127.0.0.1:9000"] + options, inside("outbox", files), () => {
+    for name in ["a", "b"] { connect_to(name, 9000) }
+    scene()
+  })
+}
+
+const instrument_list = """
   gc1 127.0.0.1:8090 127.0.0.1:9011
   gc2 127.0.0.1:9020 127.0.0.1:9021
   """
@@ -12,15 +33,21 @@ const list = """
 pub const gc1 = "instruments/gc1"
 pub const gc2 = "instruments/gc2"
 
-// `files` are in the data folder. The connections "a", "b" and "c" go to gc1's sending port.
-pub fn with_lab(options: [Str] = [], files: [(Text, Str)] = [], scene: fn()) {
-  var settings: List<Str> = ["--instruments", "list"]
-  settings.extend(options)
-  scenarios.run(main.main, settings: settings, files: [("list", list)], () => {
-    for (path, contents) in files { scenarios.write_file("data/{path}", contents) }
+// The connections "a", "b" and "c" go to gc1's sending port.
+pub fn with_instruments(options: [Str] = [], files: [(Text, Str)] = [], scene: fn()) {
+  run(["--instruments", "list"] + options, files, () => {
     for name in ["a", "b", "c"] { connect_to(name, 9011) }
     scene()
   })
+}
+
+// The same, with these files in gc1's queue.
+pub fn with_queue(files: [(Str, Str)], options: [Str] = [], scene: fn()) {
+  with_instruments(options, inside("{gc1}/queue", files), scene)
+}
+
+fn inside(folder: Str, files: [(Str, Str)]) -> List<(Text, Str)> {
+  files.map(((name, contents)) => ("{folder}/{name}", contents))
 }
 
 // Returns the paths of all the files below one of the server's folders, oldest transfer first.
