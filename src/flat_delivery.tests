@@ -10,7 +10,7 @@ import ./history { History }
 import ./helpers/dialog { begin_file, end_file, expect_batch, say, send_file }
 import ./helpers/framing { ack, block, cancel, eot, header, last_header, nak }
 import ./helpers/lab {
-  errors_in, files_in, gc1, histories, history_names, paths_in, with_instruments, with_queue,
+  errors_in, failures, files_in, gc1, history_names, paths_in, with_instruments, with_queue,
   with_server,
 }
 import ./main
@@ -114,7 +114,7 @@ test "a file that doesn't end never shows in a flat inbox" {
     close("a")
     wait(1s)
     expect paths_in("inbox").is_empty() and paths_in("partial").is_empty()
-    expect histories("failed").map(history => history.failure) == [:disconnected]
+    expect failures() == ["R disconnected"]
   })
 }
 
@@ -160,7 +160,7 @@ test "whatever fails, a file and its history are delivered both or neither" {
 
     start([])
     if was_acknowledged or not paths_in("{gc1}/inbox").is_empty() {
-      expect names_in("{gc1}/inbox") == ["_run"] and histories("{gc1}/failed").is_empty()
+      expect names_in("{gc1}/inbox") == ["_run"] and failures(gc1).is_empty()
     }
 
     expect paths_in("partial").is_empty()
@@ -352,7 +352,7 @@ test "a shutdown cancels a file that's waiting for a name" {
     )
 
     expect farewell == cancel
-    expect histories("failed").map(history => history.failure) == [:shutdown]
+    expect failures() == ["R shutdown"]
     expect paths_in("inbox").size == 10 and paths_in("partial").is_empty()
   })
 }

@@ -4,7 +4,7 @@
 import server/scenarios
 import ./helpers/dialog { say }
 import ./helpers/framing { block, cancel, eot, header, nak }
-import ./helpers/lab { delivered, histories, paths_in, with_server }
+import ./helpers/lab { delivered, failures, paths_in, with_server }
 import ./helpers/terminal { File, Noise }
 
 with scenarios
@@ -101,7 +101,7 @@ fn expect_upload(take station: Station, sizes: [Int]) {
     } catch Canceled(_) {
       if not station.was_misled {
         expect station.drops_to_short
-        expect histories("failed").map(history => history.failure) == [:doubled_data]
+        expect failures() is [failure] and failure.ends_with(" doubled_data")
       }
     }
 

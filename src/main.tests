@@ -6,7 +6,7 @@ import server/scenarios {
 
 import ./helpers/dialog { begin_file, end_file, say, send_file }
 import ./helpers/framing { ack, block, cancel, eot, header, last_header, nak }
-import ./helpers/lab { delivered, histories, paths_in, with_server }
+import ./helpers/lab { delivered, failures, histories, paths_in, with_server }
 
 with scenarios
 
@@ -95,7 +95,7 @@ test "a skipped block fails its file, and leaves the earlier one" {
     expect say("a", block(3, "three")) == cancel
 
     expect histories("inbox").map(history => history.name) == ["good"]
-    expect histories("failed").map(history => history.failure) == [:skipped_block]
+    expect failures() == ["bad skipped_block"]
     expect delivered("bad").is_empty() and paths_in("partial").is_empty()
   })
 }
@@ -108,7 +108,7 @@ test "a shutdown cancels a file that's arriving, and records why" {
     (farewell, _) = tasks.all(() => say("a", "", timeout: 5s), () => send_sigterm())
     expect farewell == cancel
     expect since.exit_codes() == [0]
-    expect histories("failed").map(history => history.failure) == [:shutdown]
+    expect failures() == ["run shutdown"]
     expect paths_in("inbox").is_empty() and paths_in("partial").is_empty()
   })
 }
@@ -144,7 +144,7 @@ fn expect_all_or_nothing(contents: Str, was_acknowledged: Bool) {
   start([])
   if was_acknowledged or not paths_in("inbox").is_empty() {
     expect delivered("run") == [copy contents.bytes]
-    expect histories("inbox").size == 1 and histories("failed").is_empty()
+    expect histories("inbox").size == 1 and failures().is_empty()
   }
 
   expect paths_in("partial").is_empty()

@@ -3,7 +3,9 @@
 import server/scenarios { wait, write_bytes, write_file }
 import ./helpers/dialog { say }
 import ./helpers/framing { ack, block, cancel, eot, header, last_header, nak }
-import ./helpers/lab { delivered, errors_in, histories, paths_in, with_outbox, with_server }
+import ./helpers/lab {
+  delivered, errors_in, failures, histories, paths_in, with_outbox, with_server,
+}
 
 with scenarios
 
@@ -170,7 +172,7 @@ fn expect_upload(has_crc: Bool, batch: [Sample]) {
     var sender = connect(has_crc)
     sender.send_files(batch)
     expect say("a", last_header(has_crc)) == ack
-    expect histories("inbox").size == batch.size and histories("failed").is_empty()
+    expect histories("inbox").size == batch.size and failures().is_empty()
   })
 }
 
@@ -247,9 +249,7 @@ fn expect_skip_to_fail(has_crc: Bool, earlier: [Sample], sample: Sample, skip: S
       expect say("a", eot) == cancel
     }
 
-    [failed] = histories("failed")[..] else panic("exactly one file has to fail")
-    expect failed.name == "gapped"
-    expect failed.failure == if is_seen { :skipped_block } else { :ended_early }
+    expect failures() == [if is_seen { "gapped skipped_block" } else { "gapped ended_early" }]
     expect paths_in("inbox").size == earlier.size * 2 and paths_in("partial").is_empty()
   })
 }
@@ -365,7 +365,7 @@ fn Restart.leave_file(self) {
 
   if not @waits_it_out { return }
   var heard = List<u8>()
-  while histories("failed").is_empty() { heard.extend(say("a", "", patience)) }
+  while failures().is_empty() { heard.extend(say("a", "", patience)) }
 
   if not @has_crc {
     for _ in 0..3 { heard.extend(say("a", "", patience)) }
@@ -382,15 +382,14 @@ fn expect_restart(had_crc: Bool, sample: Sample, restart: Restart) {
 
     has_crc = restart.has_crc
     answer = say("a", header("next", 2, has_crc))
-    failures = histories("failed").map(history => (history.name, history.failure))
     if first.index == 255 and has_crc == had_crc and not restart.waits_it_out {
-      expect answer == cancel and failures == [("left", :skipped_block)]
+      expect answer == cancel and failures() == ["left skipped_block"]
       expect paths_in("inbox").is_empty() and paths_in("partial").is_empty()
       return
     }
 
     expect answer == ack + if has_crc { "C" } else { nak }
-    expect failures == [("left", :canceled)]
+    expect failures() == ["left canceled"]
     var second = Instrument { has_crc }
     second.send_block("hi", [])
     send_until_accepted(eot, [])

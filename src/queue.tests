@@ -32,7 +32,7 @@ test "confirmed files leave their queue for good, and the outbox's stay" {
     power_loss()
     start([])
     expect files_in(sent) == ["a=1", "b="] and files_in(queue) == [".c=3"]
-    expect history_names(sent) == ["a", "b"] and failures().is_empty()
+    expect history_names(sent) == ["a", "b"] and failures(gc1).is_empty()
     [history, file, ..] = paths_in(sent)[..] else panic("they were just listed")
     expect file == "{history.trim_suffix(".history.json")}/a"
 
@@ -69,7 +69,7 @@ test "a failed batch resumes at the first unconfirmed file" {
     close("a")
     wait(1s)
     expect files_in(sent) == ["a={a}"] and history_names(sent) == ["a"]
-    expect failures() == ["b disconnected"]
+    expect failures(gc1) == ["b disconnected"]
 
     expect_batch("b", [("b", b), ("c", c)])
     expect files_in(queue).is_empty()
@@ -106,7 +106,7 @@ test "a file is unconfirmed, once, however the batch stops after its end" {
     }
 
     wait(1s)
-    expect failures()
+    expect failures(gc1)
       == if has_next { ["a unconfirmed", "b {stop.failure}"] } else { ["a unconfirmed"] }
     expect paths_in(sent).is_empty()
     expect_batch("b", files)
@@ -120,7 +120,7 @@ test "a file that's removed before its turn doesn't confirm the one before it" {
     expect say("a", "{ack}C") == last_header()
     expect paths_in(sent).is_empty()
     _ = say("a", ack)
-    expect files_in(sent) == ["a=1"] and failures().is_empty()
+    expect files_in(sent) == ["a=1"] and failures(gc1).is_empty()
   })
 }
 
@@ -129,7 +129,7 @@ test "a file is unconfirmed if the one after it can't be opened" {
     accept_until_end("a", "a", "1")
     main_host().edit_disk(disk => disk.denied.push("data/{queue}/b"))
     expect say("a", "{ack}C") == cancel
-    expect failures() == ["a unconfirmed", "b disk_error"] and paths_in(sent).is_empty()
+    expect failures(gc1) == ["a unconfirmed", "b disk_error"] and paths_in(sent).is_empty()
   })
 }
 
@@ -200,7 +200,7 @@ test "if a file changes between its end and the next header, only its history go
 
     left = files_in(queue)
     _ = say("a", ack)
-    expect files_in(queue) == left and failures().is_empty()
+    expect files_in(queue) == left and failures(gc1).is_empty()
     expect history_names(sent) == ["a"] and names_in_sent().size == 1
   })
 }
@@ -211,7 +211,7 @@ test "a change in place before a file's end cancels it" {
     expect say("a", "{ack}C") == block(1, "1")
     write_file("data/{queue}/a", "12")
     expect say("a", ack) == cancel
-    expect failures() == ["a file_changed"] and files_in(queue) == ["a=12"]
+    expect failures(gc1) == ["a file_changed"] and files_in(queue) == ["a=12"]
   })
 }
 
@@ -225,7 +225,7 @@ test "a confirmed file that can't be moved stays, and the batch goes on" {
 
     expect since.was_logged("of a couldn't be moved")
     expect files_in(queue) == ["a=1"] and files_in(sent) == ["b=2"]
-    expect history_names(sent) == ["a", "b"] and failures().is_empty()
+    expect history_names(sent) == ["a", "b"] and failures(gc1).is_empty()
   })
 }
 

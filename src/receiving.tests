@@ -3,11 +3,9 @@ import random
 import server/scenarios { close, set_disk_fault, wait, write_bytes, write_bytes_until }
 import ./helpers/dialog { begin_file, end_file, say }
 import ./helpers/framing { ack, block, cancel, eot, last_header, nak }
-import ./helpers/lab { delivered, errors_in, histories, paths_in, with_server }
+import ./helpers/lab { delivered, errors_in, failures, histories, paths_in, with_server }
 
 with scenarios
-
-fn failures() -> List<Failure?> { histories("failed").map(history => history.failure) }
 
 test "a file survives each kind of glitch, and its history lists them" {
   with_server(() => {
@@ -140,7 +138,7 @@ test "a file isn't delivered if a long block's ACK was taken for its short repea
     for _ in 0..9 { expect say("a", eot) == nak }
 
     expect say("a", eot) == cancel
-    expect failures() == [:doubled_data]
+    expect failures() == ["run doubled_data"]
     expect paths_in("inbox").is_empty() and paths_in("partial").is_empty()
   })
 }
@@ -161,7 +159,7 @@ test "a file isn't delivered if its sender went on in long blocks after a missed
     for _ in 0..9 { expect say("a", eot) == nak }
 
     expect say("a", eot) == cancel
-    expect failures() == [:doubled_data]
+    expect failures() == ["run doubled_data"]
     expect paths_in("inbox").is_empty() and paths_in("partial").is_empty()
   })
 }
@@ -233,7 +231,7 @@ test "a sender that cancels, falls silent or hangs up publishes nothing" {
     }
 
     wait(1s)
-    expect failures() == [:canceled, :too_many_errors, :disconnected]
+    expect failures() == ["cancels canceled", "silent too_many_errors", "hangs up disconnected"]
     expect paths_in("inbox").is_empty() and paths_in("partial").is_empty()
   })
 }
@@ -249,7 +247,7 @@ test "a file with no header, no length or too large a length is refused" {
       expect say("{index}", first) == cancel
     }
 
-    expect failures() == [:skipped_block, :no_length, :too_large]
+    expect failures() == [" skipped_block", "run no_length", "run too_large"]
     begin_file("largest", "run", 1 << 30)
   })
 }
@@ -261,8 +259,8 @@ test "a length is too large however many digits it has, and zeros before it don'
       expect say(digits, block(0, "run\0{digits}\0", padding: 0)) == cancel
     }
 
-    expect failures() == [:too_large, :too_large, :no_length]
-    expect histories("failed").all(history => history.name == "run" and history.length is none)
+    expect failures() == ["run too_large", "run too_large", "run no_length"]
+    expect histories("failed").all(history => history.length is none)
 
     expect say("a", "") == "C"
     expect say("a", block(0, "run\0{"0".repeat(30)}5\0", padding: 0)) == "{ack}C"
@@ -293,7 +291,7 @@ test "a header is refused as too large exactly when its length is over 1 GiB" (
     expect say("a", "") == "C"
     answer = say("a", block(0, concat(["run\0", field, "\0"]), padding: 0))
     expect answer == if is_over { cancel } else { "{ack}C" }
-    expect failures() == if is_over { [:too_large] } else { [] }
+    expect failures() == if is_over { ["run too_large"] } else { [] }
   })
 }
 
@@ -381,7 +379,7 @@ test "a new batch's header isn't taken for block 256 of a file that was canceled
     // To an instrument that has started again, this NAK is an invitation.
     expect say("a", cancel) == nak
     expect say("a", framing.header("second", 12_800, has_crc: false)) == cancel
-    expect failures() == [:skipped_block]
+    expect failures() == ["first skipped_block"]
   })
 }
 
@@ -394,7 +392,7 @@ test "block 256 is taken if it holds a header, but is a skip if it then has to b
     if each(false, true) {
       expect say("a", block(256, data)[1..]) == nak
       expect say("a", block(256, data)) == cancel
-      expect failures() == [:skipped_block] and paths_in("inbox").is_empty()
+      expect failures() == ["run skipped_block"] and paths_in("inbox").is_empty()
     } else {
       expect say("a", block(256, data)) == ack
       end_file("a")
@@ -447,7 +445,7 @@ test "a sender that cancels and hangs up at once has canceled" {
     _ = say("a", cancel, timeout: 10ms)
     close("a")
     wait(1s)
-    expect failures() == [:canceled]
+    expect failures() == ["run canceled"]
   })
 }
 
@@ -471,6 +469,6 @@ test "a line that never falls silent is given up on" {
     }
 
     expect answers == "C".repeat(9) + cancel
-    expect failures() == [:too_many_errors]
+    expect failures() == ["run too_many_errors"]
   })
 }

@@ -4,11 +4,9 @@ import tasks
 import server/scenarios { close, remove_file, wait, write_bytes, write_file }
 import ./helpers/dialog { begin_file, end_file, say }
 import ./helpers/framing { ack, block, cancel, eot, last_header, nak }
-import ./helpers/lab { errors_in, histories, with_outbox }
+import ./helpers/lab { errors_in, failures, histories, with_outbox }
 
 with scenarios
-
-fn failures() -> List<Failure?> { histories("failed").map(history => history.failure) }
 
 test "each instrument gets the outbox in order, with the checksum that it asks for" {
   with_outbox([("two", ""), ("one", "hi"), (".draft", "x"), ("old/three", "x")], () => {
@@ -44,7 +42,7 @@ test "a receiver that cancels, or refuses a block ten times, fails the file" {
     for _ in 0..9 { expect say("b", nak) == block(1, "hi") }
 
     expect say("b", nak) == cancel
-    expect failures() == [:canceled, :too_many_errors]
+    expect failures() == ["run canceled", "run too_many_errors"]
     expect histories("sent").is_empty()
   })
 }
@@ -64,7 +62,7 @@ test "a file that changes while it's being sent is canceled" {
     expect say("a", "{ack}C") == block(1, "hi")
     write_file("data/outbox/run", "hello")
     expect say("a", ack) == cancel
-    expect failures() == [:file_changed]
+    expect failures() == ["run file_changed"]
   })
 }
 
@@ -235,7 +233,7 @@ test "a cancel is heard while the server waits for an invitation or for late rep
 
     expect say("a", ack, 200ms) == ""
     expect say("a", cancel) == cancel
-    expect failures() == [:canceled]
+    expect failures() == ["run canceled"]
   })
 }
 
@@ -245,6 +243,6 @@ test "a file that shrinks while it's being sent is canceled, and not padded" {
     expect say("a", "{ack}C") == block(1, "x".repeat(128))
     write_file("data/outbox/run", "x".repeat(150))
     expect say("a", ack) == cancel
-    expect failures() == [:file_changed]
+    expect failures() == ["run file_changed"]
   })
 }

@@ -1,6 +1,6 @@
 // Scenes in which the server sends over a line that takes time to carry its bytes.
 import server/scenarios { write_file }
-import ./helpers/lab { errors_in, histories, with_outbox }
+import ./helpers/lab { errors_in, failures, histories, with_outbox }
 import ./helpers/terminal { File, Line, Mishap, Terminal }
 
 with scenarios
@@ -16,7 +16,7 @@ fn download(take terminal: Terminal, line: Line, files: [File]) -> Int {
   copies = terminal.download(line)
   expect terminal.files == files
   expect histories("sent").map(history => history.name) == files.map(file => file.name)
-  expect histories("failed").is_empty()
+  expect failures().is_empty()
   copies
 }
 

@@ -3,7 +3,7 @@ import random
 import server/scenarios { write_bytes_until }
 import ./helpers/dialog { begin_file, end_file, say }
 import ./helpers/framing { ack, block, cancel, eot, header, last_header, nak }
-import ./helpers/lab { delivered, errors_in, histories, paths_in, with_server }
+import ./helpers/lab { delivered, errors_in, failures, histories, paths_in, with_server }
 import ./history { Failure }
 
 with scenarios
@@ -32,7 +32,7 @@ fn send_last_file(name: Str, contents: Str, has_crc: Bool) {
 }
 
 fn expect_first_to_fail(failure: Failure) {
-  expect histories("failed").map(history => (history.name, history.failure)) == [("first", failure)]
+  expect failures() == ["first {failure.name}"]
   expect paths_in("partial").is_empty()
 }
 
@@ -96,7 +96,7 @@ test "a new header may be a long one, and is asked for again if it follows garba
     begin_first()
     expect say("a", cancel) == nak
     expect say("a", concat(["sb\r\n", header(name, 5, has_crc)])) == nak
-    expect histories("failed").is_empty()
+    expect failures().is_empty()
     send_last_file(name, "hello", has_crc)
     expect_first_to_fail(:canceled)
   })
@@ -120,7 +120,7 @@ test "CANs that are all that's left of a repeated header cancel nothing" {
     expect say("a", header(name, 0)[3..13]) == "C"
     expect say("a", header(name, 0)) == "{ack}C"
     end_file("a")
-    expect histories("inbox").size == 1 and histories("failed").is_empty()
+    expect histories("inbox").size == 1 and failures().is_empty()
   })
 }
 
@@ -170,7 +170,7 @@ test "a header that answers a NAK for block 256 is a skip, even if its own file 
 fn expect_last_block_to_deliver(contents: [u8]) {
   expect say("a", block(257, contents[256 * 128..])) == ack
   end_file("a")
-  expect delivered("first") == [copy contents] and histories("failed").is_empty()
+  expect delivered("first") == [copy contents] and failures().is_empty()
 }
 
 test "block 256 may hold a header if it follows an ACK, and may then be repeated after a NAK" {

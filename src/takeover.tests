@@ -23,7 +23,7 @@ test "a connection takes over when it asks, and not when it connects" {
 
     expect_batch("b", [("a", x)])
     expect_canceled_and_closed("a")
-    expect failures() == ["a superseded"]
+    expect failures(gc1) == ["a superseded"]
     expect files_in("{gc1}/sent") == ["a={x}"] and history_names("{gc1}/sent") == ["a"]
   })
 }
@@ -48,7 +48,7 @@ test "a takeover at any point of a batch resumes at the first unconfirmed file" 
       else => ["b unconfirmed"]
     }
 
-    expect failures() == expected
+    expect failures(gc1) == expected
     expect files_in("{gc1}/sent") == ["a=1", "b=2"] and history_names("{gc1}/sent") == ["a", "b"]
   })
 }
@@ -71,7 +71,7 @@ test "a connection that never falls silent is taken over too" {
       },
     )
 
-    expect farewell == cancel and failures() == ["a superseded"]
+    expect farewell == cancel and failures(gc1) == ["a superseded"]
   })
 }
 
@@ -85,7 +85,7 @@ test "a connection that has stopped reading is taken over too" {
     }
 
     expect say("b", "C", 5s) == header("a", 200_000)
-    expect failures() == ["a superseded"]
+    expect failures(gc1) == ["a superseded"]
   })
 }
 
@@ -96,7 +96,7 @@ test "a takeover waits for a confirmed file to move, so it isn't sent again" {
     set_disk_fault(:slow(300ms))
     expect say("a", ack, 100ms) == ""
     expect say("b", "C", 5s) == last_header()
-    expect files_in("{gc1}/sent") == ["a=1"] and failures().is_empty()
+    expect files_in("{gc1}/sent") == ["a=1"] and failures(gc1).is_empty()
   })
 }
 
@@ -114,7 +114,7 @@ test "of connections that ask at once, one gets the queue and the rest are cance
 
     expect files_in("{gc1}/sent") == ["a=1"] and history_names("{gc1}/sent") == ["a"]
     offered_in_vain = heard.count(reply => reply.bytes() == header("a", 1) + cancel.bytes)
-    expect failures() == List.filled(offered_in_vain, Text("a superseded"))
+    expect failures(gc1) == List.filled(offered_in_vain, Text("a superseded"))
   })
 }
 
@@ -134,7 +134,7 @@ test "a takeover doesn't disturb receiving, another instrument or the outbox" {
 
     end_file("upload")
     for name in others { expect say(name, "{ack}C") == last_header() }
-    expect failures() == ["a superseded"]
-    expect history_names("{gc2}/failed").is_empty() and history_names("failed").is_empty()
+    expect failures(gc1) == ["a superseded"]
+    expect failures(gc2).is_empty() and failures().is_empty()
   })
 }

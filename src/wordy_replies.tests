@@ -3,7 +3,7 @@ import server/scenarios { connect_to, write_bytes_until }
 import ./helpers/dialog { say }
 import ./helpers/framing { ack, block, cancel, eot, header, last_header, nak }
 import ./helpers/lab {
-  failures, files_in, gc1, histories, history_names, paths_in, with_instruments, with_queue,
+  failures, files_in, gc1, history_names, paths_in, with_instruments, with_queue,
 }
 
 with scenarios
@@ -29,7 +29,7 @@ fn last_words_after(bytes: [u8], connection: Str = "a") -> List<u8> {
 }
 
 fn expect_still_queued(failure: Str) {
-  expect failures() == ["M {failure}"]
+  expect failures(gc1) == ["M {failure}"]
   expect files_in("{gc1}/queue") == ["M={method}"] and paths_in("{gc1}/sent").is_empty()
 }
 
@@ -53,7 +53,7 @@ test "text after two CANs still cancels a block, but text after an ACK gets it a
 
     expect last_words_after("\x18\x18Disk full\r\n", "cancels") == cancel
     expect say("accepts", "{ack}ok") == block(1, method[..128])
-    expect histories("failed").map(history => history.failure) == [:canceled]
+    expect failures() == ["M canceled"]
   })
 }
 
@@ -139,7 +139,7 @@ fn accept_until_empty_header() {
 
 fn expect_confirmed() {
   expect files_in("{gc1}/sent") == ["M={method}"] and history_names("{gc1}/sent") == ["M"]
-  expect failures().is_empty() and paths_in("{gc1}/queue").is_empty()
+  expect failures(gc1).is_empty() and paths_in("{gc1}/queue").is_empty()
 }
 
 test "text straight after the empty header's ACK doesn't keep the last file queued" {

@@ -75,9 +75,11 @@ pub fn errors_in(folder: Str) -> List<Text> {
   history.errors.map(error => "{error.block} {error.kind.name}")
 }
 
-// Returns each of gc1's failures as its file's name and its reason.
-pub fn failures() -> List<Text> {
-  histories("{gc1}/failed").map(history => "{history.name} {history.failure?.name else "none"}")
+// Returns each failure as its file's name and its reason. An instrument has its own, as in
+// `failures(gc1)`.
+pub fn failures(instrument: Str? = none) -> List<Text> {
+  histories(if instrument is some(folder) { "{folder}/failed" } else { "failed" })
+    .map(history => "{history.name} {history.failure?.name else "none"}")
 }
 
 // Returns each file below a folder as NAME=CONTENTS, apart from histories.
