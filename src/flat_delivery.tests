@@ -7,8 +7,8 @@ import server/scenarios {
   wait, write_file,
 }
 import ./history { History }
-import ./helpers/dialog { begin_file, end_file, expect_batch, say, send_file }
-import ./helpers/framing { ack, block, cancel, eot, header, last_header, nak }
+import ./helpers/dialog { begin_file, end_file, expect_batch, say, send_file, send_until_end }
+import ./helpers/framing { ack, block, cancel, eot, last_header, nak }
 import ./helpers/lab {
   errors_in, failures, files_in, gc1, history_names, paths_in, with_instruments, with_queue,
   with_server,
@@ -73,12 +73,8 @@ test "each file of a batch goes straight into the inbox" {
     files: List<(Text, Text)> = [("A.CSV", "a"), ("B.CSV", "b".repeat(5000)), ("EMPTY", "")]
     expect say("a", "") == "C"
     for (name, contents) in files {
-      expect say("a", header(name, contents.size)) == "{ack}C"
-      for index, data in contents.bytes.chunks(1024).list() {
-        expect say("a", block(index + 1, data)) == ack
-      }
-
-      end_file("a")
+      expect send_until_end("a", name, contents, is_invited: true, block_size: 1024)
+      expect say("a", eot) == "{ack}C"
     }
 
     expect say("a", last_header()) == ack
@@ -91,7 +87,8 @@ test "a named instrument's inbox is flat too, and holds only its own files" {
   with_instruments(["--receive", "127.0.0.1:9000", "--flat-inbox"], () => {
     connect_to("named", 8090)
     connect_to("other", 9000)
-    expect send_file("named", "one", "1") and send_file("other", "two", "2")
+    expect send_file("named", "one", "1") == "{ack}C"
+    expect send_file("other", "two", "2") == "{ack}C"
     expect names_in("{gc1}/inbox") == ["_one"] and names_in() == ["_two"]
     expect arrivals("{gc1}/inbox")[0].history.instrument == "gc1"
     expect arrivals()[0].history.instrument is none
@@ -101,7 +98,7 @@ test "a named instrument's inbox is flat too, and holds only its own files" {
 test "a name is made safe and cut before the time is added, and the history has it as sent" {
   with_server(["--flat-inbox"], () => {
     (sent, safe): (Text, Text) = each(("../../.x", "_x"), ("n".repeat(250), "n".repeat(200)))
-    expect send_file("a", sent, "hi")
+    expect send_file("a", sent, "hi") == "{ack}C"
     expect names_in() == ["_{safe}"] and history_names("inbox") == [sent]
   })
 }
@@ -132,7 +129,7 @@ test "what's in an inbox stays where it is when the option comes and goes" {
     for (name, option) in [("a", ""), ("b", " --flat-inbox"), ("c", "")] {
       server = scenarios.start_command("--receive 127.0.0.1:8090{option}")
       wait(1s)
-      expect send_file(name, name, name)
+      expect send_file(name, name, name) == "{ack}C"
       close(name)
       server.signal(:term)
       expect server.wait_for_exit(5s) == 0
@@ -149,7 +146,7 @@ test "what's in an inbox stays where it is when the option comes and goes" {
 test "whatever fails, a file and its history are delivered both or neither" {
   with_instruments(["--flat-inbox"], () => {
     connect_to("named", 8090)
-    was_acknowledged = simulate(() => send_file("named", "run", "hi"))
+    was_acknowledged = simulate(() => send_file("named", "run", "hi")).starts_with(ack)
     if each(false, true) { power_loss() } else { kill() }
 
     // An importer may look before the server is back.
@@ -167,13 +164,6 @@ test "whatever fails, a file and its history are delivered both or neither" {
   })
 }
 
-// Sends a file of one block, all but its second end.
-fn send_until_end(connection: Str, name: Str, contents: Str) {
-  begin_file(connection, name, contents.size)
-  expect say(connection, block(1, contents)) == ack
-  expect say(connection, eot) == nak
-}
-
 // An instrument sends its end again after 10 seconds, and an ACK should come well before that.
 fn is_end_acknowledged(connection: Str) -> Bool { say(connection, eot, 7s).starts_with(ack) }
 
@@ -182,9 +172,8 @@ test "a name that comes several times in a second is delivered each time, in ord
     contents = ["1", "22", "333", "4444"]
     expect say("a", "") == "C"
     for text in contents {
-      expect say("a", header("R", text.size)) == "{ack}C"
-      expect say("a", block(1, text)) == ack
-      end_file("a")
+      expect send_until_end("a", "R", text, is_invited: true)
+      expect say("a", eot) == "{ack}C"
       expect arrivals().last()?.at.seconds() == Clock.now().seconds()
     }
 
@@ -197,7 +186,7 @@ test "a name that comes several times in a second is delivered each time, in ord
 test "40 instruments that end one name at once are all acknowledged in time, and lose nothing" {
   with_server(["--flat-inbox"], () => {
     contents = List.filled_by(40, i => "x".repeat(i + 1))
-    tasks.each_index(40, i => send_until_end("{i}", "R", contents[i]))
+    tasks.each_index(40, i => { expect send_until_end("{i}", "R", contents[i]) })
     expect tasks.map_index(40, i => is_end_acknowledged("{i}")).all(is_done => is_done)
 
     files = arrivals()
@@ -214,10 +203,10 @@ test "40 instruments that end one name at once are all acknowledged in time, and
 test "a file is never overwritten after the clock is set back" {
   with_server(["--flat-inbox"], () => {
     began = Clock.now()
-    expect send_file("a", "R", "first")
+    expect send_file("a", "R", "first") == "{ack}C"
     wait(10s)
     move_clock(began - Clock.now())
-    expect send_file("b", "R", "second")
+    expect send_file("b", "R", "second") == "{ack}C"
     expect arrivals().map(file => file.contents) == ["first", "second"]
   })
 }
@@ -247,7 +236,7 @@ fn expect_own_histories(names: [Str], acknowledged: [Bool]) {
 test "whatever fails, files that race for a name each keep their own history" {
   with_server(["--flat-inbox"], () => {
     names: [Str; 2] = each(["R", "R"], ["R", "R.history.json"], ["R.history.json", "R"])
-    for i, name in names { send_until_end("{i}", name, "x".repeat(i + 1)) }
+    for i, name in names { expect send_until_end("{i}", name, "x".repeat(i + 1)) }
     acknowledged = simulate(() => end_together(names))
     power_loss()
     start([])
@@ -258,7 +247,7 @@ test "whatever fails, files that race for a name each keep their own history" {
 test "a file that's named like another's history is delivered as well, whichever comes first" {
   with_server(["--flat-inbox"], () => {
     names: [Str; 2] = each(["R", "R.history.json"], ["R.history.json", "R"])
-    for i, name in names { send_until_end("{i}", name, "x".repeat(i + 1)) }
+    for i, name in names { expect send_until_end("{i}", name, "x".repeat(i + 1)) }
     acknowledged = if each(true, false) {
       simulate(only: [], () => end_together(names))
     } else {
@@ -280,7 +269,7 @@ fn take_names(suffix: Str, seconds: Int) {
 
 test "a file or a history that an importer has left alone keeps its name to itself" {
   with_server(["--flat-inbox"], () => {
-    send_until_end("a", "R", "new")
+    expect send_until_end("a", "R", "new")
     take_names(each("R", "R.history.json"), seconds: 3)
     expect is_end_acknowledged("a")
     [old_1, old_2, old_3, file, report] = paths_in("inbox")[..] else panic("there aren't five")
@@ -291,7 +280,7 @@ test "a file or a history that an importer has left alone keeps its name to itse
 
 test "a name that another program takes during a delivery is left to it" {
   with_server(["--flat-inbox"], () => {
-    send_until_end("a", "R", "new")
+    expect send_until_end("a", "R", "new")
     set_disk_fault(:slow(100ms))
     (suffix, delay) = (each("R", "R.history.json"), 100ms * each(1..=6))
     (is_acknowledged, _) = tasks.all(
@@ -314,7 +303,7 @@ test "a name in one inbox doesn't hold up the same name in another" {
   with_instruments(["--receive", "127.0.0.1:9000", "--flat-inbox"], () => {
     connect_to("0", 8090)
     connect_to("1", 9000)
-    for connection in ["0", "1"] { send_until_end(connection, "R", "x") }
+    for connection in ["0", "1"] { expect send_until_end(connection, "R", "x") }
     expect end_together(["R", "R"]) == [true, true]
     expect arrivals("{gc1}/inbox")[0].at == arrivals()[0].at
   })
@@ -323,7 +312,7 @@ test "a name in one inbox doesn't hold up the same name in another" {
 test "a race for a name on a slow disk ends soon, even if the clock is set back during it" {
   with_server(["--flat-inbox"], () => {
     names: [Str; 2] = ["R", "R"]
-    for i, name in names { send_until_end("{i}", name, "x".repeat(i + 1)) }
+    for i, name in names { expect send_until_end("{i}", name, "x".repeat(i + 1)) }
     set_disk_fault(:slow(200ms))
     (delay, shift) = (each(500ms, 1s, 1500ms, 2s), each(0s, -1h))
     (acknowledged, _) = tasks.all(
@@ -341,7 +330,7 @@ test "a race for a name on a slow disk ends soon, even if the clock is set back 
 
 test "a shutdown cancels a file that's waiting for a name" {
   with_server(["--flat-inbox"], () => {
-    send_until_end("a", "R", "new")
+    expect send_until_end("a", "R", "new")
     take_names("R", seconds: 10)
     (farewell, _) = tasks.all(
       () => say("a", eot, 7s),

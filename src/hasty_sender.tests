@@ -3,7 +3,7 @@
 // on before the server has answered the repeat.
 import server/scenarios
 import ./helpers/dialog { say }
-import ./helpers/framing { block, cancel, eot, header, nak }
+import ./helpers/framing { block, cancel, eot, header, invitation }
 import ./helpers/lab { delivered, failures, paths_in, with_server }
 import ./helpers/terminal { File, Noise }
 
@@ -63,7 +63,7 @@ fn Station.is_accepted(edit self, packet: [u8]) -> Bool {
 fn Station.await_invitation(edit self) {
   loop {
     if @unread.is_empty() { @exchange([], patience) }
-    if @unread.remove(0) == (if @has_crc { "C" } else { nak }).bytes[0] { return }
+    if @unread.remove(0) == invitation(@has_crc).bytes[0] { return }
   }
 }
 

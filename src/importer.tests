@@ -3,24 +3,14 @@ import json
 import tasks
 import server/scenarios { read_file, remove_file, set_disk_fault }
 import ./history { History }
-import ./helpers/dialog { say }
-import ./helpers/framing { ack, block, eot, header, nak }
+import ./helpers/dialog { say, send_until_end }
+import ./helpers/framing { ack, eot }
 import ./helpers/lab { paths_in, with_server }
 
 with scenarios
 
 // Its contents are all that tells it from the others.
 data Upload { name: Text, contents: Text }
-
-fn send_batch(connection: Str, uploads: [Upload]) {
-  expect say(connection, "") == "C"
-  for upload in uploads {
-    expect say(connection, header(upload.name, upload.contents.size)) == "{ack}C"
-    expect say(connection, block(1, upload.contents)) == ack
-    expect say(connection, eot) == nak
-    expect say(connection, eot, 7s) == "{ack}C"
-  }
-}
 
 // Moves each file that has its history to the archive, where a name that came twice would lose one.
 fn import_all(edit archive: Map<Text, Text>) {
@@ -43,7 +33,13 @@ fn expect_all_archived(batches: [List<Upload>]) -> List<Text> {
   var archive = Map<Text, Text>()
   tasks.cancel_when_with(
     edit archive,
-    () => tasks.each_index(batches.size, at => send_batch("{at}", batches[at])),
+    () => tasks.each_index(batches.size, at => {
+      expect say("{at}", "") == "C"
+      for upload in batches[at] {
+        expect send_until_end("{at}", upload.name, upload.contents, is_invited: true)
+        expect say("{at}", eot, 7s) == "{ack}C"  // It may have to wait for a name.
+      }
+    }),
     lent => while tasks.sleep(20ms) is :woke { import_all(edit lent) },
   )
 

@@ -123,7 +123,7 @@ test "a full disk cancels the file, and the next one arrives once there's room" 
     expect paths_in("inbox").is_empty() and paths_in("partial").is_empty()
 
     set_disk_fault(:ok)
-    expect send_file("b", "run", "hi")
+    expect send_file("b", "run", "hi") == "{ack}C"
     expect delivered("run") == [['h', 'i']]
   })
 }
@@ -132,7 +132,8 @@ test "instruments that send the same name at once each have their file delivered
   with_server(() => {
     contents = ["a", "b", "c"].map(letter => letter.repeat(130))
     simulate(only: [], () => {
-      expect tasks.map_index(3, i => send_file("{i}", "run", contents[i])) == [true, true, true]
+      answers = tasks.map_index(3, i => send_file("{i}", "run", contents[i]))
+      expect answers.all(answer => answer == "{ack}C")
     })
 
     expect delivered("run").map(file => file.utf8_lossy()).sorted() == contents
@@ -154,7 +155,8 @@ fn expect_all_or_nothing(contents: Str, was_acknowledged: Bool) {
 test "whatever fails, a file is published whole or not at all, and an acknowledged one is kept" {
   with_server(() => {
     contents = "x".repeat(130)
-    expect_all_or_nothing(contents, simulate(() => send_file("a", "run", contents)))
+    answer = simulate(() => send_file("a", "run", contents))
+    expect_all_or_nothing(contents, was_acknowledged: answer.starts_with(ack))
   })
 }
 
@@ -162,7 +164,7 @@ test "a file whose last sync fails after it's published isn't recorded as failed
   with_server(() => {
     was_acknowledged = simulate(
       replay: "error(Disk.sync_yielding, 6, failed(other))",
-      () => send_file("a", "run", "hi"),
+      () => send_file("a", "run", "hi").starts_with(ack),
     )
     expect not was_acknowledged and delivered("run").size == 1
     expect_all_or_nothing("hi", was_acknowledged)

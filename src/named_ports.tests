@@ -4,7 +4,7 @@ import server/scenarios {
   TestHost, connect_to, read_file, run_command, send_sigterm, start, write_file,
 }
 
-import ./helpers/dialog { begin_file, end_file, expect_batch, say }
+import ./helpers/dialog { begin_file, expect_batch, say, send_file }
 import ./helpers/framing { ack, block, cancel }
 import ./helpers/lab { files_in, gc1, gc2, histories, history_names, paths_in, with_instruments }
 import ./main
@@ -13,19 +13,14 @@ with scenarios
 
 fn has_folder(path: Str) -> Bool { TestHost { id: 0 }.edit_disk(disk => disk.is_folder(path)) }
 
-fn upload(connection: Str, name: Str, contents: Str) {
-  begin_file(connection, name, contents.size)
-  expect say(connection, block(1, contents)) == ack
-  end_file(connection)
-}
-
 test "files with one name, from one address at once, each go to their own port's inbox" {
   with_instruments(["--receive", "127.0.0.1:9000", "--send", "127.0.0.1:9001"], () => {
     connect_to("one", 8090)
     connect_to("two", 9020)
     connect_to("three", 9000)
     simulate(only: [], () => {
-      _ = tasks.map(["one", "two", "three"], word => upload(word, "RESULT.DAT", word))
+      answers = tasks.map(["one", "two", "three"], word => send_file(word, "RESULT.DAT", word))
+      expect answers.all(answer => answer == "{ack}C")
     })
 
     expect files_in("{gc1}/inbox") == ["RESULT.DAT=one"]

@@ -2,7 +2,7 @@
 // model of a lockstep sender or receiver, and the file always has to arrive exactly.
 import server/scenarios { wait, write_bytes, write_file }
 import ./helpers/dialog { say }
-import ./helpers/framing { ack, block, cancel, eot, header, last_header, nak }
+import ./helpers/framing { ack, block, cancel, eot, header, invitation, last_header, nak }
 import ./helpers/lab {
   delivered, errors_in, failures, histories, paths_in, with_outbox, with_server,
 }
@@ -388,7 +388,7 @@ fn expect_restart(had_crc: Bool, sample: Sample, restart: Restart) {
       return
     }
 
-    expect answer == ack + if has_crc { "C" } else { nak }
+    expect answer == ack + invitation(has_crc)
     expect failures() == ["left canceled"]
     var second = Instrument { has_crc }
     second.send_block("hi", [])

@@ -10,15 +10,15 @@ with scenarios
 
 test "each instrument gets the outbox in order, with the checksum that it asks for" {
   with_outbox([("two", ""), ("one", "hi"), (".draft", "x"), ("old/three", "x")], () => {
-    for (name, invitation, has_crc) in [("a", "C", true), ("b", nak, false)] {
-      expect say(name, invitation) == framing.header("one", 2, has_crc)
+    for (name, request, has_crc) in [("a", "C", true), ("b", nak, false)] {
+      expect say(name, request) == framing.header("one", 2, has_crc)
       expect say(name, ack) == ""
-      expect say(name, invitation) == block(1, "hi", has_crc)
+      expect say(name, request) == block(1, "hi", has_crc)
       expect say(name, ack) == eot
       expect say(name, nak) == eot
-      expect say(name, ack + invitation) == framing.header("two", 0, has_crc)
-      expect say(name, ack + invitation) == eot
-      expect say(name, ack + invitation) == last_header(has_crc)
+      expect say(name, ack + request) == framing.header("two", 0, has_crc)
+      expect say(name, ack + request) == eot
+      expect say(name, ack + request) == last_header(has_crc)
       expect write_bytes(name, ack, 1s).is_closed()
     }
 

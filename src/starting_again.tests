@@ -1,8 +1,8 @@
 // Scenes in which an instrument aborts a file and starts another, on the same connection.
 import random
 import server/scenarios { write_bytes_until }
-import ./helpers/dialog { begin_file, end_file, say }
-import ./helpers/framing { ack, block, cancel, eot, header, last_header, nak }
+import ./helpers/dialog { begin_file, end_file, say, send_until_end }
+import ./helpers/framing { ack, block, cancel, eot, header, invitation, last_header, nak }
 import ./helpers/lab { delivered, errors_in, failures, histories, paths_in, with_server }
 import ./history { Failure }
 
@@ -18,12 +18,10 @@ fn begin_first() {
   expect say("a", block(1, "old".repeat(42))) == ack
 }
 
-fn send_last_file(name: Str, contents: Str, has_crc: Bool) {
-  invitation = if has_crc { "C" } else { nak }
-  expect say("a", header(name, contents.size, has_crc)) == ack + invitation
-  expect say("a", block(1, contents, has_crc)) == ack
-  expect say("a", eot) == nak
-  expect say("a", eot) == ack + invitation
+// The new batch has this one file, whose history owes nothing to the canceled one's.
+fn expect_new_batch_to_arrive(name: Str, contents: Str, has_crc: Bool) {
+  expect send_until_end("a", name, contents, is_invited: true, has_crc: has_crc, block_size: 1024)
+  expect say("a", eot) == ack + invitation(has_crc)
   expect say("a", last_header(has_crc)) == ack
 
   expect delivered(name) == [copy contents.bytes]
@@ -40,7 +38,7 @@ test "an instrument that cancels may take a NAK for an invitation, and start aga
   with_server(() => {
     begin_first()
     expect say_and_wait(cancel, 15s) == nak.repeat(2)
-    send_last_file("second", "hello", has_crc: false)
+    expect_new_batch_to_arrive("second", "hello", has_crc: false)
     expect_first_to_fail(:canceled)
   })
 }
@@ -50,7 +48,7 @@ test "a file that's sent again after a cancel and noise has only its new content
     begin_first()
     expect say_and_wait(cancel, 5s) == nak
     expect say_and_wait("x\0\x7f", 10s) == nak
-    send_last_file("first", "new!".repeat(250), has_crc: true)
+    expect_new_batch_to_arrive("first", "new!".repeat(250), has_crc: true)
     expect_first_to_fail(:canceled)
   })
 }
@@ -60,7 +58,7 @@ test "an instrument that cancels and waits for a C gets one, and no CAN" {
     begin_first()
     expect say_and_wait(cancel, 90s) == nak.repeat(9)
     expect say("a", "") == "C"
-    send_last_file("second", "hello", has_crc: true)
+    expect_new_batch_to_arrive("second", "hello", has_crc: true)
     expect_first_to_fail(:canceled)
   })
 }
@@ -97,7 +95,7 @@ test "a new header may be a long one, and is asked for again if it follows garba
     expect say("a", cancel) == nak
     expect say("a", concat(["sb\r\n", header(name, 5, has_crc)])) == nak
     expect failures().is_empty()
-    send_last_file(name, "hello", has_crc)
+    expect_new_batch_to_arrive(name, "hello", has_crc)
     expect_first_to_fail(:canceled)
   })
 }
@@ -139,9 +137,8 @@ test "once a cancel has taken effect, the offers are a new connection's, and no 
 }
 
 fn begin_with_255_blocks(contents: [u8], has_crc: Bool = true) {
-  invitation = if has_crc { "C" } else { nak }
   for offer in (if has_crc { "C" } else { "CCC{nak}" }).bytes { expect say("a", "", 4s) == [offer] }
-  expect say("a", header("first", contents.size, has_crc)) == ack + invitation
+  expect say("a", header("first", contents.size, has_crc)) == ack + invitation(has_crc)
   for index, data in contents[..255 * 128].chunks(128).list() {
     expect say("a", block(index + 1, data, has_crc)) == ack
   }

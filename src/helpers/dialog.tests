@@ -1,6 +1,6 @@
 // An instrument's side of a transfer over a clean line, in either direction.
 import server/scenarios { write_bytes }
-import ./framing { ack, block, eot, header, last_header, nak }
+import ./framing { ack, block, eot, header, invitation, last_header, nak }
 
 // Sends on the named connection, and returns the answer, or nothing after `timeout`.
 pub fn say(connection: Str, bytes: [u8], timeout: Duration = 2s) -> List<u8> {
@@ -18,17 +18,32 @@ pub fn end_file(connection: Str) {
   expect say(connection, eot) == "{ack}C"
 }
 
-// Sends a file over a clean line, and returns whether its end was acknowledged.
-pub fn send_file(connection: Str, name: Str, contents: Str) -> Bool {
-  if say(connection, "") != "C" or say(connection, header(name, contents.size)) != "{ack}C" {
+// Sends a file over a clean line, all but its second end, and returns whether every answer was
+// right. It connects first, unless the server has asked for the file already.
+pub fn send_until_end(
+  connection: Str,
+  name: Str,
+  contents: Str,
+  is_invited: Bool = false,
+  has_crc: Bool = true,
+  block_size: Size = 128,
+) -> Bool {
+  if not is_invited and say(connection, "") != "C" { return false }
+  if say(connection, header(name, contents.size, has_crc)) != ack + invitation(has_crc) {
     return false
   }
 
-  for index, data in contents.bytes.chunks(128).list() {
-    if say(connection, block(index + 1, data)) != ack { return false }
+  for index, data in contents.bytes.chunks(block_size).list() {
+    if say(connection, block(index + 1, data, has_crc)) != ack { return false }
   }
 
-  say(connection, eot) == nak and say(connection, eot).starts_with(ack)
+  say(connection, eot) == nak
+}
+
+// Connects and sends a whole file. Returns the answer to its second end, or nothing if an earlier
+// answer was wrong.
+pub fn send_file(connection: Str, name: Str, contents: Str) -> List<u8> {
+  if send_until_end(connection, name, contents) { say(connection, eot) } else { [] }
 }
 
 // Asks for a batch of small files, expects exactly these, and accepts the empty header.

@@ -6,6 +6,11 @@ pub const ack = "\x06"
 pub const nak = "\x15"
 pub const cancel = "\x18\x18\x18\x18\x18\x18\x18\x18"
 
+// How a receiver asks for a header or a file's first block.
+pub fn invitation(has_crc: Bool) -> Str {
+  if has_crc { "C" } else { nak }
+}
+
 fn crc_of(data: [u8]) -> Int {
   var crc = 0
   for byte in data {

@@ -1,7 +1,7 @@
 // A model of an instrument that receives a batch, and of the serial line that leads to it. The line
 // takes time to carry each packet, so those that the server sends too soon wait behind one another.
 import ./dialog { say }
-import ./framing { ack, block, cancel, eot, nak }
+import ./framing { ack, block, cancel, eot, invitation, nak }
 
 pub data File { name: Text, contents: List<u8> }
 
@@ -15,10 +15,6 @@ pub data Terminal {
 }
 
 pub data Arriving { file: File, length: Int, blocks: Int = 0, has_heard_end: Bool = false }
-
-fn Terminal.invitation(self) -> Str {
-  if @has_crc { "C" } else { nak }
-}
 
 // Returns its reply to a packet that arrived undamaged.
 fn Terminal.answer(edit self, packet: [u8]) -> Text {
@@ -39,7 +35,7 @@ fn Terminal.answer(edit self, packet: [u8]) -> Text {
   }
 
   expect packet[1] == arriving.blocks % 256
-  if arriving.blocks == 0 { return ack + @invitation() }
+  if arriving.blocks == 0 { return ack + invitation(@has_crc) }
   expect arriving.file.contents.ends_with(data)
   ack
 }
@@ -53,7 +49,7 @@ fn Terminal.answer_header(edit self, data: [u8]) -> Text {
 
   length = digits.to_int() else panic("a header has a length")
   @arriving = Arriving { file: File { name: name.utf8_lossy(), contents: [] }, length }
-  ack + @invitation()
+  ack + invitation(@has_crc)
 }
 
 fn Terminal.answer_end(edit self) -> Text {
@@ -66,7 +62,7 @@ fn Terminal.answer_end(edit self) -> Text {
     @arriving = none
   }
 
-  ack + @invitation()
+  ack + invitation(@has_crc)
 }
 
 // What happens to one copy of a packet. No protocol with one-byte replies can survive noise that's
@@ -118,7 +114,7 @@ const shortest_read = 10ms
 // Asks for the batch on the connection "a", and returns how many copies of packets it was sent.
 pub fn Terminal.download(edit self, line: Line) -> Int {
   var traffic = Traffic { busy_until: Clock.monotonic() }
-  var reply = copy @invitation().bytes, timeouts = 0, copies = 0
+  var reply = copy invitation(@has_crc).bytes, timeouts = 0, copies = 0
   while not @is_done {
     next = traffic.events.first()?.0 else (traffic.busy_until + 10s * (timeouts + 1))
     heard = say("a", replace(edit reply, []), max(next - Clock.monotonic(), shortest_read))
@@ -136,7 +132,7 @@ pub fn Terminal.download(edit self, line: Line) -> Int {
     } else if traffic.events.is_empty() {
       timeouts += 1
       expect timeouts < 10
-      reply.extend(if @arriving is none { @invitation() } else { nak })
+      reply.extend(if @arriving is none { invitation(@has_crc) } else { nak })
     } else {
       reply = @react(traffic.events.remove(0).1)
     }
