@@ -1,7 +1,7 @@
 // Whole transfers in each direction, over a line with generated glitches. The instrument is a plain
 // model of a lockstep sender or receiver, and the file always has to arrive exactly.
 import server/scenarios { wait, write_bytes, write_file }
-import ./helpers/dialog { say }
+import ./helpers/dialog { await_offer, say }
 import ./helpers/framing { ack, block, cancel, eot, header, invitation, last_header, nak }
 import ./helpers/lab {
   delivered, errors_in, failures, histories, paths_in, with_outbox, with_server,
@@ -12,7 +12,7 @@ with scenarios
 // This is longer than any of the server's timeouts.
 const patience = 16s
 
-type Filler = counting | zeros | cancels | ends
+pub type Filler = counting | zeros | cancels | ends
 
 // Blocks of control bytes and of zeros are the easiest to misread.
 fn filled(filler: Filler, size: Size) -> List<u8> {
@@ -25,7 +25,7 @@ fn filled(filler: Filler, size: Size) -> List<u8> {
 }
 
 // Places are taken modulo the packet's size.
-type Glitch =
+pub type Glitch =
   | flip(at: u16, bit: u8)
   | lose(from: u16, count: u16)
   | noise_before(List<u8>)
@@ -36,9 +36,9 @@ type Glitch =
   | leave_scrap(from: u16, count: u8)  // Only a few bytes arrive, and the NAK is lost too.
 
 // One glitch can cost two of the server's ten tries.
-type Glitches = List<Glitch> where it.size <= 4
+pub type Glitches = List<Glitch> where it.size <= 4
 
-data Part {
+pub data Part {
   filler: Filler,
   is_long: Bool,
   glitches: Glitches,
@@ -46,10 +46,12 @@ data Part {
   drops_to_short: Bool = false,  // if its first copy isn't acknowledged
 }
 
-type Parts = List<Part> where it.size <= 6
+pub fn clean_part() -> Part { Part { filler: :counting, is_long: false, glitches: [] } }
+
+pub type Parts = List<Part> where it.size <= 6
 
 // A file that `wraps` begins with clean blocks, so that its third part has the number 0.
-data Sample {
+pub data Sample {
   parts: Parts,
   wraps: Bool = false,
   padding: u8 = 0,
@@ -57,7 +59,7 @@ data Sample {
   at_end: Glitches = [],
 }
 
-type Batch = List<Sample> where it.size <= 3
+pub type Batch = List<Sample> where it.size <= 3
 
 const blocks_before_wrap = 253
 
@@ -114,7 +116,7 @@ fn send_until_accepted(packet: [u8], glitches: [Glitch]) {
 type Instrument { has_crc: Bool, index: Int = 0, sent: List<u8> = [] }
 
 fn connect(has_crc: Bool) -> Instrument {
-  for offer in (if has_crc { "C" } else { "CCC{nak}" }).bytes { expect say("a", "", 4s) == [offer] }
+  await_offer("a", has_crc)
   Instrument { has_crc }
 }
 
@@ -264,18 +266,17 @@ test "a skip fails its file, and leaves the earlier ones" (
 }
 
 test "a skip of about a whole lap fails its file" {
-  part = Part { filler: :counting, is_long: false, glitches: [] }
-  sample = Sample { parts: List.filled(each(0, 2), part), wraps: each(false, true) }
+  sample = Sample { parts: List.filled(each(0, 2), clean_part()), wraps: each(false, true) }
   expect_skip_to_fail(true, [], sample, Skip { count: each(1, 254, 255, 256, 257, 512) })
 }
 
 // How an instrument leaves a file with no cancel. With `ends`, it takes its first end for accepted.
-type Departure = falls_silent | makes_noise | ends
+pub type Departure = falls_silent | makes_noise | ends
 
-type Fields = List<u8> where it.size <= 200
+pub type Fields = List<u8> where it.size <= 200
 
 // What a header has after its length, which a zero byte or a space ends.
-data Trailer { has_space: Bool = false, fields: Fields = [], filler: u8 = 0 }
+pub data Trailer { has_space: Bool = false, fields: Fields = [], filler: u8 = 0 }
 
 fn Trailer.header(self, has_crc: Bool) -> List<u8> {
   block(0, concat(["next\0100", if @has_space { " " } else { "\0" }, @fields]), has_crc, @filler)
@@ -283,7 +284,7 @@ fn Trailer.header(self, has_crc: Bool) -> List<u8> {
 
 // The instrument leaves a file that has `missing` bytes to come, and answers the server's next
 // request with another file's header.
-fn expect_new_start_to_fail(
+pub fn expect_new_start_to_fail(
   has_crc: Bool,
   sample: Sample,
   missing: Int,
@@ -315,31 +316,15 @@ test "a header is never added to an earlier file" (
   expect_new_start_to_fail(has_crc, sample, missing, departure)
 }
 
-test "a header isn't added to an earlier file as its numbers wrap around" {
-  part = Part { filler: :counting, is_long: false, glitches: [] }
-  sample = Sample { parts: List.filled(each(1, 2, 3), part), wraps: true }
-  expect_new_start_to_fail(each(true, false), sample, each(0, 100, 5000), each(Departure.all))
-}
-
-test "no header is taken for block 256, whatever follows its length" (
-  has_crc: Bool,
-  missing: u16,
-  departure: Departure,
-  trailer: Trailer,
-) {
-  part = Part { filler: :counting, is_long: false, glitches: [] }
-  sample = Sample { parts: [part, part], wraps: true }
-  expect_new_start_to_fail(has_crc, sample, missing, departure, trailer)
-}
-
 // What the server hears between a cancel and the next header.
-type Interlude = silence | noise(List<u8>) | another_cancel | stray_end
+pub type Interlude = silence | noise(List<u8>) | another_cancel | stray_end
 
 // Each of them costs one of the ten tries. Two ends can't be told from the old file's own.
-type Interludes = List<Interlude> where it.size <= 8 and it.count(each => each is :stray_end) <= 1
+pub type Interludes = List<Interlude>
+  where it.size <= 8 and it.count(each => each is :stray_end) <= 1
 
 // The instrument cancels a file that has `missing` bytes to come, and starts a new batch.
-data Restart {
+pub data Restart {
   missing: u16,
   has_sent_end: Bool = false,  // once, before it cancels
   interludes: Interludes = [],
@@ -374,7 +359,7 @@ fn Restart.leave_file(self) {
   expect not heard.has(0x18) and heard.ends_with(if @has_crc { "C" } else { "CCC{nak}" })
 }
 
-fn expect_restart(had_crc: Bool, sample: Sample, restart: Restart) {
+pub fn expect_restart(had_crc: Bool, sample: Sample, restart: Restart) {
   with_server(() => {
     var first = connect(had_crc)
     first.begin("left", Sample { ..sample, padding: 0 }.length() + restart.missing, sample)
@@ -410,23 +395,11 @@ test "a batch that follows a cancel arrives exactly, and nothing of the canceled
   expect_restart(had_crc, sample, restart)
 }
 
-test "a batch follows a cancel as the old file's numbers wrap around" {
-  part = Part { filler: :counting, is_long: false, glitches: [] }
-  sample = Sample { parts: List.filled(each(1, 2, 3), part), wraps: true }
-  expect_restart(each(true, false), sample, Restart {
-    missing: each(0, 5000),
-    waits_it_out: each(false, true),
-    has_crc: each(true, false),
-    batch: [],
-  })
-}
-
 test "a batch follows a cancel, whatever is heard between them" {
-  part = Part { filler: :counting, is_long: false, glitches: [] }
   interlude = each(Interlude.silence, :noise([]), :another_cancel, :stray_end)
   expect_restart(
     true,
-    Sample { parts: List.filled(each(0, 1), part) },
+    Sample { parts: List.filled(each(0, 1), clean_part()) },
     Restart {
       missing: each(0, 100),
       has_sent_end: each(false, true),

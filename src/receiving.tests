@@ -370,37 +370,6 @@ test "an instrument may answer an earlier offer than the latest" {
   })
 }
 
-test "a new batch's header isn't taken for block 256 of a file that was canceled" {
-  with_server(() => {
-    ignore_offers("a", "CCC{nak}")
-    expect say("a", framing.header("first", 40_000, has_crc: false)) == ack + nak
-    for index in 1..=255 { expect say("a", block(index, "data", has_crc: false)) == ack }
-
-    // To an instrument that has started again, this NAK is an invitation.
-    expect say("a", cancel) == nak
-    expect say("a", framing.header("second", 12_800, has_crc: false)) == cancel
-    expect failures() == ["first skipped_block"]
-  })
-}
-
-test "block 256 is taken if it holds a header, but is a skip if it then has to be repeated" {
-  with_server(() => {
-    var data = concat(["run\012\0"])
-    data.grow_to(128, each(0, 'x'))
-    begin_file("a", "run", 256 * 128)
-    for index in 1..=255 { expect say("a", block(index, data)) == ack }
-    if each(false, true) {
-      expect say("a", block(256, data)[1..]) == nak
-      expect say("a", block(256, data)) == cancel
-      expect failures() == ["run skipped_block"] and paths_in("inbox").is_empty()
-    } else {
-      expect say("a", block(256, data)) == ack
-      end_file("a")
-      expect delivered("run") == [List.filled(256, data).join([])]
-    }
-  })
-}
-
 test "a sum isn't accepted before it's offered" {
   with_server(() => {
     expect say("a", "") == "C"

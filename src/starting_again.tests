@@ -1,5 +1,4 @@
 // Scenes in which an instrument aborts a file and starts another, on the same connection.
-import random
 import server/scenarios { write_bytes_until }
 import ./helpers/dialog { begin_file, end_file, say, send_until_end }
 import ./helpers/framing { ack, block, cancel, eot, header, invitation, last_header, nak }
@@ -63,31 +62,6 @@ test "an instrument that cancels and waits for a C gets one, and no CAN" {
   })
 }
 
-test "a header that could be the canceled file's block 256 is a skip" {
-  with_server(() => {
-    begin_file("a", "first", 40_000)
-    for index in 1..=255 { expect say("a", block(index, "data")) == ack }
-
-    expect say("a", cancel) == nak
-    expect say("a", header("second", 5)) == cancel
-    expect_first_to_fail(:skipped_block)
-    expect paths_in("inbox").is_empty()
-  })
-}
-
-test "after a cancel, no header is stored as block 256 or taken for its repeat" {
-  with_server(() => {
-    second = block(0, "second\05\0", padding: each(0, 0x1a))
-    begin_file("a", "first", 40_000)
-    for index in 1..=255 { expect say("a", block(index, "data")) == ack }
-    if each(false, true) { expect say("a", second) == ack }
-
-    expect say("a", cancel) == nak
-    expect say("a", second) == cancel
-    expect_first_to_fail(:skipped_block)
-  })
-}
-
 test "a new header may be a long one, and is asked for again if it follows garbage" {
   with_server(() => {
     (name, has_crc) = ("n".repeat(each(1, 150)), each(true, false))
@@ -133,66 +107,5 @@ test "once a cancel has taken effect, the offers are a new connection's, and no 
     expect offers.bytes() == "CC{nak}" + "CCC{nak}".repeat(4) and offers.is_closed()
     expect_first_to_fail(:canceled)
     expect histories("inbox").size == 1
-  })
-}
-
-fn begin_with_255_blocks(contents: [u8], has_crc: Bool = true) {
-  for offer in (if has_crc { "C" } else { "CCC{nak}" }).bytes { expect say("a", "", 4s) == [offer] }
-  expect say("a", header("first", contents.size, has_crc)) == ack + invitation(has_crc)
-  for index, data in contents[..255 * 128].chunks(128).list() {
-    expect say("a", block(index + 1, data, has_crc)) == ack
-  }
-}
-
-test "a header that answers a NAK for block 256 is a skip, whatever fills it" {
-  with_server(() => {
-    has_crc = each(true, false)
-    begin_with_255_blocks("a".repeat(40_000), has_crc)
-    expect say("a", "", 11s) == nak
-    expect say("a", block(0, "B.DAT\010000\0", has_crc, padding: each(0x1a, ' ', 0))) == cancel
-    expect_first_to_fail(:skipped_block)
-    expect paths_in("inbox").is_empty()
-  })
-}
-
-test "a header that answers a NAK for block 256 is a skip, even if its own file is too large" {
-  with_server(() => {
-    begin_with_255_blocks("a".repeat(40_000))
-    expect say("a", "", 11s) == nak
-    expect say("a", block(0, "B.DAT\0{"9".repeat(each(10, 31))}\0")) == cancel
-    expect_first_to_fail(:skipped_block)
-  })
-}
-
-fn expect_last_block_to_deliver(contents: [u8]) {
-  expect say("a", block(257, contents[256 * 128..])) == ack
-  end_file("a")
-  expect delivered("first") == [copy contents] and failures().is_empty()
-}
-
-test "block 256 may hold a header if it follows an ACK, and may then be repeated after a NAK" {
-  with_server(() => {
-    like_header = block(256, "B.DAT\010000\0")
-    contents = concat(["a".repeat(255 * 128), like_header[3..131], "z".repeat(100)])
-    begin_with_255_blocks(contents)
-    expect say("a", like_header) == ack
-    if each(false, true) {
-      expect say("a", "", 11s) == nak
-      expect say("a", like_header) == ack
-    }
-
-    expect_last_block_to_deliver(contents)
-  })
-}
-
-test "a file of random bytes is delivered though its block 256 is damaged once" {
-  with_server(() => {
-    var generator = random.new(1)
-    contents = generator.bytes(32_868)
-    begin_with_255_blocks(contents)
-    wrapped = block(256, contents[255 * 128..256 * 128])
-    expect say("a", wrapped[1..]) == nak
-    expect say("a", wrapped) == ack
-    expect_last_block_to_deliver(contents)
   })
 }

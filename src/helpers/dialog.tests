@@ -7,6 +7,13 @@ pub fn say(connection: Str, bytes: [u8], timeout: Duration = 2s) -> List<u8> {
   write_bytes(connection, bytes, timeout).bytes()
 }
 
+// Connects, and lets the server's offers go by until one has this checksum.
+pub fn await_offer(connection: Str, has_crc: Bool) {
+  for offer in (if has_crc { "C" } else { "CCC{nak}" }).bytes {
+    expect say(connection, "", 4s) == [offer]
+  }
+}
+
 // Connects, and sends a file's header.
 pub fn begin_file(connection: Str, name: Str, length: Int) {
   expect say(connection, "") == "C"
