@@ -2,15 +2,12 @@
 // answer to its latest copy. So noise has it repeat a packet before the real answer comes, and go
 // on before the server has answered the repeat.
 import server/scenarios
-import ./helpers/dialog { say }
+import ./helpers/dialog { patience, say }
 import ./helpers/framing { block, cancel, eot, header, invitation }
 import ./helpers/lab { delivered, failures, paths_in, with_server }
 import ./helpers/terminal { File, Noise }
 
 with scenarios
-
-// This is longer than any of the server's timeouts.
-const patience = 16s
 
 // What happens to one copy of a packet.
 type Mishap = unharmed | damaged | lost | reply_lost | noise(Noise)

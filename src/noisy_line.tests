@@ -1,28 +1,13 @@
-// Whole transfers in each direction, over a line with generated glitches. The instrument is a plain
-// model of a lockstep sender or receiver, and the file always has to arrive exactly.
-import server/scenarios { wait, write_bytes, write_file }
-import ./helpers/dialog { await_offer, say }
-import ./helpers/framing { ack, block, cancel, eot, header, invitation, last_header, nak }
-import ./helpers/lab {
-  delivered, errors_in, failures, histories, paths_in, with_outbox, with_server,
+// Whole uploads over a line with generated glitches. The instrument is a plain model of a lockstep
+// sender, and the file always has to arrive exactly.
+import server/scenarios { write_bytes }
+import ./helpers/dialog { await_offer, patience, say }
+import ./helpers/framing {
+  Filler, ack, block, cancel, eot, filled, header, invitation, last_header, nak,
 }
+import ./helpers/lab { delivered, errors_in, failures, histories, paths_in, with_server }
 
 with scenarios
-
-// This is longer than any of the server's timeouts.
-const patience = 16s
-
-pub type Filler = counting | zeros | cancels | ends
-
-// Blocks of control bytes and of zeros are the easiest to misread.
-fn filled(filler: Filler, size: Size) -> List<u8> {
-  List.filled_by(size, at => match filler {
-    :counting => u8(at % 251)
-    :zeros => 0
-    :cancels => 0x18
-    :ends => 0x04
-  })
-}
 
 // Places are taken modulo the packet's size.
 pub type Glitch =
@@ -409,71 +394,4 @@ test "a batch follows a cancel, whatever is heard between them" {
       batch: [],
     },
   )
-}
-
-type Mishap = block_damaged | ack_lost | ack_garbled(u8) | early_nak | early_noise(u8)
-type Mishaps = List<Mishap> where it.size <= 4
-type Trouble = List<Mishaps> where it.size <= 6
-
-// A receiver that goes by block numbers alone, as old equipment does.
-type Model { file: List<u8> = [], blocks: Int = 0 }
-
-fn Model.keep(edit self, frame: [u8]) {
-  data = frame[3..frame.size - 2]
-  if frame[1] == (@blocks + 1) % 256 {
-    @blocks += 1
-    @file.extend(data)
-  }
-
-  expect frame == block(@blocks, data) and @file.ends_with(data)
-}
-
-// No protocol with one-byte replies can survive noise that's exactly an ACK.
-fn never_ack(byte: u8) -> u8 {
-  if byte == 0x06 { 0x07 } else { byte }
-}
-
-// Answers one copy of a block, and returns what the server sends next.
-fn Model.answer(edit self, frame: [u8], mishap: Mishap) -> List<u8> {
-  if mishap is :block_damaged { return say("a", nak, patience) }
-  @keep(frame)
-  match mishap {
-    :ack_lost => {
-      wait(10s)
-      say("a", nak, patience)
-    }
-    :ack_garbled(byte) => say("a", [never_ack(byte)], patience)
-    else => {
-      // The noise arrives while the block is still on its way, and both copies are acknowledged.
-      @keep(say("a", if mishap is :early_noise(byte) { [never_ack(byte)] } else { [0x15] }))
-      wait(2s)
-      expect say("a", ack, 2s) == ""
-      say("a", ack, patience)
-    }
-  }
-}
-
-// The first 32 blocks are clean, so that the trouble can begin in a long block.
-test "the server sends a file exactly" (filler: Filler, extra: u8, trouble: Trouble) {
-  with_outbox([], () => {
-    file = filled(filler, 5900 + Int(extra))
-    write_file("data/outbox/run", file)
-    expect say("a", "C") == header("run", file.size)
-
-    var model = Model {}, heard = say("a", "{ack}C")
-    while heard != eot {
-      number = heard[1]
-      for mishap in trouble.get(model.blocks - 32) else [] {
-        heard = model.answer(heard, mishap)
-        if heard == eot or heard[1] != number { break }
-      }
-
-      if heard == eot or heard[1] != number { continue }
-      model.keep(heard)
-      heard = say("a", ack, patience)
-    }
-
-    expect say("a", "{ack}C") == last_header()
-    expect model.file.starts_with(file) and model.file.size < file.size + 128
-  })
 }

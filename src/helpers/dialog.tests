@@ -2,6 +2,9 @@
 import server/scenarios { write_bytes }
 import ./framing { ack, block, eot, header, invitation, last_header, nak }
 
+// This is longer than any of the server's timeouts.
+pub const patience = 16s
+
 // Sends on the named connection, and returns the answer, or nothing after `timeout`.
 pub fn say(connection: Str, bytes: [u8], timeout: Duration = 2s) -> List<u8> {
   write_bytes(connection, bytes, timeout).bytes()

@@ -43,3 +43,15 @@ pub fn header(name: Str, length: Int, has_crc: Bool = true) -> List<u8> {
 }
 
 pub fn last_header(has_crc: Bool = true) -> List<u8> { block(0, [], has_crc, padding: 0) }
+
+pub type Filler = counting | zeros | cancels | ends
+
+// Blocks of control bytes and of zeros are the easiest to misread.
+pub fn filled(filler: Filler, size: Size) -> List<u8> {
+  List.filled_by(size, at => match filler {
+    :counting => u8(at % 251)
+    :zeros => 0
+    :cancels => 0x18
+    :ends => 0x04
+  })
+}

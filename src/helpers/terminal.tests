@@ -17,7 +17,7 @@ pub data Terminal {
 pub data Arriving { file: File, length: Int, blocks: Int = 0, has_heard_end: Bool = false }
 
 // Returns its reply to a packet that arrived undamaged.
-fn Terminal.answer(edit self, packet: [u8]) -> Text {
+pub fn Terminal.answer(edit self, packet: [u8]) -> Text {
   if packet == eot { return @answer_end() }
   size = if packet[0] == 1 { 128 } else { 1024 }
   data = packet[3..3 + size]
