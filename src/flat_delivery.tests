@@ -164,6 +164,23 @@ test "whatever fails, a file and its history are delivered both or neither" {
   })
 }
 
+test "a history that a crash left alone is taken back by a start without its instrument" {
+  with_instruments(["--flat-inbox"], () => {
+    connect_to("named", 8090)
+    expect send_until_end("named", "run", "hi")
+    set_disk_fault(:slow(500ms))
+    expect say("named", eot, 10ms) == ""
+    scenarios.wait_for(10s, () => not paths_in("{gc1}/inbox").is_empty())
+    kill()
+    expect history_names("{gc1}/inbox") == ["run"] and files_in("{gc1}/inbox").is_empty()
+
+    set_disk_fault(:ok)
+    _ = scenarios.start_command("--receive 127.0.0.1:8090")
+    wait(1s)
+    expect paths_in("{gc1}/inbox").is_empty() and paths_in("partial").is_empty()
+  })
+}
+
 // An instrument sends its end again after 10 seconds, and an ACK should come well before that.
 fn is_end_acknowledged(connection: Str) -> Bool { say(connection, eot, 7s).starts_with(ack) }
 

@@ -6,7 +6,9 @@ import server/scenarios {
 
 import ./helpers/dialog { begin_file, end_file, say, send_file }
 import ./helpers/framing { ack, block, cancel, eot, header, last_header, nak }
-import ./helpers/lab { delivered, failures, histories, paths_in, with_server }
+import ./helpers/lab {
+  delivered, failures, files_in, histories, history_names, paths_in, with_server,
+}
 
 with scenarios
 
@@ -83,6 +85,15 @@ test "a name loses only its folders and its drive, and its history has it as sen
     })
 
     expect found.sorted() == names.sorted()
+  })
+}
+
+test "a byte that isn't UTF-8 becomes _ in a file's name, and U+FFFD in its history" {
+  with_server(() => {
+    expect say("a", "") == "C"
+    expect say("a", block(0, concat(["m", [0xe9], "t.csv\00\0"]), padding: 0)) == "{ack}C"
+    end_file("a")
+    expect files_in("inbox") == ["m_t.csv="] and history_names("inbox") == ["m\u{fffd}t.csv"]
   })
 }
 

@@ -1,9 +1,11 @@
 // Scenes in which an instrument sends files over a bad line.
 import random
-import server/scenarios { close, set_disk_fault, wait, write_bytes, write_bytes_until }
-import ./helpers/dialog { begin_file, end_file, say }
+import server/scenarios { checkpoint, close, set_disk_fault, wait, write_bytes, write_bytes_until }
+import ./helpers/dialog { begin_file, end_file, say, send_file }
 import ./helpers/framing { ack, block, cancel, eot, last_header, nak }
-import ./helpers/lab { delivered, errors_in, failures, histories, paths_in, with_server }
+import ./helpers/lab {
+  delivered, errors_in, failures, first_id_in, histories, paths_in, with_server,
+}
 
 with scenarios
 
@@ -418,6 +420,20 @@ test "a sender that cancels and hangs up at once has canceled" {
   })
 }
 
+test "a hang-up confirms a cancel after silence, but not after noise" {
+  (next_words, failure) = each(("", "canceled"), ("xyz", "disconnected"))
+  with_server(() => {
+    begin_file("a", "run", 300)
+    expect say("a", block(1, "one")) == ack
+    expect say("a", cancel) == nak
+    expect say("a", next_words, timeout: 11s) == nak
+    close("a")
+    wait(1s)
+    expect failures() == ["run {failure}"]
+    expect paths_in("inbox").is_empty() and paths_in("partial").is_empty()
+  })
+}
+
 test "a header is found after garbage, and the file's history says so" {
   with_server(() => {
     expect say("a", "") == "C"
@@ -439,5 +455,27 @@ test "a line that never falls silent is given up on" {
 
     expect answers == "C".repeat(9) + cancel
     expect failures() == ["run too_many_errors"]
+  })
+}
+
+test "the log says how each file ended" {
+  with_server(() => {
+    since = checkpoint()
+    expect send_file("a", "A", "hi") == "{ack}C"
+    expect say("a", framing.header("B", 300)) == "{ack}C"
+    expect say("a", block(2, "two")) == cancel
+    expect since.was_logged("transfer {first_id_in("inbox")} of A was delivered")
+    expect since.was_logged("transfer {first_id_in("failed")} of B failed: skipped_block")
+  })
+}
+
+test "a connection that sends noise and no header is logged, and has no history" {
+  with_server(() => {
+    since = checkpoint()
+    for words in ["", "xyz", "xyz"] { expect say("a", words) == "C" }
+
+    expect write_bytes_until("a", "", 1m, _ => false).is_closed()
+    expect since.log_lines().any(logged => logged.ends_with("sent no header, after 2 errors"))
+    expect failures().is_empty() and paths_in("inbox").is_empty()
   })
 }

@@ -1,10 +1,12 @@
 // Scenes in which an instrument asks for the outbox.
 import system
 import tasks
-import server/scenarios { close, remove_file, wait, write_bytes, write_file }
-import ./helpers/dialog { begin_file, end_file, say }
+import server/scenarios {
+  checkpoint, close, remove_file, wait, write_bytes, write_bytes_until, write_file,
+}
+import ./helpers/dialog { accept_until_end, begin_file, end_file, say }
 import ./helpers/framing { ack, block, cancel, eot, last_header, nak }
-import ./helpers/lab { errors_in, failures, histories, with_outbox }
+import ./helpers/lab { errors_in, failures, first_id_in, histories, history_names, with_outbox }
 
 with scenarios
 
@@ -208,6 +210,23 @@ test "a file whose end is accepted was sent, even if the receiver hangs up at on
     close("a")
     wait(1s)
     expect histories("sent").size == 1 and failures().is_empty()
+  })
+}
+
+test "an empty header that's refused ten times is only logged, and its file stays sent" {
+  with_outbox([("M", "hi")], () => {
+    since = checkpoint()
+    accept_until_end("a", "M", "hi")
+    expect say("a", "{ack}C") == last_header()
+    for _ in 0..9 { expect say("a", nak) == last_header() }
+
+    farewell = write_bytes_until("a", nak, 2s, _ => false)
+    expect farewell.bytes() == "" and farewell.is_closed()
+    expect history_names("sent") == ["M"] and errors_in("sent").is_empty() and failures().is_empty()
+    expect since.was_logged("transfer {first_id_in("sent")} of M was sent")
+    expect since.log_lines().any(logged => {
+      logged.ends_with("didn't confirm the end of its batch: too_many_errors")
+    })
   })
 }
 

@@ -74,6 +74,17 @@ test "a new header may be a long one, and is asked for again if it follows garba
   })
 }
 
+test "a header that's too large still ends a canceled file, and then fails by itself" {
+  with_server(() => {
+    begin_file("a", "A", 300)
+    expect say("a", block(1, "one")) == ack
+    expect say("a", cancel) == nak
+    expect say("a", header("B", 1_073_741_825)) == cancel
+    expect failures() == ["A canceled", "B too_large"]
+    expect histories("failed")[1].length == 1_073_741_825
+  })
+}
+
 test "a good block ends a cancel, so a header after it starts nothing" {
   with_server(() => {
     begin_first()

@@ -132,6 +132,19 @@ test "CANs from before an instrument asks for its batch don't cancel that" {
   })
 }
 
+test "a bare cancel closes a connection that hasn't asked, and fails a file even after an ACK" {
+  with_queued_method(() => {
+    farewell = write_bytes_until("b", "\x18\x18", 3s, _ => false)
+    expect farewell.bytes() == "" and farewell.is_closed()
+    expect paths_in(gc1) == ["data/{gc1}/queue/M"]
+
+    expect say("a", "C") == header("M", 300)
+    expect say("a", "{ack}C") == block(1, method[..128])
+    expect last_words_after(ack + cancel + "\x08".repeat(8)) == cancel
+    expect_still_queued("canceled")
+  })
+}
+
 fn accept_until_empty_header() {
   accept_blocks()
   expect say("a", "{ack}C") == last_header()

@@ -56,6 +56,9 @@ pub fn paths_in(folder: Str) -> List<Text> {
   all.filter(path => path.starts_with("data/{folder}/")).sorted()
 }
 
+// Returns the id of the folder's oldest transfer.
+pub fn first_id_in(folder: Str) -> Text { paths_in(folder)[0].trim_prefix("data/{folder}/")[..36] }
+
 // Returns the contents of each file that was delivered under this name.
 pub fn delivered(name: Str) -> List<List<u8>> {
   paths_in("inbox")
