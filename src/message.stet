@@ -9,9 +9,6 @@ import ./header
 import ./line { Burst }
 import ./wire { Block, Check }
 
-// Programs cancel with up to ten CANs, and as many backspaces to erase them from a terminal.
-const max_cancel_size = 32
-
 pub type Message =
   | block(block: Block, garbage_before: Size)
   | header_with_other_check(Block)  // by itself
@@ -19,12 +16,6 @@ pub type Message =
   | cancel
   | garbage(size: Size)
   | silence
-
-pub fn is_cancel(bytes: [u8]) -> Bool {
-  bytes.size <= max_cancel_size
-    and bytes.starts_with([wire.can, wire.can])
-    and bytes.all(byte => byte == wire.can or byte == wire.backspace)
-}
 
 fn block_at_end(bytes: [u8], data_size: u16, check: Check) -> Block? {
   size = wire.frame_size(data_size, check)
@@ -55,7 +46,7 @@ pub fn interpret(burst: Burst, check: Check) -> Message {
 
   if burst.tail.is_empty() { return :silence }
   if burst.tail == [wire.eot] { return :end_of_file }
-  if is_cancel(burst.tail) { return :cancel }
+  if wire.is_bare_cancel(burst.tail) { return :cancel }
 
   // A sender that starts a new batch may choose the other checksum.
   if wire.decode(burst.tail, check.other()) is some(first) and header.begins_file(first) {

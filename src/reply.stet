@@ -2,7 +2,7 @@
 must only panic explicitly
 
 import ./line { Burst }
-import ./message
+import ./packet { Packet }
 import ./wire { Check }
 
 pub type Reply =
@@ -12,14 +12,61 @@ pub type Reply =
   | garbled
   | silence
 
-fn is_request(byte: u8) -> Bool { byte == wire.nak or byte == wire.crc_request }
-
-fn requested(byte: u8) -> Check {
-  if byte == wire.nak { :sum } else { :crc }
+// Whether all that was heard from `start` on is two CANs, and up to 30 more CANs or backspaces.
+spec fn is_only_cancel_from(heard: [u8], start: Int) -> Bool {
+  2 <= heard.size - start <= 32
+    and heard[start] == 0x18
+    and heard[start + 1] == 0x18
+    and every at in start..heard.size { heard[at] is 0x18 | 0x08 }
 }
 
-// What the bytes mean by themselves, as when nothing has been sent yet.
-pub fn interpret(bytes: [u8]) -> Reply {
+// `answering` is the packet that went last, or none if the receiver hasn't asked for any yet.
+pub fn judge(burst: Burst, answering: read Packet?) -> Reply {
+  spec heard = burst.whole
+  spec has_cans = line.has_two_cans(heard)
+  spec is_last_ack = answering is some(:end_of_batch) and heard.starts_with([0x06])
+  spec is_plain_ack = heard == [0x06] or heard == [0x06, 0x15] or heard == [0x06, 'C']
+
+  claim (result is :cancel)
+    == (is_only_cancel_from(heard, if heard.starts_with([0x06]) { 1 } else { 0 })
+      or (answering is not none and heard.starts_with([0x18, 0x18]))
+      or (has_cans and (answering is some(:end_of_file) or is_last_ack)))
+
+  claim if result is not :cancel {
+    result == if is_last_ack { :accepted(none) } else { plain_meaning(burst.tail) }
+  }
+
+  // Nothing with two CANs in a row accepts a packet, and an ACK with text accepts none of a file.
+  claim if has_cans { result is not :accepted(_) }
+  claim if result is :accepted(_) and answering is not some(:end_of_batch) { is_plain_ack }
+
+  if is_cancel(burst, answering) { return :cancel }
+
+  // An instrument may print a message once its batch has ended.
+  if answering is some(:end_of_batch) and begins_with_ack(burst) { return :accepted(none) }
+  plain_meaning(burst.tail)
+}
+
+// This is all that cancels. An instrument may print a message as it does so, but noise can hold two
+// CANs too. So they count amid text only where a missed cancel could confirm a file.
+fn is_cancel(burst: Burst, answering: read Packet?) -> Bool {
+  is_bare = wire.is_bare_cancel(burst.tail[if begins_with_ack(burst) { 1 } else { 0 }..])
+  begins_with_cans = burst.head == [wire.can, wire.can]
+  match answering {
+    none => is_bare
+    some(:header(_) | :block(_)) => is_bare or begins_with_cans
+    some(:end_of_file) => burst.has_two_cans
+    some(:end_of_batch) => begins_with_cans or (begins_with_ack(burst) and burst.has_two_cans)
+  }
+}
+
+fn begins_with_ack(burst: Burst) -> Bool { burst.head.first() == wire.ack }
+
+// Whether these bytes are a whole answer, so that there's no need to wait for more.
+pub fn is_complete(bytes: [u8]) -> Bool { plain_meaning(bytes) is :accepted(_) | :request(_) }
+
+// What the bytes mean if they aren't a cancel.
+fn plain_meaning(bytes: [u8]) -> Reply {
   // An ACK among other bytes may be noise, so it accepts nothing.
   claim (result is :accepted(_))
     == (bytes == [0x06] or bytes == [0x06, 0x15] or bytes == [0x06, 'C'])
@@ -31,59 +78,12 @@ pub fn interpret(bytes: [u8]) -> Reply {
 
     // An adapter may have saved up requests from before it connected. The latest one counts.
     _ if bytes.all(is_request) => :request(requested(bytes[bytes.size - 1]))
-    _ if message.is_cancel(bytes[if bytes[0] == wire.ack { 1 } else { 0 }..]) => :cancel
     else => :garbled
   }
 }
 
-// The kind of packet that a reply answers.
-pub type Prompt = block | end_of_file | end_of_batch
+fn is_request(byte: u8) -> Bool { byte == wire.nak or byte == wire.crc_request }
 
-// What a burst means as the answer to a packet. An instrument may print a message as it cancels, or
-// once its batch has ended.
-pub fn judge(burst: Burst, prompt: Prompt) -> Reply {
-  spec has_cans = line.has_two_cans(burst.whole)
-  spec is_last_ack = prompt is :end_of_batch and burst.whole.starts_with([0x06])
-  spec is_cancel =
-    burst.whole.starts_with([0x18, 0x18]) or (has_cans and (prompt is :end_of_file or is_last_ack))
-  claim result
-    == if is_cancel {
-      :cancel
-    } else if is_last_ack {
-      :accepted(none)
-    } else {
-      interpret(burst.tail)
-    }
-
-  // Nothing with two CANs in a row accepts a packet, and an ACK with text accepts none of a file.
-  claim if has_cans { result is not :accepted(_) }
-  claim if result is :accepted(_) and prompt is not :end_of_batch {
-    burst.whole == [0x06] or burst.whole == [0x06, 0x15] or burst.whole == [0x06, 'C']
-  }
-
-  if burst.head == [wire.can, wire.can] { return :cancel }
-  begins_with_ack = burst.head.first() == wire.ack
-  match prompt {
-    :end_of_file if burst.has_two_cans => :cancel
-    :end_of_batch if begins_with_ack and burst.has_two_cans => :cancel
-    :end_of_batch if begins_with_ack => :accepted(none)
-    else => interpret(burst.tail)
-  }
-}
-
-test interpret {
-  ""             => :silence
-  "\x06"         => :accepted(none)
-  "\x06C"        => :accepted(:crc)
-  "\x06\x15"     => :accepted(:sum)
-  "\x15"         => :request(:sum)
-  "CCC"          => :request(:crc)
-  "CCC\x15"      => :request(:sum)
-  "\x18\x18"     => :cancel
-  "\x06\x18\x18" => :cancel
-  "\x18"         => :garbled
-  "\x06\x06"     => :garbled
-  "\x07"         => :garbled
-  "x\x06"        => :garbled
-  "x\x18\x18"    => :garbled
+fn requested(byte: u8) -> Check {
+  if byte == wire.nak { :sum } else { :crc }
 }

@@ -2,10 +2,11 @@
 import server/listener { Connection }
 import ./history { Failure, Fault, History }
 import ./line
-import ./reply { Prompt, Reply }
+import ./packet { Packet }
+import ./reply { Reply }
 import ./transit { Speed }
 import ./turns { Turns }
-import ./wire { Block, Check }
+import ./wire { Check }
 
 // This is longer than a receiver's usual 10 seconds, so that its NAK doesn't cross with a repeat.
 const reply_timeout = 15s
@@ -19,40 +20,32 @@ const end_delay = 250ms
 
 const start_timeout = 60s
 
-pub type Packet = block(Block) | end_of_file | end_of_batch
-
-table Packet.prompt(self) -> Prompt {
-  :block(_)     => :block
-  :end_of_file  => :end_of_file
-  :end_of_batch => :end_of_batch
-}
-
 pub type Sender {
   pub readonly check: Check,
   is_check_agreed: Bool = false,  // whether it's known to be the receiver's
   is_invited: Bool = true,        // whether the receiver has asked for more since its last ACK
   speed: Speed = Speed(),
-  last_sent: Prompt = :block,  // which all that's heard answers, until the next packet goes
-  late: LateReplies? = none,   // to the last packet, if it was sent more than once
+  last_sent: Packet? = none,  // which all that's heard answers, until the next packet goes
+  late: LateReplies? = none,  // to the last packet, if it was sent more than once
 
   // The data of the blocks that have been accepted since the last header.
   pub readonly accepted: ProofOnly<List<u8>> = proof_only([]),
 }
 
 fn gap_after(bytes: [u8]) -> Duration {
-  if reply.interpret(bytes) is :accepted(_) | :request(_) { 0s } else { line.quiet_gap }
+  if reply.is_complete(bytes) { 0s } else { line.quiet_gap }
 }
 
 // Fails if another connection is taking over the queue that this one is sending.
-pub fn hear(edit connection: Connection, prompt: Prompt, timeout: Duration) -> Reply {
+pub fn hear(edit connection: Connection, answering: read Packet?, timeout: Duration) -> Reply {
   // It's the whole burst that's judged, and not just its first byte.
   claim if succeeds {
-    last line.listen returned heard and result == reply.judge(heard, prompt)
+    last line.listen returned heard and result == reply.judge(heard, answering)
   }
 
   burst =
     line.listen(edit connection, timeout, gap_after, turns.changed, () => Turns.is_superseded())
-  answer = reply.judge(burst, prompt)
+  answer = reply.judge(burst, answering)
 
   // An ACK that came in time still counts, since it may confirm a file.
   if answer is not :accepted(_) and Turns.is_superseded() { fail Failure.superseded }
@@ -65,7 +58,7 @@ pub fn await_receiver(edit connection: Connection) -> Sender? {
   while Clock.monotonic() < deadline {
     connection.mark_idle()
     burst = line.listen(edit connection, deadline - Clock.monotonic(), gap_after)
-    match reply.interpret(burst.tail) {
+    match reply.judge(burst, none) {
       :request(check) => return Sender { check }
       :cancel => return none
       :accepted(_) | :garbled | :silence => {}
@@ -116,24 +109,6 @@ fn Sender.settle_check(edit self, was_only_check: Bool, invitation: Check?) {
   }
 }
 
-fn empty_header() -> Block {
-  Block { number: 0, data: List.filled(wire.short_size, u8(0)) }
-}
-
-fn frame(packet: Packet, check: Check) -> List<u8> {
-  claim match packet {
-    :block(block) => wire.decode(result, check) == block
-    :end_of_file => result == [0x04]
-    :end_of_batch => wire.decode(result, check) == empty_header()
-  }
-
-  match packet {
-    :block(block) => wire.encode(block, check)
-    :end_of_file => [wire.eot]
-    :end_of_batch => wire.encode(empty_header(), check)
-  }
-}
-
 // A receiver can't answer until the packet has reached it. Before the line's speed is known, a copy
 // may be sent too soon, which only takes longer.
 fn Sender.timeout_for(self, size: Size) -> Duration {
@@ -150,21 +125,18 @@ pub fn Sender.deliver(
   packet: Packet,
 ) -> Bool {
   // Every copy has the same number and data, and only an ACK lets the sender go on.
-  claim before line.say(_, bytes) { bytes == frame(packet, :crc) or bytes == frame(packet, :sum) }
+  claim before line.say(_, bytes) { bytes == packet.frame(:crc) or bytes == packet.frame(:sum) }
   claim if succeeds { last hear returned :accepted(_) }
-  claim if succeeds and packet is :block(block) {
-    if index == 0 { @accepted.size == 0 } else { @accepted == old @accepted + block.data }
-  }
+  claim if succeeds and packet is :header(_) { @accepted.size == 0 }
+  claim if succeeds and packet is :block(block) { @accepted == old @accepted + block.data }
 
   // Each reply is judged as an answer to the packet that went last, and a cancel is the last word.
-  claim before hear(_, prompt, _) {
-    prompt == if line.say called { packet.prompt() } else { old @last_sent }
+  claim before hear(_, answering, _) {
+    answering == if line.say called { packet } else { old @last_sent }
   }
 
   claim before line.say(_, _) { hear never returned :cancel }
-  claim if succeeds {
-    @last_sent == packet.prompt() and hear never returned :cancel
-  }
+  claim if succeeds { @last_sent == packet and hear never returned :cancel }
 
   // If a packet goes more than once, the next one waits for its late replies.
   claim if succeeds and line.say.calls.size > 1 { @late is not none }
@@ -173,25 +145,24 @@ pub fn Sender.deliver(
   }
 
   if @late.take() is some(late) { discard_late_replies(edit connection, @last_sent, late) }
-  @last_sent = packet.prompt()
+  @last_sent = packet
 
   var copies = Copies {}, errors = 0, has_changed_check = false
   for attempt in 0..line.max_tries {
     invariant copies.sent.size == attempt and line.say.calls.size == attempt
 
-    bytes = frame(packet, @check)
+    bytes = packet.frame(@check)
     line.say(edit connection, bytes)
     copies.sent.push(Clock.monotonic())
     fault: Fault = match hear(edit connection, @last_sent, @timeout_for(bytes.size)) {
       :accepted(invitation) => {
-        @settle_check(packet is :block(_) and not has_changed_check, invitation)
+        @settle_check(packet is :header(_) | :block(_) and not has_changed_check, invitation)
 
         // After an error, any invitation will be among the late replies.
         @is_invited = invitation is not none or errors > 0
-        if packet is :block(block) {
-          @speed.record(Clock.monotonic() - copies.sent[0])
-          @accepted = proof_only(if index == 0 { [] } else { @accepted + block.data })
-        }
+        if packet is :header(_) | :block(_) { @speed.record(Clock.monotonic() - copies.sent[0]) }
+        if packet is :header(_) { @accepted = proof_only([]) }
+        if packet is :block(block) { @accepted = proof_only(@accepted + block.data) }
 
         if copies.sent.size > 1 {
           delay = if errors > 0 { answer_delay } else { end_delay }
@@ -246,7 +217,7 @@ fn Copies.late_replies(self, crossing: Duration, delay: Duration) -> LateReplies
 }
 
 // Each copy of a packet may be acknowledged, and a late ACK would pass for the next packet's.
-fn discard_late_replies(edit connection: Connection, prompt: Prompt, late: LateReplies) {
+fn discard_late_replies(edit connection: Connection, answering: read Packet?, late: LateReplies) {
   // Nothing that's heard cuts the wait short.
   claim if succeeds { last Clock.monotonic returned now and now >= late.due_by }
 
@@ -254,7 +225,7 @@ fn discard_late_replies(edit connection: Connection, prompt: Prompt, late: LateR
   while Clock.monotonic() < deadline {
     invariant deadline >= late.due_by
 
-    match hear(edit connection, prompt, deadline - Clock.monotonic()) {
+    match hear(edit connection, answering, deadline - Clock.monotonic()) {
       :cancel => fail Failure.canceled
       :accepted(_) | :garbled if unanswered > 0 => {
         unanswered -= 1

@@ -23,9 +23,8 @@ type Batch { sender: Sender, pace: Pace, unconfirmed: Ended? = none }
 // Whether a file's end has been accepted, and the last packet to go was a header that was too.
 spec fn is_confirming() -> Bool {
   Batch.send_file returned _
-    and last Sender.deliver(index: index, packet: packet) returned _
-    and index == 0
-    and packet is :block(_) | :end_of_batch
+    and last Sender.deliver(packet: packet) returned _
+    and packet is :header(_) | :end_of_batch
 }
 
 spec fn was_sent_whole(sent: SentFile) -> Bool {
@@ -53,8 +52,8 @@ pub fn send_batch(edit connection: Connection, data: Folders, is_short_only: Boo
   claim never uses Folders.move_to_sent except [leave_queue]
 
   // With `is_short_only`, no block but a header has more than 128 bytes.
-  claim before Sender.deliver(_, _, _, index, packet) {
-    if is_short_only and index > 0 and packet is :block(block) { block.data.size == 128 }
+  claim before Sender.deliver(_, _, _, _, packet) {
+    if is_short_only and packet is :block(block) { block.data.size == 128 }
   }
 
   var batch = Batch {
@@ -135,7 +134,9 @@ fn Batch.send_file(
   claim header.write.calls.size <= 1
   claim before Sender.deliver(_, _, _, index, packet) {
     if index == 0 {
-      packet is :block(block) and last header.write returned some(data) and block.data == data
+      last header.write returned some(data) and packet == :header(data)
+    } else {
+      packet is :block(_) | :end_of_file
     }
   }
 
@@ -160,8 +161,8 @@ fn Batch.send_file(
   claim if succeeds { @unconfirmed is none }
 
   // A block is long only if the rule for sizes says so.
-  claim before Sender.deliver(_, _, _, index, packet) {
-    if index > 0 and packet is :block(block) {
+  claim before Sender.deliver(_, _, _, _, packet) {
+    if packet is :block(block) {
       last Pace.block_size returned size and block.data.size == size
     }
   }
@@ -173,7 +174,7 @@ fn Batch.send_file(
   name = system.raw_name_bytes(history.name)
   first = header.write(name, length) else panic("a disk's names fit in a long block")
   @sender.await_invitation(edit connection, edit history, 0)
-  _ = @sender.deliver(edit connection, edit history, 0, :block(Block { number: 0, data: first }))
+  _ = @sender.deliver(edit connection, edit history, 0, :header(first))
   @confirm_last(folders)
   history.check = @sender.check
   @sender.await_invitation(edit connection, edit history, 1)

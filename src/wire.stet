@@ -8,13 +8,23 @@ const short_start: u8 = 0x01  // SOH
 const long_start: u8 = 0x02   // STX
 pub const eot: u8 = 0x04      // ends a file
 pub const ack: u8 = 0x06
-pub const backspace: u8 = 0x08
+const backspace: u8 = 0x08
 pub const nak: u8 = 0x15          // asks for a block again, or for a transfer with 8-bit sums
 pub const can: u8 = 0x18          // cancels, if there are two or more
 pub const padding: u8 = 0x1a      // fills a file's last block
 pub const crc_request: u8 = 0x43  // the letter C, which asks for a transfer with CRCs
 
 pub const cancel: [u8; 8] = [can; 8]  // enough to outlast a lost byte or two
+
+// Programs cancel with up to ten CANs, and as many backspaces to erase them from a terminal.
+const max_cancel_size = 32
+
+// Whether these bytes are a cancel and nothing else.
+pub fn is_bare_cancel(bytes: [u8]) -> Bool {
+  bytes.size <= max_cancel_size
+    and bytes.starts_with([can, can])
+    and bytes.all(byte => byte == can or byte == backspace)
+}
 
 pub const short_size = 128
 pub const long_size = 1024
