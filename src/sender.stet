@@ -1,7 +1,8 @@
 // Gets one message at a time across to a receiver, whose replies may be lost or garbled.
 import server/listener { Connection }
-import ./history { Failure, Fault, History }
+import ./history { Failure, Fault }
 import ./line
+import ./negotiation { Negotiation }
 import ./packet { Packet }
 import ./reply { Reply }
 import ./transit { Speed }
@@ -21,16 +22,18 @@ const end_delay = 250ms
 const start_timeout = 60s
 
 pub type Sender {
-  pub readonly check: Check,
-  is_check_agreed: Bool = false,  // whether it's known to be the receiver's
-  is_invited: Bool = true,        // whether the receiver has asked for more since its last ACK
+  negotiation: Negotiation,
   speed: Speed = Speed(),
+  is_invited: Bool = true,  // whether the receiver has asked for more since its last ACK
   last_sent: Packet? = none,  // which all that's heard answers, until the next packet goes
-  late: LateReplies? = none,  // to the last packet, if it was sent more than once
+  pub readonly met_error: Bool = false,  // whether that packet did
+  late: LateReplies? = none,  // to that packet, if it was sent more than once
 
   // The data of the blocks that have been accepted since the last header.
   pub readonly accepted: ProofOnly<List<u8>> = proof_only([]),
 }
+
+pub fn Sender.check(self) -> Check { @negotiation.check }
 
 fn gap_after(bytes: [u8]) -> Duration {
   if reply.is_complete(bytes) { 0s } else { line.quiet_gap }
@@ -59,7 +62,7 @@ pub fn await_receiver(edit connection: Connection) -> Sender? {
     connection.mark_idle()
     burst = line.listen(edit connection, deadline - Clock.monotonic(), gap_after)
     match reply.judge(burst, none) {
-      :request(check) => return Sender { check }
+      :request(check) => return Sender { negotiation: Negotiation(check) }
       :cancel => return none
       :accepted(_) | :garbled | :silence => {}
     }
@@ -70,42 +73,13 @@ pub fn await_receiver(edit connection: Connection) -> Sender? {
 
 // A receiver asks for what comes after a header or a file's end. If that request is garbled or
 // lost, it's safe to go on without it.
-pub fn Sender.await_invitation(
-  edit self,
-  edit connection: Connection,
-  edit history: History,
-  index: Size,
-) {
+pub fn Sender.await_invitation(self, edit connection: Connection, note: fn(Fault)) {
   if @is_invited { return }
   match hear(edit connection, @last_sent, reply_timeout) {
     :request(_) => {}
     :cancel => fail Failure.canceled
-    :accepted(_) | :garbled => history.note(:garbled_reply, index)
-    :silence => history.note(:timeout, index)
-  }
-}
-
-// The request that started the batch may have been noise, or the receiver may have fallen back to
-// sums since. A C is clear, but a NAK may only mean that the header was damaged. So if those go on,
-// the two checksums take turns.
-table check_to_try(last: Check, asked: Check, attempt: Size) -> Check {
-  _    | :crc | _     => :crc
-  :crc | :sum | 0..=1 => :crc
-  :crc | :sum | _     => :sum
-  :sum | :sum | 0..=1 => :sum
-  :sum | :sum | _     => :crc
-}
-
-// An ACK shows which checksum is right only if every copy had the same one. Otherwise it may be an
-// earlier copy's, so the invitation after it is a better guide, and the search goes on if they
-// differ.
-fn Sender.settle_check(edit self, was_only_check: Bool, invitation: Check?) {
-  claim if old @is_check_agreed { @is_check_agreed and @check == old @check }
-
-  if @is_check_agreed or was_only_check or invitation == @check {
-    @is_check_agreed = true
-  } else if invitation is some(asked) {
-    @check = asked
+    :accepted(_) | :garbled => note(:garbled_reply)
+    :silence => note(:timeout)
   }
 }
 
@@ -115,15 +89,13 @@ fn Sender.timeout_for(self, size: Size) -> Duration {
   if @speed.quickest is none { reply_timeout } else { @speed.crossing(size) + reply_timeout }
 }
 
-// Sends the packet until it's accepted, and returns whether it met any error. `index` is its place
-// in the file, for the history.
+// Sends the packet until it's accepted. `note` is told of each error on the way.
 pub fn Sender.deliver(
   edit self,
   edit connection: Connection,
-  edit history: History,
-  index: Size,
-  packet: Packet,
-) -> Bool {
+  take packet: Packet,
+  note: fn(Fault),
+) {
   // Every copy has the same number and data, and only an ACK lets the sender go on.
   claim before line.say(_, bytes) { bytes == packet.frame(:crc) or bytes == packet.frame(:sum) }
   claim if succeeds { last hear returned :accepted(_) }
@@ -145,39 +117,52 @@ pub fn Sender.deliver(
   }
 
   if @late.take() is some(late) { discard_late_replies(edit connection, @last_sent, late) }
-  @last_sent = packet
+  (copies, invitation) = @repeat_until_accepted(edit connection, packet, note)
 
-  var copies = Copies {}, errors = 0, has_changed_check = false
+  is_file_block = packet is :header(_) | :block(_)
+  @negotiation.hear_ack(is_file_block, invitation)
+  if is_file_block { @speed.record(Clock.monotonic() - copies.sent[0]) }
+  @late = copies.late_replies(@speed)
+  @met_error = copies.met_error
+
+  // After an error, any invitation will be among the late replies.
+  @is_invited = invitation is not none or copies.met_error
+  if packet is :header(_) { @accepted = proof_only([]) }
+  if packet is :block(block) { @accepted = proof_only(@accepted + block.data) }
+  @last_sent = packet
+}
+
+// The copies that went of one packet.
+type Copies {
+  sent: List<MonotonicTime> = [],
+  size: Size = 0,                        // of the latest
+  overdue_since: MonotonicTime? = none,  // when the first one went that met only silence
+  met_error: Bool = false,
+}
+
+// Returns the copies that it took, and any invitation that came with the ACK.
+fn Sender.repeat_until_accepted(
+  edit self,
+  edit connection: Connection,
+  packet: Packet,
+  note: fn(Fault),
+) -> (Copies, Check?) {
+  var copies = Copies {}
   for attempt in 0..line.max_tries {
     invariant copies.sent.size == attempt and line.say.calls.size == attempt
 
-    bytes = packet.frame(@check)
+    bytes = packet.frame(@check())
     line.say(edit connection, bytes)
     copies.sent.push(Clock.monotonic())
-    fault: Fault = match hear(edit connection, @last_sent, @timeout_for(bytes.size)) {
-      :accepted(invitation) => {
-        @settle_check(packet is :header(_) | :block(_) and not has_changed_check, invitation)
-
-        // After an error, any invitation will be among the late replies.
-        @is_invited = invitation is not none or errors > 0
-        if packet is :header(_) | :block(_) { @speed.record(Clock.monotonic() - copies.sent[0]) }
-        if packet is :header(_) { @accepted = proof_only([]) }
-        if packet is :block(block) { @accepted = proof_only(@accepted + block.data) }
-
-        if copies.sent.size > 1 {
-          delay = if errors > 0 { answer_delay } else { end_delay }
-          @late = copies.late_replies(@speed.crossing(bytes.size), delay)
-        }
-
-        return errors > 0
-      }
+    copies.size = bytes.size
+    fault: Fault = match hear(edit connection, packet, @timeout_for(bytes.size)) {
+      :accepted(invitation) => return (copies, invitation)
       :cancel => fail Failure.canceled
 
       // It's usual to ask for a file's end twice.
       :request(:sum) if packet is :end_of_file and attempt == 0 => continue
       :request(asked) => {
-        next = if @is_check_agreed { @check } else { check_to_try(@check, asked, attempt) }
-        if replace(edit @check, next) != next { has_changed_check = true }
+        @negotiation.hear_request(asked, attempt)
         :rejected_block
       }
       :garbled => :garbled_reply
@@ -187,15 +172,12 @@ pub fn Sender.deliver(
       }
     }
 
-    history.note(fault, index)
-    errors += 1
+    note(fault)
+    copies.met_error = true
   }
 
   fail Failure.too_many_errors
 }
-
-// When each copy of one packet was sent, and the first of them that met only silence.
-type Copies { sent: List<MonotonicTime> = [], overdue_since: MonotonicTime? = none }
 
 // Up to `count` more replies may come. They're awaited until `due_by`, and for `patience` after
 // each one.
@@ -203,7 +185,9 @@ type LateReplies { count: Int, due_by: MonotonicTime, patience: Duration }
 
 // Replies have no numbers, so the ACK that has just come may be the first copy's, with the others
 // still on the line. Each of those may take as long as the first did, and `delay` more.
-fn Copies.late_replies(self, crossing: Duration, delay: Duration) -> LateReplies {
+fn Copies.late_replies(self, speed: Speed) -> LateReplies? {
+  if @sent.size == 1 { return none }
+  delay = if @met_error { answer_delay } else { end_delay }
   now = Clock.monotonic()
   first_took = now - @sent[0]
 
@@ -211,7 +195,7 @@ fn Copies.late_replies(self, crossing: Duration, delay: Duration) -> LateReplies
   longest = max(reply_timeout, now - (@overdue_since else now) + delay)
   LateReplies {
     count: @sent.size - 1,
-    due_by: transit.last_reply_by(@sent, min(first_took, crossing)) + delay,
+    due_by: transit.last_reply_by(@sent, min(first_took, speed.crossing(@size))) + delay,
     patience: min(first_took + delay, longest),
   }
 }

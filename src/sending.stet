@@ -52,7 +52,7 @@ pub fn send_batch(edit connection: Connection, data: Folders, is_short_only: Boo
   claim never uses Folders.move_to_sent except [leave_queue]
 
   // With `is_short_only`, no block but a header has more than 128 bytes.
-  claim before Sender.deliver(_, _, _, _, packet) {
+  claim before Sender.deliver(packet: packet) {
     if is_short_only and packet is :block(block) { block.data.size == 128 }
   }
 
@@ -123,17 +123,16 @@ fn Batch.send_file(
 ) -> SentFile {
   // Blocks are numbered in the order that they go, from the header's 0, and wrap around after 255.
   // None goes until the one before it has been accepted.
-  claim before Sender.deliver(_, _, _, index, packet) {
-    index == Sender.deliver.calls.size
-      and Sender.deliver never failed
-      and if packet is :block(block) { block.number == index % 256 }
+  claim before Sender.deliver(packet: packet) {
+    Sender.deliver never failed
+      and if packet is :block(block) { block.number == Sender.deliver.calls.size % 256 }
   }
 
   // The header declares the size that the file had when it was opened.
   claim before header.write(_, length) { last io.File.stat returned stat and length == stat.size }
   claim header.write.calls.size <= 1
-  claim before Sender.deliver(_, _, _, index, packet) {
-    if index == 0 {
+  claim before Sender.deliver(packet: packet) {
+    if Sender.deliver.calls.size == 0 {
       last header.write returned some(data) and packet == :header(data)
     } else {
       packet is :block(_) | :end_of_file
@@ -141,7 +140,7 @@ fn Batch.send_file(
   }
 
   // The file's end goes only once the accepted blocks add up to that much of the file.
-  claim before Sender.deliver(sender, _, _, _, packet) {
+  claim before Sender.deliver(sender, _, packet, _) {
     if packet is :end_of_file {
       any header.write(_, length) returned _ {
         every contents: List<u8> {
@@ -161,7 +160,7 @@ fn Batch.send_file(
   claim if succeeds { @unconfirmed is none }
 
   // A block is long only if the rule for sizes says so.
-  claim before Sender.deliver(_, _, _, _, packet) {
+  claim before Sender.deliver(packet: packet) {
     if packet is :block(block) {
       last Pace.block_size returned size and block.data.size == size
     }
@@ -173,11 +172,11 @@ fn Batch.send_file(
 
   name = system.raw_name_bytes(history.name)
   first = header.write(name, length) else panic("a disk's names fit in a long block")
-  @sender.await_invitation(edit connection, edit history, 0)
-  _ = @sender.deliver(edit connection, edit history, 0, :header(first))
+  @sender.await_invitation(edit connection, fault => history.note(fault, 0))
+  @sender.deliver(edit connection, :header(first), fault => history.note(fault, 0))
   @confirm_last(folders)
-  history.check = @sender.check
-  @sender.await_invitation(edit connection, edit history, 1)
+  history.check = @sender.check()
+  @sender.await_invitation(edit connection, fault => history.note(fault, 1))
 
   var offset: Size = 0, index: Size = 1, hash = Sha256()
   while offset < length {
@@ -187,20 +186,21 @@ fn Batch.send_file(
       if io.holds(file.name, contents) { is_padded_copy(@sender.accepted, contents, offset) }
     }
 
-    size = min(@pace.block_size(@sender.check, length - offset), length - offset)
+    size = min(@pace.block_size(@sender.check(), length - offset), length - offset)
     bytes = file.read_exact(offset, size) else fail Failure.file_changed
     hash.add(bytes)
     data = wire.pad(bytes, wire.padding) else panic("it's no more than a long block")
     block = Block { number: u8.wrap(index), data }
-    @pace.record(was_repeated: @sender.deliver(edit connection, edit history, index, :block(block)))
-    history.check = @sender.check  // The header may not have settled it.
+    @sender.deliver(edit connection, :block(block), fault => history.note(fault, index))
+    @pace.record(was_repeated: @sender.met_error)
+    history.check = @sender.check()  // The header may not have settled it.
     offset += size
     index += 1
   }
 
   // Otherwise the instrument could keep a mix of two versions.
   if file.stat() != opened { fail Failure.file_changed }
-  _ = @sender.deliver(edit connection, edit history, index, :end_of_file)
+  @sender.deliver(edit connection, :end_of_file, fault => history.note(fault, index))
   SentFile { name: history.name, file, opened, digest: hash.digest() }
 }
 
@@ -214,17 +214,16 @@ fn record_sent(data: Folders, file: Transfer) {
 
 // Sends the empty header. Every file has been accepted by now, so errors here aren't recorded.
 fn Batch.end(edit self, edit connection: Connection, data: Folders) {
-  var unrecorded = Transfer(connection, data, :outgoing).history
+  peer = transfer.peer_name(connection)
   {
-    @sender.await_invitation(edit connection, edit unrecorded, 0)
-    _ = @sender.deliver(edit connection, edit unrecorded, 0, :end_of_batch)
+    @sender.await_invitation(edit connection, _ => {})
+    @sender.deliver(edit connection, :end_of_batch, _ => {})
     @confirm_last(data)
   } catch e {
     @fail_unconfirmed(data)
     match e {
       Failure(:superseded) => line.say(edit connection, wire.cancel)
-      Failure(reason) =>
-        Log.line("{unrecorded.peer} didn't confirm the end of its batch: {reason.name}")
+      Failure(reason) => Log.line("{peer} didn't confirm the end of its batch: {reason.name}")
       EndReason(reason) => fail reason
     }
   }

@@ -9,10 +9,12 @@ import ./wire
 pub data Transfer { id: Text, history: History }
 
 pub fn Transfer.new(connection: Connection, data: Folders, direction: Direction) -> Transfer {
-  peer = connection.address()?.text() else "unknown"
+  peer = peer_name(connection)
   history = History { direction, instrument: data.instrument, peer, started: Clock.now() }
   Transfer { id: folders.new_id(), history }
 }
+
+pub fn peer_name(connection: Connection) -> Text { connection.address()?.text() else "unknown" }
 
 // Runs `work`, and returns its result. If it fails, this records the failure, cancels the batch and
 // returns none.
