@@ -20,15 +20,19 @@ pub type Action =
 
 pub data Step { action: Action, fault: Fault? = none }
 
+// A cancel stands from when it's heard until a block is acknowledged.
+pub type Cancel =
+  | last_word  // there has been only silence since
+  | before_noise
+
 pub type Receiver {
   pub readonly file: Assembly,
   pub readonly check: Check,
-  pub readonly faults_in_a_row: Size = 0,       // with no good block between them
-  repeats: Size = 0,                            // of the last block
-  pub readonly has_heard_cancel: Bool = false,  // with only silence since, so a hang-up confirms it
-  pub readonly may_have_left: Bool = false,     // a cancel was heard, with no good block since
-  pub readonly has_heard_end: Bool = false,     // since the last block
-  pub readonly doubted: Block? = none,          // a block that counts if it comes again
+  pub readonly faults_in_a_row: Size = 0,    // with no good block between them
+  repeats: Size = 0,                         // of the last block
+  pub readonly cancel: Cancel? = none,       // if one stands
+  pub readonly has_heard_end: Bool = false,  // since the last block
+  pub readonly doubted: Block? = none,       // a block that counts if it comes again
 } where faults_in_a_row < line.max_tries and repeats < line.max_tries
 
 pub fn Receiver.new(take file: Assembly, check: Check) -> Receiver { Receiver { file, check } }
@@ -86,8 +90,9 @@ pub fn Receiver.hear(edit self, message: Message) -> Step {
 
   // A block that could begin another file is never added to this one if it answers a request, or
   // follows a cancel.
-  spec is_header_after_cancel =
-    old @may_have_left and message is :block(any_header, _) and header.begins_file(any_header)
+  spec is_header_after_cancel = (old @cancel) is not none
+    and message is :block(any_header, _)
+    and header.begins_file(any_header)
   spec is_new_start = is_header_after_cancel
     or (message is :block(first, _) and header.begins_file(first) and (old self).has_asked())
   claim if is_new_start { result.action is not :store(_) }
@@ -99,7 +104,7 @@ pub fn Receiver.hear(edit self, message: Message) -> Step {
 
   // A new batch begins with a header that comes by itself after a cancel, and in no other way. With
   // the same checksum, it mustn't be a block that this file could have there.
-  spec begins_batch = old @may_have_left and match message {
+  spec begins_batch = (old @cancel) is not none and match message {
     :block(block, 0) => header.begins_file(block) and due != 0 and not before.is_repeat(block)
     :header_with_other_check(_) => true
     else => false
@@ -138,13 +143,15 @@ pub fn Receiver.hear(edit self, message: Message) -> Step {
   // to use up all its tries with no good block, and be silent at the last.
   claim result.action is not :give_up(:canceled)
   claim (result.action is :abandon(none))
-    == (old @may_have_left and message is :silence and old @faults_in_a_row == 9)
+    == ((old @cancel) is not none and message is :silence and old @faults_in_a_row == 9)
 
   // A cancel stands until a block is acknowledged, whatever else is heard.
   spec is_acknowledged =
     result.action is :store(_) or (result.action is :reply(sent) and sent.has(0x06))
-  claim @may_have_left == (message is :cancel or (old @may_have_left and not is_acknowledged))
-  claim @has_heard_cancel == (message is :cancel or (message is :silence and old @has_heard_cancel))
+  claim (@cancel is not none)
+    == (message is :cancel or ((old @cancel) is not none and not is_acknowledged))
+  claim (@cancel == :last_word)
+    == (message is :cancel or (message is :silence and old @cancel == :last_word))
 
   // Whatever is left of a damaged block, it costs one of the ten tries and nothing more. So does
   // each silence after it, and a block that's stored gives them all back.
@@ -154,12 +161,14 @@ pub fn Receiver.hear(edit self, message: Message) -> Step {
 
   claim @faults_in_a_row <= if result.action is :store(_) { 0 } else { old @faults_in_a_row + 1 }
 
-  if message is not :silence { @has_heard_cancel = message is :cancel }
+  if @cancel is not none and message is not :silence { @cancel = :before_noise }
+
+  foreign = @foreign_header(message)
+  if foreign is some(:begins_batch(opening)) { return Step { action: :abandon(opening) } }
 
   match message {
-    :block(first, 0) if @may_have_left and @is_new_header(first) => start_again(first, @check)
-    :header_with_other_check(first) if @may_have_left => start_again(first, @check.other())
-    :block(block, garbage_before) => @hear_block(block, is_alone: garbage_before == 0)
+    :block(block, garbage_before) =>
+      @hear_block(block, is_alone: garbage_before == 0, is_foreign: foreign is not none)
     :end_of_file => @hear_end()
     :cancel => @hear_cancel()
     :garbage(_) | :header_with_other_check(_) => @ask_again(:damaged_block)
@@ -167,22 +176,43 @@ pub fn Receiver.hear(edit self, message: Message) -> Step {
   }
 }
 
+// A sender may hang up after its cancel, in place of falling silent.
+pub fn Receiver.is_hang_up_a_cancel(self) -> Bool { @cancel == :last_word }
+
+// Another file's header either begins a new batch, or counts as a block that's out of sequence.
+type ForeignHeader = begins_batch(Opening) | out_of_sequence
+
+// Returns none unless the message is taken for another file's header.
+fn Receiver.foreign_header(self, message: Message) -> ForeignHeader? {
+  has_canceled = @cancel is not none
+  if has_canceled and message is :header_with_other_check(first) {
+    return :begins_batch(Opening { first, check: @check.other() })
+  }
+
+  :block(first, garbage_before) = message else return none
+  if not header.begins_file(first) { return none }
+
+  // When the numbers wrap around, a header has the one that's due.
+  is_due = @file.is_next(first)
+  if has_canceled and garbage_before == 0 and not is_due and not @file.is_repeat(first) {
+    return :begins_batch(Opening { first, check: @check })
+  }
+
+  // A sender that has left this file takes a request for an invitation, and answers with a header.
+  // After a cancel a header is likely enough that it isn't taken for a repeat of block 256 either.
+  if (is_due and @has_asked()) or (has_canceled and @file.blocks > 0) { return :out_of_sequence }
+  none
+}
+
+fn Receiver.has_asked(self) -> Bool { @faults_in_a_row > 0 or @has_heard_end }
+
 // A block that has lost nearly all its bytes can look like a cancel, and the silence after it may
 // only mean that the NAK was lost. So a cancel is an error like any other, until the sender shows
 // that it has left the file.
 fn Receiver.hear_cancel(edit self) -> Step {
-  @may_have_left = true
+  @cancel = :last_word
   @has_heard_end = false  // Otherwise one byte of noise could publish a canceled file.
   @ask_again(:cancel_heard)
-}
-
-// Whether it's a header, and can't be one of this file's own blocks.
-fn Receiver.is_new_header(self, block: Block) -> Bool {
-  header.begins_file(block) and not @file.is_next(block) and not @file.is_repeat(block)
-}
-
-fn start_again(first: Block, check: Check) -> Step {
-  Step { action: :abandon(Opening { first, check }) }
 }
 
 // A long block that has lost both its ends looks like garbage, and may end with a short block that
@@ -192,34 +222,19 @@ fn Receiver.could_be_misled_by(self, block: Block) -> Bool {
     and (not @file.is_next(block) or @file.missing() > wire.long_size)
 }
 
-fn Receiver.has_asked(self) -> Bool { @faults_in_a_row > 0 or @has_heard_end }
-
-// A sender that has left this file takes a request for an invitation, and answers with a header.
-// When the numbers wrap around, that has the one that's due. After a cancel a header is likely
-// enough that it isn't taken for a repeat of block 256 either.
-fn Receiver.is_from_another_file(self, block: Block) -> Bool {
-  header.begins_file(block)
-    and ((@has_asked() and @file.is_next(block)) or (@may_have_left and @file.blocks > 0))
-}
-
-fn Receiver.hear_block(edit self, block: Block, is_alone: Bool) -> Step {
+fn Receiver.hear_block(edit self, block: Block, is_alone: Bool, is_foreign: Bool) -> Step {
   if not is_alone and @could_be_misled_by(block) and @doubted != block {
     @doubted = block
     return @ask_again(:damaged_block)
   }
 
-  placement: Placement = if @is_from_another_file(block) {
-    :out_of_sequence
-  } else {
-    @file.add(block)
-  }
-
+  placement: Placement = if is_foreign { :out_of_sequence } else { @file.add(block) }
   match placement {
     :next(bytes) => {
       @faults_in_a_row = 0
       @repeats = 0
       @doubted = none
-      @may_have_left = false
+      @cancel = none
       @has_heard_end = false
       Step { action: :store(bytes), fault: if is_alone { none } else { :garbage_before_block } }
     }
@@ -238,7 +253,7 @@ fn Receiver.hear_repeat(edit self) -> Step {
   if @repeats + 1 == line.max_tries { return Step { action: :give_up(:too_many_errors), fault } }
   @repeats += 1
   @faults_in_a_row = 0
-  @may_have_left = false
+  @cancel = none
   @has_heard_end = false
 
   // A sender that repeats the header has missed the invitation after it too.
@@ -260,7 +275,7 @@ fn Receiver.ask_again(edit self, fault: Fault) -> Step {
     failure: Failure = match fault {
       :early_end => :ended_early
       :late_end => :doubled_data
-      :timeout if @may_have_left => return Step { action: :abandon(none), fault }
+      :timeout if @cancel is not none => return Step { action: :abandon(none), fault }
       else => :too_many_errors
     }
 

@@ -252,7 +252,7 @@ fn receive_file(
       }
     }
   } catch EndReason(reason) {
-    if state.has_heard_cancel { fail Failure.canceled }  // It hung up in place of falling silent.
+    if state.is_hang_up_a_cancel() { fail Failure.canceled }
     fail reason
   }
 }
