@@ -1,4 +1,6 @@
 // Decides how to answer each message of one incoming file, from after its header to its end.
+part receiver_rules
+
 must only panic explicitly
 
 import ./assembly { Assembly, Placement }
@@ -37,15 +39,15 @@ pub type Receiver {
 
 pub fn Receiver.new(take file: Assembly, check: Check) -> Receiver { Receiver { file, check } }
 
+// receiver_rules.stet has the rest of its claims.
 pub fn Receiver.hear(edit self, message: Message) -> Step {
   spec before = old @file
-  spec due = (before.blocks + 1) % 256
 
   // What's stored and then published is the data of the blocks, cut to the declared length.
   claim @file.length == before.length
   claim match result.action {
     :store(bytes) => message is :block(block, _)
-      and block.number == due
+      and block.number == (before.blocks + 1) % 256
       and @file.received() == before.received() + block.data
       and @file.released() == before.released() + bytes
     :publish(bytes) => message is :end_of_file
@@ -55,111 +57,8 @@ pub fn Receiver.hear(edit self, message: Message) -> Step {
       @file.released() == before.released() and before.received().starts_with(@file.received())
   }
 
-  // A file is never published if its long blocks overlap and a whole block lies past its length.
-  spec has_both_marks = before.has_long_overlap and before.has_spare_block()
-  claim if has_both_marks { result.action is not :publish(_) }
-
-  // Any other file that has all arrived is published at its second end, unless it has enough bytes
-  // over its length to hold part of a long block twice.
-  claim if message is :end_of_file
-      and not has_both_marks
-      and 0 <= before.received().size - before.length < 896 {
-    if old @has_heard_end { result.action is :publish(_) } else { @has_heard_end }
-  }
-
-  // A short block after garbage may be part of a long one's data. The first time that it's heard,
-  // it changes the file only if a long block would be the last, so that a mistake leaves it short.
-  spec is_in_doubt = message is :block(heard, garbage)
-    and garbage > 0
-    and heard.data.size == 128
-    and old @doubted != heard
-    and (heard.number != due or before.length - before.received().size > 1024)
-  claim if is_in_doubt and message is :block(block, _) {
-    @file.received() == before.received() and @doubted == block
-  }
-
-  claim if @doubted is some(block) and old @doubted != block {
-    message is :block(heard, _) and heard == block
-  }
-
-  claim if result.action is :store(_) { @doubted is none }
-
-  // The server has asked exactly when its last answer was a request, and not an ACK.
-  claim if result.action is :reply(bytes) { @has_asked() == not bytes.has(0x06) }
-  claim if result.action is :store(_) { not @has_asked() }
-
-  // A block that could begin another file is never added to this one if it answers a request, or
-  // follows a cancel.
-  spec is_header_after_cancel = (old @cancel) is not none
-    and message is :block(any_header, _)
-    and header.begins_file(any_header)
-  spec is_new_start = is_header_after_cancel
-    or (message is :block(first, _) and header.begins_file(first) and (old self).has_asked())
-  claim if is_new_start { result.action is not :store(_) }
-
-  // Nor is it acknowledged as a repeat, or the next file's blocks would follow this one's.
-  claim if is_header_after_cancel and before.blocks > 0 and result.action is :reply(bytes) {
-    not bytes.has(0x06)
-  }
-
-  // A new batch begins with a header that comes by itself after a cancel, and in no other way. With
-  // the same checksum, it mustn't be a block that this file could have there.
-  spec begins_batch = (old @cancel) is not none and match message {
-    :block(block, 0) => header.begins_file(block) and due != 0 and not before.is_repeat(block)
-    :header_with_other_check(_) => true
-    else => false
-  }
-
-  claim (result.action is :abandon(some(_))) == begins_batch
-  claim if result.action is :abandon(some(next)) {
-    (message == :block(next.first, 0) and next.check == @check)
-      or (message == :header_with_other_check(next.first) and next.check != @check)
-  }
-
-  // Otherwise the block that's due is always taken. A repeat of the last one changes nothing.
-  claim if message is :block(block, _)
-      and block.number == due
-      and not is_in_doubt
-      and not is_new_start {
-    before.received().size > 1 << 30 or (result.action is :store(_) and @file.was_last(block))
-  }
-
-  claim if message is :block(block, _) and before.was_last(block) {
-    @file.received() == before.received() and @file.was_last(block)
-  }
-
   // Only a block is acknowledged. It's for the caller to do that for an end, once it has published.
   claim if result.action is :reply(bytes) and bytes.has(0x06) { message is :block(_, _) }
-
-  // A skipped block ends the file, and so does a header that could be its own block 256.
-  claim if message is :block(block, 0)
-      and not begins_batch
-      and ((block.number != due and block.number != before.blocks % 256)
-        or (is_new_start and due == 0)) {
-    result.action is :give_up(:skipped_block)
-  }
-
-  // No control bytes cancel a transfer by themselves. Unless the sender begins a new batch, it has
-  // to use up all its tries with no good block, and be silent at the last.
-  claim result.action is not :give_up(:canceled)
-  claim (result.action is :abandon(none))
-    == ((old @cancel) is not none and message is :silence and old @faults_in_a_row == 9)
-
-  // A cancel stands until a block is acknowledged, whatever else is heard.
-  spec is_acknowledged =
-    result.action is :store(_) or (result.action is :reply(sent) and sent.has(0x06))
-  claim (@cancel is not none)
-    == (message is :cancel or ((old @cancel) is not none and not is_acknowledged))
-  claim (@cancel == :last_word)
-    == (message is :cancel or (message is :silence and old @cancel == :last_word))
-
-  // Whatever is left of a damaged block, it costs one of the ten tries and nothing more. So does
-  // each silence after it, and a block that's stored gives them all back.
-  claim if message is not :block(_, _) and not begins_batch and old @faults_in_a_row < 9 {
-    result.action is not :give_up(_) | :abandon(_) and @file.received() == before.received()
-  }
-
-  claim @faults_in_a_row <= if result.action is :store(_) { 0 } else { old @faults_in_a_row + 1 }
 
   if @cancel is not none and message is not :silence { @cancel = :before_noise }
 
