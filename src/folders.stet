@@ -1,4 +1,4 @@
-// The data folder. Each transfer of a file gets an id that sorts by when the wait for it began.
+// The data folder. ID stands for the id of a file's transfer.
 //
 //   inbox/ID/NAME, inbox/ID/NAME.history.json   a delivered file
 //   inbox/TIME_NAME, and its .history.json      the same, if the inbox is flat
@@ -16,7 +16,6 @@ import json { Json }
 import sha256 { Sha256 }
 import tasks
 import time
-import uuid
 import ./given_names { GivenNames }
 import ./header
 import ./history { Failure }
@@ -61,8 +60,6 @@ pub fn Folders.open_instrument(self, name: instruments.Name) -> Folders {
     has_flat_inbox: @has_flat_inbox,
   }
 }
-
-pub fn new_id() -> Text { "{uuid.v7(Clock.now(), Random.bytes(16))}" }
 
 pub fn Folders.record_failure(self, id: Str, report: Str) {
   io.save("{@root}/failed/{id}.history.json", report)

@@ -70,15 +70,19 @@ fn serve(
 }
 
 // Serves the ports that lead to one set of folders.
-fn serve_folders(data: Folders, receive: Address?, send: Address?, is_short_only: Bool) {
-  whose: LogLine = if data.instrument is some(name) { " for {name}" } else { "" }
+fn serve_folders(folders: Folders, receive: Address?, send: Address?, is_short_only: Bool) {
+  whose: LogLine = if folders.instrument is some(name) { " for {name}" } else { "" }
   _ = tasks.all(
     () => if receive is some(address) {
-      serve("receiving{whose}", address, peer => receiving.receive_batch(edit peer, data))
+      serve("receiving{whose}", address, peer => receiving.receive_batch(edit peer, folders))
     },
     () => if send is some(address) {
       with Turns = turns.Waitlist() {
-        serve("sending{whose}", address, peer => sending.send_batch(edit peer, data, is_short_only))
+        serve(
+          "sending{whose}",
+          address,
+          peer => sending.send_batch(edit peer, folders, is_short_only),
+        )
       }
     },
   )
@@ -108,12 +112,12 @@ fn main() {
   system.private_file_modes()  // so that this machine's other users can't read what it saves
   options = cli.read<Options>("lockstep")
   named = read_instruments()
-  data = folders.open(options.data?.path() else "data", options.flat_inbox)
-  own_folders = named.map(instrument => data.open_instrument(instrument.name))
+  top_folders = folders.open(options.data?.path() else "data", options.flat_inbox)
+  own_folders = named.map(instrument => top_folders.open_instrument(instrument.name))
   (receive, send) = (options.receive.map(Address.of), options.send.map(Address.of))
   with GivenNames = given_names.Register() {
     _ = tasks.all(
-      () => serve_folders(data, receive, send, options.short_blocks),
+      () => serve_folders(top_folders, receive, send, options.short_blocks),
       () => tasks.each_index(named.size, at => {
         serve_folders(own_folders[at], named[at].receive, named[at].send, options.short_blocks)
       }),

@@ -37,7 +37,7 @@ fn chosen_check(burst: line.Burst, has_offered_sum: Bool) -> Check {
 // How a file ends, if that doesn't cancel the batch.
 type Ending = published | abandoned(next: Opening?)
 
-pub fn receive_batch(edit connection: Connection, data: Folders) {
+pub fn receive_batch(edit connection: Connection, folders: Folders) {
   // A file's end is acknowledged only once it's published. While a file is still arriving,
   // `receive_file` acknowledges no end, so an earlier file of the batch won't do.
   claim before line.say(_, bytes) {
@@ -55,7 +55,7 @@ pub fn receive_batch(edit connection: Connection, data: Folders) {
       last receive_file returned :published and last Draft.publish returned _
     }
 
-    var next = Transfer(connection, data, :incoming)
+    var next = Transfer(connection, folders, :incoming)
     if pending is none {
       pending = await_header(edit connection, agreed, edit next.history)
     }
@@ -63,8 +63,8 @@ pub fn receive_batch(edit connection: Connection, data: Folders) {
     Opening { first, check } = pending.take() else return
     if is_end_of_batch(first) { return end_batch(edit connection, check) }
 
-    ending = next.attempt(edit connection, data, (file, peer) => {
-      receive_file(edit peer, data, edit file, first, check)
+    ending = next.attempt(edit connection, folders, (file, peer) => {
+      receive_file(edit peer, folders, edit file, first, check)
     }) else return
 
     match take ending {
@@ -76,7 +76,7 @@ pub fn receive_batch(edit connection: Connection, data: Folders) {
 
       // CANs would cancel the instrument's next batch, which starts as on a new connection.
       :abandoned(opening) => {
-        next.end_as_failed(data, :canceled)
+        next.end_as_failed(folders, :canceled)
         agreed = none
         pending = opening
       }
@@ -153,7 +153,7 @@ fn await_header(edit connection: Connection, agreed: Check?, edit history: Histo
 // The caller acknowledges the end of a file that's published, and records one that's abandoned.
 fn receive_file(
   edit connection: Connection,
-  data: Folders,
+  folders: Folders,
   edit file: Transfer,
   first: Block,
   check: Check,
@@ -218,7 +218,7 @@ fn receive_file(
 
   file.history.name = declared.name.utf8_lossy()
   file.history.length = declared.length
-  var draft = data.begin_draft(file.id, declared.name)
+  var draft = folders.begin_draft(file.id, declared.name)
   var state = Receiver(Assembly(first.data, declared.length), check)
   line.say(edit connection, [wire.ack, check.invitation])
 

@@ -33,16 +33,16 @@ spec fn was_sent_whole(sent: SentFile) -> Bool {
   }
 }
 
-pub fn send_batch(edit connection: Connection, data: Folders, is_short_only: Bool) {
+pub fn send_batch(edit connection: Connection, folders: Folders, is_short_only: Bool) {
   // A file is recorded as sent only if its end was accepted, and a queued one only once it's
   // confirmed too.
   claim before record_sent(_, _) {
-    if data.instrument is none { last Batch.send_file returned _ } else { is_confirming() }
+    if folders.instrument is none { last Batch.send_file returned _ } else { is_confirming() }
   }
 
   // Only a queue's file is moved, and only one that was sent to its end, and confirmed.
   claim before leave_queue(_, _, sent) {
-    data.instrument is not none and is_confirming() and was_sent_whole(sent)
+    folders.instrument is not none and is_confirming() and was_sent_whole(sent)
   }
 
   // No file leaves its queue once the instrument has canceled.
@@ -61,31 +61,31 @@ pub fn send_batch(edit connection: Connection, data: Folders, is_short_only: Boo
     pace: Pace(is_short_only),
   }
 
-  if data.instrument is none { return batch.send_all(edit connection, data) }
-  has_had_turn = turns.run(() => batch.send_all(edit connection, data))
+  if folders.instrument is none { return batch.send_all(edit connection, folders) }
+  has_had_turn = turns.run(() => batch.send_all(edit connection, folders))
   if not has_had_turn { line.say(edit connection, wire.cancel) }
 }
 
-fn Batch.send_all(edit self, edit connection: Connection, data: Folders) {
+fn Batch.send_all(edit self, edit connection: Connection, folders: Folders) {
   require @unconfirmed is none
 
-  names = data.outgoing_names() catch e {
+  names = folders.outgoing_names() catch e {
     Log.line("can't list the files to send: {e}")
     return line.say(edit connection, wire.cancel)
   }
 
   for name in names {
     invariant if @unconfirmed is some(ended) {
-      data.instrument is not none and was_sent_whole(ended.sent)
+      folders.instrument is not none and was_sent_whole(ended.sent)
     }
 
-    var next = Transfer(connection, data, :outgoing)
+    var next = Transfer(connection, folders, :outgoing)
     next.history.name = name
-    outcome = next.attempt(edit connection, data, (current, peer) => {
-      @send_named(edit peer, data, edit current) catch e {
+    outcome = next.attempt(edit connection, folders, (current, peer) => {
+      @send_named(edit peer, folders, edit current) catch e {
         // A batch that's slow to give up its queue has its waits canceled.
         was_forced_out = Turns.is_superseded() and tasks.is_canceled()
-        @fail_unconfirmed(data)
+        @fail_unconfirmed(folders)
         if was_forced_out { fail Failure.superseded }
         fail e
       }
@@ -94,14 +94,19 @@ fn Batch.send_all(edit self, edit connection: Connection, data: Folders) {
     if outcome is none { return }
   }
 
-  @end(edit connection, data)
+  @end(edit connection, folders)
 }
 
-fn Batch.send_named(edit self, edit connection: Connection, data: Folders, edit current: Transfer) {
-  file = data.open_outgoing(current.history.name) else return
-  sent = @send_file(edit connection, data, edit current.history, file)
-  if data.instrument is none {
-    record_sent(data, current)
+fn Batch.send_named(
+  edit self,
+  edit connection: Connection,
+  folders: Folders,
+  edit current: Transfer,
+) {
+  file = folders.open_outgoing(current.history.name) else return
+  sent = @send_file(edit connection, folders, edit current.history, file)
+  if folders.instrument is none {
+    record_sent(folders, current)
   } else {
     @unconfirmed = Ended { transfer: current, sent }
   }
@@ -133,7 +138,7 @@ fn Batch.send_file(
   claim header.write.calls.size <= 1
   claim before Sender.deliver(packet: packet) {
     if Sender.deliver.calls.size == 0 {
-      last header.write returned some(data) and packet == :header(data)
+      last header.write returned some(written) and packet == :header(written)
     } else {
       packet is :block(_) | :end_of_file
     }
@@ -189,8 +194,8 @@ fn Batch.send_file(
     size = min(@pace.block_size(@sender.check(), length - offset), length - offset)
     bytes = file.read_exact(offset, size) else fail Failure.file_changed
     hash.add(bytes)
-    data = wire.pad(bytes, wire.padding) else panic("it's no more than a long block")
-    block = Block { number: u8.wrap(index), data }
+    padded = wire.pad(bytes, wire.padding) else panic("it's no more than a long block")
+    block = Block { number: u8.wrap(index), data: padded }
     @sender.deliver(edit connection, :block(block), fault => history.note(fault, index))
     @pace.record(was_repeated: @sender.met_error)
     history.check = @sender.check()  // The header may not have settled it.
@@ -205,22 +210,22 @@ fn Batch.send_file(
 }
 
 // The instrument has the file, so it hasn't failed even if its history can't be saved.
-fn record_sent(data: Folders, file: Transfer) {
+fn record_sent(folders: Folders, file: Transfer) {
   Log.line("transfer {file.id} of {file.history.name} was sent")
-  as_cleanup(() => data.record_sent(file.id, file.history.report(none))) catch e {
+  as_cleanup(() => folders.record_sent(file.id, file.history.report(none))) catch e {
     Log.line("transfer {file.id} has no history: {e}")
   }
 }
 
 // Sends the empty header. Every file has been accepted by now, so errors here aren't recorded.
-fn Batch.end(edit self, edit connection: Connection, data: Folders) {
+fn Batch.end(edit self, edit connection: Connection, folders: Folders) {
   peer = transfer.peer_name(connection)
   {
     @sender.await_invitation(edit connection, _ => {})
     @sender.deliver(edit connection, :end_of_batch, _ => {})
-    @confirm_last(data)
+    @confirm_last(folders)
   } catch e {
-    @fail_unconfirmed(data)
+    @fail_unconfirmed(folders)
     match e {
       Failure(:superseded) => line.say(edit connection, wire.cancel)
       Failure(reason) => Log.line("{peer} didn't confirm the end of its batch: {reason.name}")
@@ -230,15 +235,15 @@ fn Batch.end(edit self, edit connection: Connection, data: Folders) {
 }
 
 // Call this when a header has been accepted, which confirms the queued file before it.
-fn Batch.confirm_last(edit self, data: Folders) {
+fn Batch.confirm_last(edit self, folders: Folders) {
   Ended { transfer, sent } = @unconfirmed.take() else return
-  record_sent(data, transfer)
-  leave_queue(data, transfer.id, sent)
+  record_sent(folders, transfer)
+  leave_queue(folders, transfer.id, sent)
 }
 
 // A file that stays only goes again, so the batch goes on.
-fn leave_queue(data: Folders, id: Str, sent: SentFile) {
-  has_moved = as_cleanup(() => data.move_to_sent(id, sent)) catch e {
+fn leave_queue(folders: Folders, id: Str, sent: SentFile) {
+  has_moved = as_cleanup(() => folders.move_to_sent(id, sent)) catch e {
     return Log.line("transfer {id} of {sent.name} couldn't be moved safely: {e}")
   }
 
@@ -248,6 +253,6 @@ fn leave_queue(data: Folders, id: Str, sent: SentFile) {
 }
 
 // Call this when the batch stops early.
-fn Batch.fail_unconfirmed(edit self, data: Folders) {
-  if @unconfirmed.take() is some(ended) { ended.transfer.end_as_failed(data, :unconfirmed) }
+fn Batch.fail_unconfirmed(edit self, folders: Folders) {
+  if @unconfirmed.take() is some(ended) { ended.transfer.end_as_failed(folders, :unconfirmed) }
 }
