@@ -25,7 +25,6 @@ import ./instruments
 pub type Folders {
   pub readonly instrument: instruments.Name? = none,
   root: Path,
-  outgoing: Path,
   partial: Path,
   has_flat_inbox: Bool,
   _lock: io.Lock? = none,
@@ -38,13 +37,7 @@ pub fn open(root: Path, has_flat_inbox: Bool = false) -> Folders {
   take_back_unfinished(root)
   io.remove_tree("{root}/partial")
   for name in ["inbox", "outbox", "sent", "failed", "partial"] { io.make_folders("{root}/{name}") }
-  Folders {
-    root,
-    outgoing: "{root}/outbox",
-    partial: "{root}/partial",
-    has_flat_inbox,
-    _lock: lock,
-  }
+  Folders { root, partial: "{root}/partial", has_flat_inbox, _lock: lock }
 }
 
 fn instrument_root(root: Path, name: instruments.Name) -> Path { "{root}/instruments/{name}" }
@@ -52,13 +45,7 @@ fn instrument_root(root: Path, name: instruments.Name) -> Path { "{root}/instrum
 pub fn Folders.open_instrument(self, name: instruments.Name) -> Folders {
   root = instrument_root(@root, name)
   for folder in ["inbox", "queue", "sent", "failed"] { io.make_folders("{root}/{folder}") }
-  Folders {
-    instrument: name,
-    root,
-    outgoing: "{root}/queue",
-    partial: @partial,
-    has_flat_inbox: @has_flat_inbox,
-  }
+  Folders { instrument: name, root, partial: @partial, has_flat_inbox: @has_flat_inbox }
 }
 
 pub fn Folders.record_failure(self, id: Str, report: Str) {
@@ -69,16 +56,30 @@ pub fn Folders.record_sent(self, id: Str, report: Str) {
   io.save("{@root}/sent/{id}.history.json", report)
 }
 
+// Where the files to send are. Those in the outbox stay there, and those in a queue go just once.
+pub type Source = outbox | queue
+
+pub fn Folders.source(self) -> Source {
+  if @instrument is none { :outbox } else { :queue }
+}
+
+fn Folders.outgoing(self) -> Path {
+  match @source() {
+    :outbox => "{@root}/outbox"
+    :queue => "{@root}/queue"
+  }
+}
+
 // Leaves out hidden files, so that a file can be written under such a name and then renamed.
 pub fn Folders.outgoing_names(self) -> List<Text> {
-  io.list(@outgoing)
+  io.list(@outgoing())
     .filter(entry => entry.stat.kind is :file and not entry.name.starts_with("."))
     .map(entry => entry.name)
 }
 
 // Returns none if the file has been removed.
 pub fn Folders.open_outgoing(self, name: Str) -> io.File? {
-  io.open("{@outgoing}/{name}") catch io.Error { reason: :missing, .. } { return none }
+  io.open("{@outgoing()}/{name}") catch io.Error { reason: :missing, .. } { return none }
 }
 
 // A file as it was sent. It's kept open, so that no later file can be given its inode.
@@ -109,7 +110,7 @@ pub fn Folders.move_to_sent(self, id: Str, sent: SentFile) -> Bool {
 
   folder: Path = "{@root}/sent/{id}"
   io.make_folders(folder)
-  has_moved = move_if_unchanged(sent, @outgoing, folder) catch e {
+  has_moved = move_if_unchanged(sent, @outgoing(), folder) catch e {
     _ = io.remove_folder_if_empty(folder)
     fail e
   }

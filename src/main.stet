@@ -81,7 +81,7 @@ fn serve_folders(folders: Folders, receive: Address?, send: Address?, is_short_o
         serve(
           "sending{whose}",
           address,
-          peer => sending.send_batch(edit peer, folders, is_short_only),
+          peer => sending.serve_receiver(edit peer, folders, is_short_only),
         )
       }
     },

@@ -1,8 +1,9 @@
 // Sends an instrument the outbox or its own queue, as one batch.
+part queue_sending
+
 import io
 import sha256 { Sha256 }
 import system
-import tasks
 import server/listener { Connection, EndReason }
 import ./folders { Folders, SentFile }
 import ./header
@@ -11,38 +12,26 @@ import ./line
 import ./pace { Pace }
 import ./sender { Sender }
 import ./transfer { Transfer }
-import ./turns { Turns }
+import ./turns
 import ./wire { Block }
 
-// A file whose end has been acknowledged.
-type Ended { transfer: Transfer, sent: SentFile }
-
-// One ACK can be noise, so a queued file is `unconfirmed` until the next header is accepted too.
+// Only a queue's batch ever has an `unconfirmed` file.
 type Batch { sender: Sender, pace: Pace, unconfirmed: Ended? = none }
 
-// Whether a file's end has been accepted, and the last packet to go was a header that was too.
-spec fn is_confirming() -> Bool {
-  Batch.send_file returned _
-    and last Sender.deliver(packet: packet) returned _
-    and packet is :header(_) | :end_of_batch
-}
-
-spec fn was_sent_whole(sent: SentFile) -> Bool {
-  any Batch.send_file(_, _, _, _, _) returned ended {
-    ended.name == sent.name and ended.opened == sent.opened and ended.digest == sent.digest
-  }
-}
-
-pub fn send_batch(edit connection: Connection, folders: Folders, is_short_only: Bool) {
+// Waits for a receiver to ask, and then sends it a batch.
+pub fn serve_receiver(edit connection: Connection, folders: Folders, is_short_only: Bool) {
   // A file is recorded as sent only if its end was accepted, and a queued one only once it's
   // confirmed too.
   claim before record_sent(_, _) {
-    if folders.instrument is none { last Batch.send_file returned _ } else { is_confirming() }
+    match folders.source() {
+      :outbox => last Batch.send_packets returned _
+      :queue => is_confirming()
+    }
   }
 
   // Only a queue's file is moved, and only one that was sent to its end, and confirmed.
   claim before leave_queue(_, _, sent) {
-    folders.instrument is not none and is_confirming() and was_sent_whole(sent)
+    folders.source() is :queue and is_confirming() and was_sent_whole(sent)
   }
 
   // No file leaves its queue once the instrument has canceled.
@@ -61,12 +50,14 @@ pub fn send_batch(edit connection: Connection, folders: Folders, is_short_only: 
     pace: Pace(is_short_only),
   }
 
-  if folders.instrument is none { return batch.send_all(edit connection, folders) }
-  has_had_turn = turns.run(() => batch.send_all(edit connection, folders))
-  if not has_had_turn { line.say(edit connection, wire.cancel) }
+  match folders.source() {
+    :outbox => batch.send_each_file(edit connection, folders)
+    :queue => batch.send_in_turn(edit connection, folders)
+  }
 }
 
-fn Batch.send_all(edit self, edit connection: Connection, folders: Folders) {
+// Lists the files, and sends them until one fails.
+fn Batch.send_each_file(edit self, edit connection: Connection, folders: Folders) {
   require @unconfirmed is none
 
   names = folders.outgoing_names() catch e {
@@ -76,19 +67,13 @@ fn Batch.send_all(edit self, edit connection: Connection, folders: Folders) {
 
   for name in names {
     invariant if @unconfirmed is some(ended) {
-      folders.instrument is not none and was_sent_whole(ended.sent)
+      folders.source() is :queue and was_sent_whole(ended.sent)
     }
 
     var next = Transfer(connection, folders, :outgoing)
     next.history.name = name
     outcome = next.attempt(edit connection, folders, (current, peer) => {
-      @send_named(edit peer, folders, edit current) catch e {
-        // A batch that's slow to give up its queue has its waits canceled.
-        was_forced_out = Turns.is_superseded() and tasks.is_canceled()
-        @fail_unconfirmed(folders)
-        if was_forced_out { fail Failure.superseded }
-        fail e
-      }
+      @send_and_record(edit peer, folders, edit current)
     })
 
     if outcome is none { return }
@@ -97,18 +82,25 @@ fn Batch.send_all(edit self, edit connection: Connection, folders: Folders) {
   @end(edit connection, folders)
 }
 
-fn Batch.send_named(
+// Skips a file that has been removed. A queue's is only recorded later, once it's confirmed.
+fn Batch.send_and_record(
   edit self,
   edit connection: Connection,
   folders: Folders,
   edit current: Transfer,
 ) {
-  file = folders.open_outgoing(current.history.name) else return
-  sent = @send_file(edit connection, folders, edit current.history, file)
-  if folders.instrument is none {
-    record_sent(folders, current)
-  } else {
-    @unconfirmed = Ended { transfer: current, sent }
+  {
+    file = folders.open_outgoing(current.history.name) else return
+    sent = @send_packets(edit connection, folders, edit current.history, file)
+    match folders.source() {
+      :outbox => record_sent(folders, current)
+      :queue => @unconfirmed = Ended { transfer: current, sent }
+    }
+  } catch e {
+    was_forced_out = turns.was_forced_out()  // Ask first, since recording waits for the disk.
+    @fail_unconfirmed(folders)
+    if was_forced_out { fail Failure.superseded }
+    fail e
   }
 }
 
@@ -119,7 +111,8 @@ spec fn is_padded_copy(sent: [u8], contents: [u8], length: Int) -> Bool {
   }
 }
 
-fn Batch.send_file(
+// Sends a file's header, its blocks and its end.
+fn Batch.send_packets(
   edit self,
   edit connection: Connection,
   folders: Folders,
@@ -232,27 +225,4 @@ fn Batch.end(edit self, edit connection: Connection, folders: Folders) {
       EndReason(reason) => fail reason
     }
   }
-}
-
-// Call this when a header has been accepted, which confirms the queued file before it.
-fn Batch.confirm_last(edit self, folders: Folders) {
-  Ended { transfer, sent } = @unconfirmed.take() else return
-  record_sent(folders, transfer)
-  leave_queue(folders, transfer.id, sent)
-}
-
-// A file that stays only goes again, so the batch goes on.
-fn leave_queue(folders: Folders, id: Str, sent: SentFile) {
-  has_moved = as_cleanup(() => folders.move_to_sent(id, sent)) catch e {
-    return Log.line("transfer {id} of {sent.name} couldn't be moved safely: {e}")
-  }
-
-  if not has_moved {
-    Log.line("transfer {id} of {sent.name} has changed in the queue")
-  }
-}
-
-// Call this when the batch stops early.
-fn Batch.fail_unconfirmed(edit self, folders: Folders) {
-  if @unconfirmed.take() is some(ended) { ended.transfer.end_as_failed(folders, :unconfirmed) }
 }

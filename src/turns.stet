@@ -66,3 +66,6 @@ pub fn run<E>(work: fn() fails E) -> Bool {
 
   true
 }
+
+// Whether `run` has canceled this task's waits. Whatever then fails, the takeover is why.
+pub fn was_forced_out() -> Bool { Turns.is_superseded() and tasks.is_canceled() }
