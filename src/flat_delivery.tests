@@ -118,8 +118,8 @@ test "a file that doesn't end never shows in a flat inbox" {
 test "a confirmed file still has a folder of its own in sent/" {
   with_queue([("m", "1")], ["--flat-inbox"], () => {
     expect_batch("a", [("m", "1")])
-    [report, file] = paths_in("{gc1}/sent")[..] else panic("there aren't just two files")
-    expect file == "{report.trim_suffix(".history.json")}/m"
+    [history_path, file] = paths_in("{gc1}/sent")[..] else panic("there aren't just two files")
+    expect file == "{history_path.trim_suffix(".history.json")}/m"
     expect files_in("{gc1}/sent") == ["m=1"] and paths_in("{gc1}/inbox").is_empty()
   })
 }
@@ -289,9 +289,10 @@ test "a file or a history that an importer has left alone keeps its name to itse
     expect send_until_end("a", "R", "new")
     take_names(each("R", "R.history.json"), seconds: 3)
     expect is_end_acknowledged("a")
-    [old_1, old_2, old_3, file, report] = paths_in("inbox")[..] else panic("there aren't five")
+    [old_1, old_2, old_3, file, history_path] =
+      paths_in("inbox")[..] else panic("there aren't five")
     expect [old_1, old_2, old_3].all(path => contents_of(path) == "old")
-    expect contents_of(file) == "new" and report == "{file}.history.json"
+    expect contents_of(file) == "new" and history_path == "{file}.history.json"
   })
 }
 
@@ -309,9 +310,9 @@ test "a name that another program takes during a delivery is left to it" {
     )
 
     expect is_acknowledged
-    [file, report] = paths_in("inbox").filter(path => contents_of(path) != "old")[..]
+    [file, history_path] = paths_in("inbox").filter(path => contents_of(path) != "old")[..]
       else panic("there isn't just one new file and its history")
-    expect contents_of(file) == "new" and report == "{file}.history.json"
+    expect contents_of(file) == "new" and history_path == "{file}.history.json"
     expect paths_in("inbox").size is 2 | 4
   })
 }

@@ -36,7 +36,7 @@ fn Plan.file_move(self, draft: Path, inbox: Path) -> Move {
 }
 
 fn Plan.history_move(self, draft: Path, inbox: Path) -> Move {
-  Move { from: "{draft}/{@name}.history.json", to: "{inbox}/{@delivered_as}.history.json" }
+  Move { from: history_path(draft, @name), to: history_path(inbox, @delivered_as) }
 }
 
 fn Move.make(self) {
@@ -67,7 +67,7 @@ fn Move.undo(self) {
 const longest_wait_for_name = 5s
 
 // If the file's name is taken in this second, it's delivered in a later one.
-fn Draft.move_into(self, inbox: Path, instrument: instruments.Name?) {
+fn Draft.move_into_flat_inbox(self) {
   claim if succeeds {
     io.rename_new returned _ and last Plan.carry_out returned true
   }
@@ -85,8 +85,13 @@ fn Draft.move_into(self, inbox: Path, instrument: instruments.Name?) {
   loop {
     now = Clock.now()
     mark = if Clock.monotonic() < deadline { "" } else { "-{@id.last_bytes(8)}" }
-    plan = Plan { instrument, name: @name, delivered_as: "{time_stamp(now)}{mark}_{@name}" }
-    if plan.reserve_names(@folder, inbox, now) and plan.carry_out(@folder, inbox) { break }
+    plan = Plan {
+      instrument: @instrument,
+      name: @name,
+      delivered_as: "{time_stamp(now)}{mark}_{@name}",
+    }
+
+    if plan.reserve_names(@folder, @inbox, now) and plan.carry_out(@folder, @inbox) { break }
 
     // It's never more than a second away, unless the clock has just been set back.
     to_next_second = Moment.from_seconds(now.seconds() + 1) - Clock.now()
@@ -101,8 +106,8 @@ fn Draft.move_into(self, inbox: Path, instrument: instruments.Name?) {
 fn Plan.reserve_names(self, draft: Path, inbox: Path, now: Moment) -> Bool {
   claim last GivenNames.reserve returned is_free and result == is_free
 
-  (file, report) = (@file_move(draft, inbox).to, @history_move(draft, inbox).to)
-  GivenNames.reserve(now.seconds(), "{file}", "{report}")
+  (for_file, for_history) = (@file_move(draft, inbox).to, @history_move(draft, inbox).to)
+  GivenNames.reserve(now.seconds(), "{for_file}", "{for_history}")
 }
 
 // Returns false, with the draft as it was, if the file's name or its history's is taken.
@@ -123,14 +128,14 @@ fn Plan.carry_out(self, draft: Path, inbox: Path) -> Bool {
   claim before io.save(path, _, is_durable) { path == plan_path(draft) and is_durable }
   claim never uses files except [files.read, io.save, Move.make, Plan.take_back]
 
-  report = @history_move(draft, inbox)
-  file = @file_move(draft, inbox)
-  if io.exists(report.to) or io.exists(file.to) { return false }
+  history_move = @history_move(draft, inbox)
+  file_move = @file_move(draft, inbox)
+  if io.exists(history_move.to) or io.exists(file_move.to) { return false }
 
   io.save(plan_path(draft), json.encode(self))
   {
-    report.make()
-    file.make()
+    history_move.make()
+    file_move.make()
   } catch io.Error { reason: :exists, .. } {
     @take_back(draft, inbox)
     return false
@@ -141,6 +146,10 @@ fn Plan.carry_out(self, draft: Path, inbox: Path) -> Bool {
 
 fn has_reached(draft: Path, inbox: Path) -> Bool {
   read_plan(draft) is some(plan) and plan.file_move(draft, inbox).has_happened()
+}
+
+fn take_back_history(draft: Path, inbox: Path) {
+  if read_plan(draft) is some(plan) { plan.take_back(draft, inbox) }
 }
 
 // Takes the draft's history out of the inbox again, unless its file got there too.
@@ -158,12 +167,12 @@ fn Plan.take_back(self, draft: Path, inbox: Path) {
 }
 
 // Takes back the histories that a crash left without their files, in every inbox.
-fn take_back_unfinished(root: Path) {
-  if io.stat("{root}/partial")?.kind != :folder { return }
-  for id in io.list_names("{root}/partial") {
-    draft: Path = "{root}/partial/{id}"
+fn take_back_unfinished(root: Path, partial: Path) {
+  if io.stat(partial)?.kind != :folder { return }
+  for id in io.list_names(partial) {
+    draft: Path = "{partial}/{id}"
     plan = read_plan(draft) else continue
     owner = if plan.instrument is some(name) { instrument_root(root, name) } else { root }
-    plan.take_back(draft, "{owner}/inbox")
+    plan.take_back(draft, inbox_in(owner))
   }
 }

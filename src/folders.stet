@@ -23,39 +23,68 @@ import ./header
 import ./history { Failure }
 import ./instruments
 
+// Whether each delivered file has a folder of its own in an inbox.
+pub type InboxLayout = own_folders | flat
+
 // The folders of one named instrument, or else those of `--receive` and `--send`.
 pub type Folders {
   pub readonly instrument: instruments.Name? = none,
   root: Path,
   partial: Path,
-  has_flat_inbox: Bool,
+  layout: InboxLayout,
   _lock: io.Lock? = none,
 }
 
 // Fails if another server has the folder, since this removes the files that are still arriving.
-pub fn open(root: Path, has_flat_inbox: Bool = false) -> Folders {
+pub fn open(root: Path, layout: InboxLayout = :own_folders) -> Folders {
   io.make_folders(root)
   lock = io.lock("{root}/", 0s)
-  take_back_unfinished(root)
-  io.remove_tree("{root}/partial")
-  for name in ["inbox", "outbox", "sent", "failed", "partial"] { io.make_folders("{root}/{name}") }
-  Folders { root, partial: "{root}/partial", has_flat_inbox, _lock: lock }
+  partial: Path = "{root}/partial"
+  take_back_unfinished(root, partial)
+  io.remove_tree(partial)
+  opened = Folders { root, partial, layout, _lock: lock }
+  opened.make_folders()
+  io.make_folders(partial)
+  opened
+}
+
+pub fn Folders.open_instrument(self, name: instruments.Name) -> Folders {
+  opened = Folders {
+    instrument: name,
+    root: instrument_root(@root, name),
+    partial: @partial,
+    layout: @layout,
+  }
+
+  opened.make_folders()
+  opened
+}
+
+fn Folders.make_folders(self) {
+  for folder in [@inbox(), @outgoing(), @sent(), @failed()] { io.make_folders(folder) }
 }
 
 fn instrument_root(root: Path, name: instruments.Name) -> Path { "{root}/instruments/{name}" }
 
-pub fn Folders.open_instrument(self, name: instruments.Name) -> Folders {
-  root = instrument_root(@root, name)
-  for folder in ["inbox", "queue", "sent", "failed"] { io.make_folders("{root}/{folder}") }
-  Folders { instrument: name, root, partial: @partial, has_flat_inbox: @has_flat_inbox }
-}
+fn inbox_in(root: Path) -> Path { "{root}/inbox" }
+
+fn Folders.inbox(self) -> Path { inbox_in(@root) }
+
+fn Folders.sent(self) -> Path { "{@root}/sent" }
+
+fn Folders.failed(self) -> Path { "{@root}/failed" }
+
+fn Folders.draft_folder(self, id: Str) -> Path { "{@partial}/{id}" }
+
+// `name` is that of the file, or the id of its transfer.
+fn history_path(folder: Path, name: Str) -> Path { "{folder}/{name}.history.json" }
 
 pub fn Folders.record_failure(self, id: Str, report: Str) {
-  io.save("{@root}/failed/{id}.history.json", report)
+  io.save(history_path(@failed(), id), report)
 }
 
 pub fn Folders.record_sent(self, id: Str, report: Str) {
-  io.save("{@root}/sent/{id}.history.json", report)
+  io.save(history_path(@sent(), id), report)
 }
 
 // Where the files to send are. Those in the outbox stay there, and those in a queue go just once.

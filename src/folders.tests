@@ -79,7 +79,7 @@ test "a file that's replaced just before it's moved is put back" {
 
 // Leaves a flat delivery of "run" as a crash would, after its first `moves` renames.
 fn leave_delivery(moves: Int) {
-  folders = open("data", has_flat_inbox: true)
+  folders = open("data", :flat)
   _ = folders.begin_draft("1", "run")
   io.save("data/partial/1/run.history.json", "mine")
   plan = Plan { instrument: none, name: "run", delivered_as: "T_run" }
@@ -94,7 +94,7 @@ fn leave_delivery(moves: Int) {
 test "the next start takes back a history whose file didn't follow, with or without the option" {
   leave_delivery(moves: 1)
   io.save("data/inbox/S_imported.history.json", "its file was taken")
-  _ = open("data", has_flat_inbox: each(false, true))
+  _ = open("data", each(InboxLayout.all))
   expect Fs.files.keys() == ["data/inbox/S_imported.history.json"]
 }
 

@@ -58,7 +58,7 @@ pub fn History.note(edit self, kind: Fault, block: Size) {
   if @errors.size < max_listed_errors { @errors.push(Incident { at: Clock.now(), block, kind }) }
 }
 
-// Returns the history's file, for a transfer that ends now.
+// Returns the text of the history's file, for a transfer that ends now.
 pub fn History.report(self, failure: Failure?) -> Text {
   "{json.pretty(json.encode(History { ..self, ended: Clock.now(), failure }))}\n"
 }

@@ -9,7 +9,7 @@ import settings
 import system
 import tasks
 import server/listener { Connection }
-import ./folders { Draft, Folders }
+import ./folders { Draft, Folders, InboxLayout }
 import ./given_names { GivenNames }
 import ./instruments { Address, Instrument }
 import ./receiving
@@ -112,7 +112,8 @@ fn main() {
   system.private_file_modes()  // so that this machine's other users can't read what it saves
   options = cli.read<Options>("lockstep")
   named = read_instruments()
-  top_folders = folders.open(options.data?.path() else "data", options.flat_inbox)
+  layout: InboxLayout = if options.flat_inbox { :flat } else { :own_folders }
+  top_folders = folders.open(options.data?.path() else "data", layout)
   own_folders = named.map(instrument => top_folders.open_instrument(instrument.name))
   (receive, send) = (options.receive.map(Address.of), options.send.map(Address.of))
   with GivenNames = given_names.Register() {

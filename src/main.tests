@@ -77,9 +77,9 @@ test "a name loses only its folders and its drive, and its history has it as sen
 
     // Each name follows a time and its `_`, or an id and its `/`.
     start = "data/inbox/".size + if is_flat { 16 } else { 37 }
-    reports = paths_in("inbox").filter(path => path.ends_with(".history.json"))
-    found = List.filled_by(reports.size, at => {
-      file = reports[at].trim_suffix(".history.json")
+    history_paths = paths_in("inbox").filter(path => path.ends_with(".history.json"))
+    found = List.filled_by(history_paths.size, at => {
+      file = history_paths[at].trim_suffix(".history.json")
       expect paths_in("inbox").has(file)
       (histories("inbox")[at].name, Text(file[start..]))
     })

@@ -27,7 +27,7 @@ pub fn Folders.move_to_sent(self, id: Str, sent: SentFile) -> Bool {
     io.File.sync,
   ]
 
-  folder: Path = "{@root}/sent/{id}"
+  folder: Path = "{@sent()}/{id}"
   io.make_folders(folder)
   has_moved = move_if_unchanged(sent, @outgoing(), folder) catch e {
     _ = io.remove_folder_if_empty(folder)
