@@ -1,18 +1,16 @@
 // Receives a batch of files from an instrument.
+part inviting
+
 import server/listener { Connection, EndReason }
 import ./assembly { Assembly }
 import ./folders { Draft, Folders }
 import ./header
 import ./history { Failure, History }
 import ./line
-import ./message
+import ./message { Message }
 import ./receiver { Opening, Receiver }
 import ./transfer { Transfer }
 import ./wire { Block, Check }
-
-// A new connection is invited to send for a minute.
-const offer_interval = 3s
-const max_offers = 20
 
 const block_timeout = 10s
 
@@ -23,16 +21,11 @@ const linger_time = 15s
 // isn't so between files, where one EOT gets an ACK that could pass for the next header's.
 const end_gap = 100ms
 
-// Every fourth offer is for an instrument that knows only 8-bit sums. The offers go back to CRCs
-// after it, because an adapter may connect long before its instrument starts to listen.
-fn offer(attempt: Size) -> Check {
-  if attempt % 4 == 3 { :sum } else { :crc }
-}
-
-// The offer that an instrument heard may not be the latest, so its first block shows its choice.
-fn chosen_check(burst: line.Burst, has_offered_sum: Bool) -> Check {
-  if not has_offered_sum or message.interpret(burst, :crc) is :block(_, _) { :crc } else { :sum }
-}
+// Where the next file's header is to come from.
+type Place =
+  | new_batch          // as on a new connection
+  | after_file(Check)  // whose checksum holds for the batch
+  | in_hand(Opening)   // it arrived in a canceled file's place
 
 // How a file ends, if that doesn't cancel the batch.
 type Ending = published | abandoned(next: Opening?)
@@ -48,19 +41,20 @@ pub fn receive_batch(edit connection: Connection, folders: Folders) {
 
   claim never uses Connection.send except [line.say]
 
-  var agreed: Check? = none
-  var pending: Opening? = none  // a header that arrived in the last file's place
+  var place = Place.new_batch
   loop {
-    invariant if agreed is not none {
+    invariant if place is :after_file(_) {
       last receive_file returned :published and last Draft.publish returned _
     }
 
     var next = Transfer(connection, folders, :incoming)
-    if pending is none {
-      pending = await_header(edit connection, agreed, edit next.history)
+    opening: Opening? = match place {
+      :new_batch => await_first_header(edit connection, edit next.history)
+      :after_file(agreed) => await_next_header(edit connection, agreed, edit next.history)
+      :in_hand(heard) => heard
     }
 
-    Opening { first, check } = pending.take() else return
+    Opening { first, check } = opening else return log_missing_header(next.history)
     if is_end_of_batch(first) { return end_batch(edit connection, check) }
 
     ending = next.attempt(edit connection, folders, (file, peer) => {
@@ -69,16 +63,15 @@ pub fn receive_batch(edit connection: Connection, folders: Folders) {
 
     match take ending {
       :published => {
-        agreed = check
+        place = :after_file(check)
         Log.line("transfer {next.id} of {next.history.name} was delivered")
         line.say(edit connection, [wire.ack])
       }
 
       // CANs would cancel the instrument's next batch, which starts as on a new connection.
-      :abandoned(opening) => {
+      :abandoned(header_heard) => {
         next.end_as_failed(folders, :canceled)
-        agreed = none
-        pending = opening
+        place = if header_heard is some(heard) { :in_hand(heard) } else { :new_batch }
       }
     }
   }
@@ -101,53 +94,6 @@ fn end_batch(edit connection: Connection, check: Check) {
       :cancel | :silence => return
     }
   }
-}
-
-// Invites the next file, and returns its first block and the checksum that it has. `agreed` is the
-// checksum of the batch's earlier files, if there were any.
-fn await_header(edit connection: Connection, agreed: Check?, edit history: History) -> Opening? {
-  (tries, timeout) = if agreed is none {
-    (max_offers, offer_interval)
-  } else {
-    (line.max_tries, block_timeout)
-  }
-
-  var has_offered_sum = false, attempt: Size = 0, repeated_ends = 0
-  while attempt < tries and repeated_ends < line.max_tries {
-    offered = agreed else offer(attempt)
-    attempt += 1
-    if offered is :sum { has_offered_sum = true }
-    line.say(edit connection, [offered.invitation])
-    connection.mark_idle()
-    burst =
-      line.listen(edit connection, timeout, bytes => gap_after(bytes, agreed else :crc, due: 0))
-    check = agreed else chosen_check(burst, has_offered_sum)
-    match message.interpret(burst, check) {
-      :block(block, 0) => return Opening { first: block, check }
-      :block(block, _) if block.number == 0 => {
-        history.note(:garbage_before_block, 0)
-        return Opening { first: block, check }
-      }
-      :end_of_file if agreed is not none => {
-        history.note(:repeated_end, 0)
-        repeated_ends += 1
-
-        // The sender goes on to the header after this, which gets all of its own tries.
-        attempt = 0
-        line.say(edit connection, [wire.ack])
-      }
-      :block(_, _) | :header_with_other_check(_) | :end_of_file | :garbage(_) =>
-        history.note(:damaged_block, 0)
-      :cancel => history.note(:cancel_heard, 0)
-      :silence => if agreed is not none { history.note(:timeout, 0) }
-    }
-  }
-
-  if not history.errors.is_empty() {
-    Log.line("{history.peer} sent no header, after {history.errors.size} errors")
-  }
-
-  none
 }
 
 // The caller acknowledges the end of a file that's published, and records one that's abandoned.
