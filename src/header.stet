@@ -13,6 +13,22 @@ pub type Announcement =
   | no_length(name: List<u8>)
   | too_large(name: List<u8>, length: Size?)  // none if it's too large even to record
 
+pub fn Announcement.name(self) -> [u8] {
+  match self {
+    :file(declared) => declared.name
+    :no_length(name) | :too_large(name, _) => name
+    :end_of_batch => []
+  }
+}
+
+pub fn Announcement.length(self) -> Size? {
+  match self {
+    :file(declared) => declared.length
+    :too_large(_, length) => length
+    :no_length(_) | :end_of_batch => none
+  }
+}
+
 const field_ends = ascii_set(" \0")
 
 pub fn parse(data: [u8]) -> Announcement {

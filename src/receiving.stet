@@ -4,7 +4,7 @@ part inviting
 import server/listener { Connection, EndReason }
 import ./assembly { Assembly }
 import ./folders { Draft, Folders }
-import ./header
+import ./header { Header }
 import ./history { Failure, History }
 import ./line
 import ./message { Message }
@@ -147,59 +147,73 @@ fn receive_file(
   }
 
   file.history.check = check
-  if first.number != 0 { fail Failure.skipped_block }
-  declared = match header.parse(first.data) {
-    :file(found) => found
-    :no_length(name) => {
-      file.history.name = name.utf8_lossy()
-      fail Failure.no_length
-    }
-    :too_large(name, length) => {
-      file.history.name = name.utf8_lossy()
-      file.history.length = length
-      fail Failure.too_large
-    }
-    :end_of_batch => panic("the caller ends the batch")
-  }
-
-  file.history.name = declared.name.utf8_lossy()
-  file.history.length = declared.length
+  declared = vet_header(first, edit file.history)
   var draft = folders.begin_draft(file.id, declared.name)
   var state = Receiver(Assembly(first.data, declared.length), check)
   line.say(edit connection, [wire.ack, check.invitation])
 
-  {
-    loop {
-      invariant draft.written == state.file.released() and state.file.length == declared.length
-
-      due = state.file.blocks + 1
-      burst = line.listen(edit connection, block_timeout, bytes => {
-        if bytes == [wire.eot] { end_gap } else { gap_after(bytes, check, due) }
-      })
-
-      step = state.hear(message.interpret(burst, check))
-      if step.fault is some(fault) {
-        file.history.note(fault, if fault is :repeated_block { due - 1 } else { due })
-      }
-
-      match step.action {
-        :store(bytes) => {
-          draft.add(bytes)
-          line.say(edit connection, [wire.ack])
-        }
-        :publish(bytes) => {
-          draft.add(bytes)
-          draft.publish(file.history.report(none))
-          return :published
-        }
-        :reply(bytes) => line.say(edit connection, bytes)
-        :give_up(failure) => fail failure
-        :abandon(next) => return :abandoned(next)
-      }
-    }
-  } catch EndReason(reason) {
+  receive_blocks(
+    edit connection,
+    edit state,
+    edit draft,
+    edit file.history,
+  ) catch EndReason(reason) {
     if state.is_hang_up_a_cancel() { fail Failure.canceled }
     fail reason
+  }
+}
+
+// Fails unless the block begins a file that can be taken. The history gets what it says either way.
+fn vet_header(first: Block, edit history: History) -> Header {
+  if first.number != 0 { fail Failure.skipped_block }
+
+  announced = header.parse(first.data)
+  history.name = announced.name().utf8_lossy()
+  history.length = announced.length()
+  match announced {
+    :file(declared) => declared
+    :no_length(_) => fail Failure.no_length
+    :too_large(_, _) => fail Failure.too_large
+    :end_of_batch => panic("the caller ends the batch")
+  }
+}
+
+// Does what the receiver decides about each burst, until the file has ended.
+fn receive_blocks(
+  edit connection: Connection,
+  edit state: Receiver,
+  edit draft: Draft,
+  edit history: History,
+) -> Ending {
+  proved require draft.written == state.file.released()
+
+  loop {
+    invariant draft.written == state.file.released() and state.file.length == old state.file.length
+
+    due = state.file.blocks + 1
+    burst = line.listen(edit connection, block_timeout, bytes => {
+      if bytes == [wire.eot] { end_gap } else { gap_after(bytes, state.check, due) }
+    })
+
+    step = state.hear(message.interpret(burst, state.check))
+    if step.fault is some(fault) {
+      history.note(fault, if fault is :repeated_block { due - 1 } else { due })
+    }
+
+    match step.action {
+      :store(bytes) => {
+        draft.add(bytes)
+        line.say(edit connection, [wire.ack])
+      }
+      :publish(bytes) => {
+        draft.add(bytes)
+        draft.publish(history.report(none))
+        return :published
+      }
+      :reply(bytes) => line.say(edit connection, bytes)
+      :give_up(failure) => fail failure
+      :abandon(next) => return :abandoned(next)
+    }
   }
 }
 
