@@ -60,8 +60,13 @@ pub fn Folders.open_instrument(self, name: instruments.Name) -> Folders {
   opened
 }
 
+// A name that's interpolated has to stay inside the folder before it. So putting each path together
+// again refuses a folder that's a link to somewhere else.
 fn Folders.make_folders(self) {
-  for folder in [@inbox(), @outgoing(), @sent(), @failed()] { io.make_folders(folder) }
+  for folder in [@inbox(), @outgoing(), @sent(), @failed()] {
+    name = folder.name() else panic("each ends with a name")
+    io.make_folders("{@root}/{name}")
+  }
 }
 
 fn instrument_root(root: Path, name: instruments.Name) -> Path { "{root}/instruments/{name}" }

@@ -242,6 +242,15 @@ def check_archiving_importer(connections):
     assert sorted(archived) == [(f"RUN{n}/DATA.CSV", str(n)) for n in range(4)]
 
 
+def check_linked_inbox():
+    """The server refuses to start if its inbox leads out of the data folder, and says why."""
+    os.mkdir("linked")
+    os.symlink("../data", "linked/inbox")
+    flags = ["--receive", f"127.0.0.1:{RECEIVE_PORT}", "--data", "linked"]
+    server = subprocess.run([os.environ["PROGRAM"], *flags], capture_output=True, timeout=30)
+    assert server.returncode == 1 and b"points outside its folder" in server.stderr
+
+
 @contextlib.contextmanager
 def running_server(flags, port_count):
     server = subprocess.Popen([os.environ["PROGRAM"], *flags], stdout=subprocess.PIPE)
@@ -278,6 +287,8 @@ def main():
         check_flat_inbox()
         check_archiving_importer(connections=1)
         check_archiving_importer(connections=4)
+
+    check_linked_inbox()
 
 
 main()
