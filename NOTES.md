@@ -1,7 +1,7 @@
 # Notes
 
 ## Rules that must always hold
-The only exceptions are those that README.md gives under "What the protocol can't rule out", "When a file can be confirmed wrongly" and "Known limits".
+The only exceptions are those that README.md gives under "Limits".
 
 1. A delivered file is what the instrument sent, trimmed to the length that it declared.
 2. A block that's repeated after a lost reply is stored once, even when block numbers wrap around.
