@@ -34,7 +34,7 @@ These are the ones that neither SPEC.md nor README.md gives.
 - Between files, a header has ten tries of its own, with the batch's checksum, counted from the last ACK of the end before it. A cancel there only costs one of them. The last try, or the tenth repeat of that end, closes the connection.
 - A file that's sent twice is delivered twice, under two ids, or in a flat inbox under two names.
 - The connection closes 15 seconds after a batch's end, in case its last reply was lost. A new batch in that time is refused, and isn't recorded.
-- A cancel is nothing but CANs and backspaces. It's answered like any error, since it may be all that's left of a block. It then stands, through any noise, until one of these happens:
+- A cancel is two CANs, and then nothing but CANs and backspaces, up to 32 bytes in all. It's answered like any error, since it may be all that's left of a block. It then stands, through any noise, until one of these happens:
   - The file's next block or a repeat of its last is acknowledged, and the file goes on. Before block 1, its own header is such a repeat.
   - Another file's header arrives by itself, with either checksum. The old file fails as `canceled`, the server sends no CANs, and that header at once begins a new batch with its checksum. But if it could be the old file's block 256, 512 and so on, it's a skip, and the batch is canceled. That's so if it has the old file's checksum, and either that block is due or it matches the one just taken.
   - The ten tries run out, which takes up to 90 seconds. If the last meets silence, the file fails as `canceled`, and the server sends no CANs and invites as on a new connection. Otherwise the sender may still be trying, so the file fails as `too_many_errors` and the batch is canceled.
@@ -51,7 +51,7 @@ These are the ones that neither SPEC.md nor README.md gives.
 - A block is sent up to ten times. Each reply has 15 seconds, plus the time that the line needs for the block, which is measured from earlier ones. A line may be as slow as 110 baud.
 - An ACK counts only by itself, or with one request after it. But any reply to the empty header that begins with an ACK accepts it, unless it's a cancel.
 - A cancel, or text after the empty header's ACK, is acted on after a second of silence, or after a minute without one. These are the replies that cancel:
-  - Nothing but CANs and backspaces, with or without an ACK before them. Before a receiver has asked for its batch, only this counts, and it closes the connection.
+  - A cancel as a sender would say it, with or without an ACK before it. Before a receiver has asked for its batch, only this counts, and it closes the connection.
   - One that begins with two CANs, whatever follows.
   - A reply to a file's end that has two CANs in a row anywhere, which includes all that's heard until the next packet goes.
   - The empty header's ACK with two CANs in a row anywhere after it, even after text. A queue's last file then fails as `unconfirmed` at once.
